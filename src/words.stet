@@ -1,0 +1,21 @@
+// The kinds of text that the service accepts. Ids and languages are lower-case, so that each has
+// only one spelling.
+
+// Chosen by a manager, as in "upload-documents".
+pub type Id = Text
+  where 1 <= it.size <= 64 and is_slug(it), "must be 1 to 64 lower-case letters, digits and hyphens"
+
+// A language tag, as in "es" or "zh-hant".
+pub type Language = Text
+  where 2 <= it.size <= 16 and is_slug(it), "must be a lower-case language tag, such as es"
+
+pub type Phrase = Text
+  where it.size <= 500 and not it.is_blank(), "must not be blank or over 500 bytes"
+
+pub const max_languages = 30
+
+// One phrase in several languages.
+pub type Translations = Map<Language, Phrase>
+  where 1 <= it.size <= max_languages, "must have 1 to 30 languages"
+
+fn is_slug(text: Str) -> Bool { text.bytes.all(byte => byte is 'a'..='z' | '0'..='9' | '-') }
