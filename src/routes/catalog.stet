@@ -1,14 +1,19 @@
 // The routes for the county's tasks, which all lobbies share.
+import error
+import json { Json }
 import server/http { Request, Response }
 import server/verbs { Verbs }
-import ../roles { Manager }
+import ../roles { Manager, Technician }
 import ../state { database }
 import ../task { Task }
-import ../words { Id }
+import ../words { Id, Translations }
 
 pub fn add_routes(edit router: http.Router<Text>) {
   // allow(mass-assignment): a task is all the manager's own description.
   router.write("PUT /tasks/:id", save)
+  router.read("GET /tasks", list)
+  router.read("GET /tasks/:id", show)
+  router.write("DELETE /tasks/:id", remove)
 }
 
 fn save(manager: Manager, request: Request, id: Id, task: Task) -> Response {
@@ -16,5 +21,24 @@ fn save(manager: Manager, request: Request, id: Id, task: Task) -> Response {
     status: u16 = if state.tasks.has(id) { 200 } else { 201 }
     state.tasks.put(id, task)
     http.json_of(status, task)
+  })
+}
+
+data Listed { id: Text, title: Translations }
+data Listing is Json { tasks: List<Listed> }
+
+fn list(_: Technician, request: Request) -> Listing {
+  database.read(request, state => Listing {
+    tasks: state.tasks.all().to_list().map(((id, task)) => Listed { id, title: task.title }),
+  })
+}
+
+fn show(_: Technician, id: Id) -> Task { error.found(database.state().tasks.get(id)) }
+
+fn remove(manager: Manager, request: Request, id: Id) -> Response {
+  database.write(request, manager.caller, (state, _) => {
+    if not state.tasks.has(id) { fail error.not_found() }
+    state.tasks.remove(id)
+    http.empty(204)
   })
 }

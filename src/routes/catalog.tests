@@ -29,3 +29,29 @@ test "a task that's badly described is refused" {
     }
   })
 }
+
+test "tasks are listed, shown and removed" {
+  with_server(() => {
+    root = log_in("root")
+    for id in ["upload", "renew"] { _ = root.put("/tasks/{id}", upload_task) }
+    expect root.get("/tasks").text_at("tasks.0.id") == "renew"
+    expect root.get("/tasks/upload").body == upload_task
+
+    expect root.delete("/tasks/upload").status() == 204
+    expect root.delete("/tasks/upload").status() == 404
+    expect root.get("/tasks/upload").status() == 404
+    expect root.get("/tasks").int_at("tasks.size") == 1
+  })
+}
+
+test "a full catalog takes no new task, but its tasks can still be changed" {
+  with_server(() => {
+    root = log_in("root")
+    for number in 0..200 {
+      expect root.put("/tasks/t{number}", upload_task).status() == 201
+    }
+
+    expect root.put("/tasks/another", upload_task).status() == 409
+    expect root.put("/tasks/t0", upload_task).status() == 200
+  })
+}
