@@ -1,9 +1,19 @@
 // The people and things that scenes share.
+import json
 import server/scenarios { TestClient, anonymous, as_user }
 
-pub fn log_in(name: Str) -> TestClient {
+pub fn signed_in(name: Str) -> TestClient {
   as_user(name)
     .with_login(anonymous().post("/login", "name={name}&password={name}+password", :form))
+}
+
+pub fn new_member(name: Str, role: Str) -> Text {
+  json.object().put("name", name).put("password", "{name} password").put("role", role).finish()
+}
+
+pub fn hire(name: Str, role: Str) -> TestClient {
+  expect signed_in("root").post("/staff", new_member(name, role)).status() == 201
+  signed_in(name)
 }
 
 // It needs a scanner, and its receipt is printed if that's possible.

@@ -1,12 +1,12 @@
 import server/scenarios { anonymous }
 import ../main { with_server }
-import ../office { log_in, upload_task }
+import ../office { signed_in, upload_task }
 
 with scenarios
 
 test "a task is created, and then replaced" {
   with_server(() => {
-    root = log_in("root")
+    root = signed_in("root")
     expect anonymous().put("/tasks/upload", upload_task).status() == 401
     expect root.put("/tasks/upload", upload_task).status() == 201
     replaced = root.put("/tasks/upload", upload_task)
@@ -16,7 +16,7 @@ test "a task is created, and then replaced" {
 
 test "a task that's badly described is refused" {
   with_server(() => {
-    root = log_in("root")
+    root = signed_in("root")
     for body in [
       `{"title":{"en":"Nothing"},"steps":[]}`,
       `{"title":{"en":"Stuck"},"steps":[{"name":"Scan","methods":[]}]}`,
@@ -32,7 +32,7 @@ test "a task that's badly described is refused" {
 
 test "tasks are listed, shown and removed" {
   with_server(() => {
-    root = log_in("root")
+    root = signed_in("root")
     for id in ["upload", "renew"] { _ = root.put("/tasks/{id}", upload_task) }
     expect root.get("/tasks").text_at("tasks.0.id") == "renew"
     expect root.get("/tasks/upload").body == upload_task
@@ -46,7 +46,7 @@ test "tasks are listed, shown and removed" {
 
 test "a full catalog takes no new task, but its tasks can still be changed" {
   with_server(() => {
-    root = log_in("root")
+    root = signed_in("root")
     for number in 0..200 {
       expect root.put("/tasks/t{number}", upload_task).status() == 201
     }

@@ -1,0 +1,46 @@
+import server/scenarios { anonymous }
+import ../main { with_server }
+import ../office { hire, signed_in, new_member, upload_task }
+
+with scenarios
+
+test "a manager describes tasks, and a technician only reads them" {
+  with_server(() => {
+    (mia, tom) = (hire("mia", "manager"), hire("tom", "technician"))
+    expect tom.put("/tasks/upload", upload_task).status() == 403
+    expect mia.put("/tasks/upload", upload_task).status() == 201
+    expect tom.get("/tasks/upload").status() == 200
+  })
+}
+
+test "only an admin adds staff, and never another admin" {
+  with_server(() => {
+    (root, mia) = (signed_in("root"), hire("mia", "manager"))
+    expect mia.post("/staff", new_member("tom", "technician")).status() == 403
+    expect root.post("/staff", new_member("tom", "admin")).status() == 400
+    expect root.post("/staff", new_member("mia", "technician")).status() == 409
+    expect root.get("/staff").int_at("staff.size") == 2
+  })
+}
+
+test "someone who is removed is signed out, and the admin can't be removed" {
+  with_server(() => {
+    (root, tom) = (signed_in("root"), hire("tom", "technician"))
+    staff = root.get("/staff")
+    expect staff.text_at("staff.1.role") == "technician"
+    expect root.delete("/staff/{staff.text_at("staff.1.id")}").status() == 204
+    expect tom.get("/tasks").status() == 401
+    expect root.delete("/staff/{staff.text_at("staff.0.id")}").status() == 403
+  })
+}
+
+test "a new password replaces the one that the admin chose" {
+  with_server(() => {
+    tom = hire("tom", "technician")
+    changed = tom.post("/password", `{"password":"tom password","new_password":"only tom knows"}`)
+    expect changed.status() == 200
+    expect tom.get("/tasks").status() == 401
+    expect tom.with_login(changed).get("/tasks").status() == 200
+    expect anonymous().post("/login", `{"name":"tom","password":"tom password"}`).status() == 401
+  })
+}
