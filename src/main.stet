@@ -10,12 +10,14 @@ import server/members
 import server/saved_state
 import ./roles { Role }
 import ./routes/catalog
+import ./routes/lobbies
 import ./routes/staff
 import ./state { database }
 
 fn add_routes(edit router: http.Router<Text>) {
   staff.add_routes(edit router)
   catalog.add_routes(edit router)
+  lobbies.add_routes(edit router)
   router.health("/healthz", () => true)
 }
 

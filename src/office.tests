@@ -21,3 +21,9 @@ pub const upload_task = `{"title":{"en":"Upload documents","es":"Subir documento
   + `{"name":"Scan","methods":[{"name":"scanner","needs":["scanner"]}]},`
   + `{"name":"Receipt","methods":[{"name":"paper","needs":["printer"]},`
   + `{"name":"on-screen","needs":[]}]}]}`
+
+// A scene starts an hour after it opens.
+pub const main_lobby = `{"name":"Main lobby","time_zone":"UTC","hours":[`
+  + `{"day":"monday","opens":"08:00","closes":"17:00"},`
+  + `{"day":"tuesday","opens":"08:00","closes":"17:00"}],`
+  + `"desk":{"name":"Help desk","directions":{"en":"Window 1","es":"Ventanilla 1"}}}`

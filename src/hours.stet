@@ -1,0 +1,52 @@
+// A lobby's opening hours, which follow the clock on its wall.
+import time
+import tzdata
+import zone { Zone }
+
+pub type ZoneName = Text
+  where tzdata.load(it) is not none, "must be a time zone, such as America/Chicago"
+
+pub type Weekday = monday | tuesday | wednesday | thursday | friday | saturday | sunday
+
+const minutes_per_day = 1_440
+
+type MinuteOfDay = Int where 0 <= it <= minutes_per_day
+
+// Written as "08:30". The end of a day is "24:00".
+pub data ClockTime { minute: MinuteOfDay }
+
+pub ClockTime is Shown {
+  fn text(self) -> Text { "{(@minute / 60).zero_pad(2)}:{(@minute % 60).zero_pad(2)}" }
+}
+
+pub ClockTime is FromText {
+  misfit = "must be a time from 00:00 to 24:00"
+
+  fn read(text: Str) -> ClockTime? {
+    if text == "24:00" { return ClockTime { minute: minutes_per_day } }
+    if text.size != 5 { return none }
+    parsed = try time.TimeOfDay.parse(text)
+    ClockTime { minute: parsed.hour * 60 + parsed.minute }
+  }
+}
+
+// The lobby is open from `opens` until just before `closes`.
+pub data Opening { day: Weekday, opens: ClockTime, closes: ClockTime }
+  where opens.minute < closes.minute, "must close later than it opens"
+
+pub type Week = List<Opening> where it.size <= 50
+
+pub type Hours { zone: Zone, week: Week }
+
+pub fn Hours.new(zone_name: ZoneName, take week: Week) -> Hours {
+  Hours { zone: tzdata.load(zone_name) else panic("a ZoneName is in the database"), week }
+}
+
+pub fn Hours.is_open(self, at: Moment) -> Bool {
+  wall = @zone.to_local(at)
+  minute = wall.time.hour * 60 + wall.time.minute
+  @week.any(opening => {
+    Int(opening.day) + 1 == wall.date.weekday()
+      and opening.opens.minute <= minute < opening.closes.minute
+  })
+}

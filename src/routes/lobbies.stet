@@ -1,0 +1,47 @@
+// The routes for lobbies.
+import error
+import json { Json }
+import server/http { Request, Response }
+import server/verbs { Verbs }
+import ../lobby { Lobby }
+import ../roles { Manager, Technician }
+import ../state { database }
+import ../words { Id }
+
+pub fn add_routes(edit router: http.Router<Text>) {
+  // allow(mass-assignment): a lobby is all the manager's own description.
+  router.write("PUT /lobbies/:id", save)
+  router.read("GET /lobbies", list)
+  router.read("GET /lobbies/:id", show)
+  router.write("DELETE /lobbies/:id", remove)
+}
+
+fn save(manager: Manager, request: Request, id: Id, lobby: Lobby) -> Response {
+  database.write(request, manager.caller, (state, _) => {
+    status: u16 = if state.lobbies.has(id) { 200 } else { 201 }
+    state.lobbies.put(id, lobby)
+    http.json_of(status, lobby)
+  })
+}
+
+data Listed { id: Text, name: Text, open: Bool }
+data Listing is Json { lobbies: List<Listed> }
+
+fn list(_: Technician, request: Request) -> Listing {
+  now = Clock.now()
+  database.read(request, state => Listing {
+    lobbies: state.lobbies.all().to_list().map(((id, lobby)) => {
+      Listed { id, name: lobby.name, open: lobby.opening_hours().is_open(now) }
+    }),
+  })
+}
+
+fn show(_: Technician, id: Id) -> Lobby { error.found(database.state().lobbies.get(id)) }
+
+fn remove(manager: Manager, request: Request, id: Id) -> Response {
+  database.write(request, manager.caller, (state, _) => {
+    if not state.lobbies.has(id) { fail error.not_found() }
+    state.lobbies.remove(id)
+    http.empty(204)
+  })
+}
