@@ -11,6 +11,7 @@ import server/saved_state
 import ./roles { Role }
 import ./routes/catalog
 import ./routes/lobbies
+import ./routes/kiosks
 import ./routes/staff
 import ./state { database }
 
@@ -18,6 +19,7 @@ fn add_routes(edit router: http.Router<Text>) {
   staff.add_routes(edit router)
   catalog.add_routes(edit router)
   lobbies.add_routes(edit router)
+  kiosks.add_routes(edit router)
   router.health("/healthz", () => true)
 }
 

@@ -27,3 +27,20 @@ pub const main_lobby = `{"name":"Main lobby","time_zone":"UTC","hours":[`
   + `{"day":"monday","opens":"08:00","closes":"17:00"},`
   + `{"day":"tuesday","opens":"08:00","closes":"17:00"}],`
   + `"desk":{"name":"Help desk","directions":{"en":"Window 1","es":"Ventanilla 1"}}}`
+
+// Saves the main lobby and the upload task, and returns the admin.
+pub fn open_office() -> TestClient {
+  root = signed_in("root")
+  expect root.put("/lobbies/main", main_lobby).status() == 201
+  expect root.put("/tasks/upload", upload_task).status() == 201
+  root
+}
+
+pub fn kiosk_setup(id: Str, accessible: Bool = false, lobby: Str = "main") -> Text {
+  json.object()
+    .put("lobby", lobby)
+    .put("name", "Kiosk {id}")
+    .put("accessible", accessible)
+    .object("directions", json.object().put("en", "Look for {id}").put("es", "Busque {id}"))
+    .finish()
+}

@@ -1,19 +1,30 @@
 // The stored data, and the rules that every change to it has to pass.
 import server/saved_state { Tx }
 import server/store
+import ./kiosk { Setup }
 import ./lobby { Lobby }
 import ./roles { Role }
 import ./task { Task }
 
 const max_tasks = 200
 const max_lobbies = 500
+const max_kiosks_per_lobby = 50
+
+pub data KioskIndexes { lobby: store.Index<Text> }
+
+pub KioskIndexes is store.Indexes<Text, Setup> {
+  fn add_keys(edit self, _id: Text, setup: Setup) { @lobby.add(setup.lobby) }
+}
 
 pub type State {
   pub tasks: store.Table<Text, Task> = store.Table(),
   pub lobbies: store.Table<Text, Lobby> = store.Table(),
+  pub kiosks: store.Table<Text, Setup, store.InMemory, KioskIndexes> = store.Table(),
 }
 
 pub State is store.Tables
+
+pub fn State.kiosk_count(self, lobby: Str) -> Int { @kiosks.count_by(it => it.lobby, lobby) }
 
 pub const database = saved_state.Database<State>.new()
 
@@ -22,12 +33,20 @@ pub State is saved_state.Stored {
 
   fn rules(before: State, after: State, edit tx: Tx) {
     // A new table won't compile until it's listed here.
-    State { tasks, lobbies } = after
+    State { tasks, lobbies, kiosks } = after
 
     is_manager = tx.role >= Role.manager.rank
     only_managers = tasks.all_changes(before.tasks, (_, _, _) => is_manager)
       and lobbies.all_changes(before.lobbies, (_, _, _) => is_manager)
+      and kiosks.all_changes(before.kiosks, (_, _, _) => is_manager)
     tx.guard_rule("only a manager describes the office", only_managers)
+
+    has_lobby = kiosks.all_new_values(before.kiosks, setup => setup.lobby, id => lobbies.has(id))
+      and lobbies.all_changes(
+        before.lobbies,
+        (id, _, _) => lobbies.has(id) or after.kiosk_count(id) == 0,
+      )
+    tx.guard_rule("every kiosk has a lobby, and so a desk", has_lobby)
 
     // These have messages, so a request that breaks one gets 409 and not 500.
     tx.guard_rule("tasks fit", tasks.size() <= max_tasks, message: "There are too many tasks.")
@@ -36,5 +55,12 @@ pub State is saved_state.Stored {
       lobbies.size() <= max_lobbies,
       message: "There are too many lobbies.",
     )
+
+    kiosks_fit = kiosks.all_new_values(
+      before.kiosks,
+      setup => setup.lobby,
+      id => after.kiosk_count(id) <= max_kiosks_per_lobby,
+    )
+    tx.guard_rule("kiosks fit", kiosks_fit, message: "That lobby has too many kiosks.")
   }
 }

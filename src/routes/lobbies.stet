@@ -41,6 +41,10 @@ fn show(_: Technician, id: Id) -> Lobby { error.found(database.state().lobbies.g
 fn remove(manager: Manager, request: Request, id: Id) -> Response {
   database.write(request, manager.caller, (state, _) => {
     if not state.lobbies.has(id) { fail error.not_found() }
+    if state.kiosk_count(id) > 0 {
+      fail error.conflict("Move or remove the lobby's kiosks first.", code: "has_kiosks")
+    }
+
     state.lobbies.remove(id)
     http.empty(204)
   })
