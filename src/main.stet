@@ -10,8 +10,9 @@ import server/members
 import server/saved_state
 import ./roles { Role }
 import ./routes/catalog
-import ./routes/lobbies
+import ./routes/devices
 import ./routes/kiosks
+import ./routes/lobbies
 import ./routes/staff
 import ./state { database }
 
@@ -20,6 +21,7 @@ fn add_routes(edit router: http.Router<Text>) {
   catalog.add_routes(edit router)
   lobbies.add_routes(edit router)
   kiosks.add_routes(edit router)
+  devices.add_routes(edit router)
   router.health("/healthz", () => true)
 }
 

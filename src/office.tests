@@ -1,6 +1,6 @@
 // The people and things that scenes share.
 import json
-import server/scenarios { TestClient, anonymous, as_user }
+import server/scenarios { TestClient, anonymous, as_user, wait }
 
 pub fn signed_in(name: Str) -> TestClient {
   as_user(name)
@@ -43,4 +43,39 @@ pub fn kiosk_setup(id: Str, accessible: Bool = false, lobby: Str = "main") -> Te
     .put("accessible", accessible)
     .object("directions", json.object().put("en", "Look for {id}").put("es", "Busque {id}"))
     .finish()
+}
+
+pub fn with_new_key(manager: TestClient, id: Str) -> TestClient {
+  key = manager.post("/kiosks/{id}/key", "").text_at("key")
+  as_user(id).with_header("authorization", "Bearer {key}")
+}
+
+// A kiosk with English and Spanish, in which everything works that isn't listed.
+pub fn report_body(sequence: Int, broken: [Str] = []) -> Text {
+  var parts = json.object(), packs = json.object()
+  for name in ["scanner", "printer", "audio"] { parts = parts.put(name, condition(name, broken)) }
+  for name in ["en", "es"] { packs = packs.put(name, condition(name, broken)) }
+  json.object().put("sequence", sequence).object("parts", parts.object("languages", packs)).finish()
+}
+
+fn condition(part: Str, broken: [Str]) -> Text {
+  if broken.has(part) { "broken" } else { "working" }
+}
+
+pub fn send_report(kiosk: TestClient, broken: [Str] = []) {
+  wait(1ms)  // The time is the report's sequence.
+  expect kiosk.put("/kiosk/report", report_body(Clock.now().ms(), broken)).status() == 204
+}
+
+// Returns a kiosk in the main lobby that has just reported.
+pub fn install(
+  manager: TestClient,
+  id: Str,
+  accessible: Bool = false,
+  broken: [Str] = [],
+) -> TestClient {
+  expect manager.put("/kiosks/{id}", kiosk_setup(id, accessible)).status() == 201
+  kiosk = with_new_key(manager, id)
+  send_report(kiosk, broken)
+  kiosk
 }

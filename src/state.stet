@@ -1,8 +1,10 @@
 // The stored data, and the rules that every change to it has to pass.
+import server/api_keys
 import server/saved_state { Tx }
 import server/store
 import ./kiosk { Setup }
 import ./lobby { Lobby }
+import ./report { Report }
 import ./roles { Role }
 import ./task { Task }
 
@@ -20,11 +22,17 @@ pub type State {
   pub tasks: store.Table<Text, Task> = store.Table(),
   pub lobbies: store.Table<Text, Lobby> = store.Table(),
   pub kiosks: store.Table<Text, Setup, store.InMemory, KioskIndexes> = store.Table(),
+  pub reports: store.Table<Text, Report> = store.Table(),  // by kiosk
 }
 
 pub State is store.Tables
 
 pub fn State.kiosk_count(self, lobby: Str) -> Int { @kiosks.count_by(it => it.lobby, lobby) }
+
+// To server/api_keys, each kiosk is a team of its own.
+fn is_by_kiosk(tx: Tx, id: Str) -> Bool {
+  api_keys.list(tx.members, :team(id)).any(key => tx.user_id == "key:{key.id}")
+}
 
 pub const database = saved_state.Database<State>.new()
 
@@ -33,7 +41,7 @@ pub State is saved_state.Stored {
 
   fn rules(before: State, after: State, edit tx: Tx) {
     // A new table won't compile until it's listed here.
-    State { tasks, lobbies, kiosks } = after
+    State { tasks, lobbies, kiosks, reports } = after
 
     is_manager = tx.role >= Role.manager.rank
     only_managers = tasks.all_changes(before.tasks, (_, _, _) => is_manager)
@@ -47,6 +55,17 @@ pub State is saved_state.Stored {
         (id, _, _) => lobbies.has(id) or after.kiosk_count(id) == 0,
       )
     tx.guard_rule("every kiosk has a lobby, and so a desk", has_lobby)
+
+    own_report = reports.all_changes(before.reports, (id, _, report) => {
+      if report is none { is_manager } else { is_by_kiosk(tx, id) }
+    })
+
+    tx.guard_rule("only a kiosk reports its own condition", own_report)
+
+    // Otherwise a new kiosk with the same id would inherit them.
+    no_leftovers =
+      kiosks.all_changes(before.kiosks, (id, _, _) => kiosks.has(id) or not reports.has(id))
+    tx.guard_rule("a removed kiosk leaves no rows behind", no_leftovers)
 
     // These have messages, so a request that breaks one gets 409 and not 500.
     tx.guard_rule("tasks fit", tasks.size() <= max_tasks, message: "There are too many tasks.")

@@ -1,8 +1,11 @@
 // The routes by which staff set up kiosks.
 import error
+import server/api_keys
+import server/auth
 import server/http { Request, Response }
 import server/verbs { Verbs }
 import ../kiosk { Setup }
+import ../report { Report }
 import ../roles { Manager, Technician }
 import ../state { database }
 import ../words { Id }
@@ -12,6 +15,8 @@ pub fn add_routes(edit router: http.Router<Text>) {
   router.write("PUT /kiosks/:id", save)
   router.read("GET /kiosks/:id", show)
   router.write("DELETE /kiosks/:id", remove)
+  router.write("POST /kiosks/:id/key", replace_key)
+  router.read("GET /kiosks/:id/report", show_report)
 }
 
 fn save(manager: Manager, request: Request, id: Id, setup: Setup) -> Response {
@@ -26,9 +31,27 @@ fn save(manager: Manager, request: Request, id: Id, setup: Setup) -> Response {
 fn show(_: Technician, id: Id) -> Setup { error.found(database.state().kiosks.get(id)) }
 
 fn remove(manager: Manager, request: Request, id: Id) -> Response {
-  database.write(request, manager.caller, (state, _) => {
+  database.write(request, manager.caller, (state, tx) => {
     if not state.kiosks.has(id) { fail error.not_found() }
     state.kiosks.remove(id)
+    state.reports.remove(id)
+    api_keys.revoke_team_keys(edit tx, id)
     http.empty(204)
   })
 }
+
+// The old key may have been stolen, or its machine swapped, so what it reported goes with it.
+fn replace_key(manager: Manager, request: Request, id: Id) -> Response {
+  token = auth.new_prefixed_token("kiosk_")
+  response = database.write(request, manager.caller, (state, tx) => {
+    if not state.kiosks.has(id) { fail error.not_found() }
+    state.reports.remove(id)
+    api_keys.revoke_team_keys(edit tx, id)
+    _ = api_keys.add(edit tx, manager.caller, id, token, rights: :team(id))
+    http.json(201, `{}`)
+  })
+
+  response.with_token("key", token)
+}
+
+fn show_report(_: Technician, id: Id) -> Report { error.found(database.state().reports.get(id)) }

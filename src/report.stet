@@ -1,0 +1,34 @@
+// What a kiosk says about its own parts.
+import json { Json }
+import ./words { Language, max_languages }
+
+// An absent part was never fitted, so there's nothing to repair.
+pub type Condition = working | broken | absent
+
+pub type LanguagePacks = Map<Language, Condition> where it.size <= max_languages
+
+// A language pack that isn't listed is absent.
+pub data Parts {
+  scanner: Condition,
+  printer: Condition,
+  audio: Condition,
+  languages: LanguagePacks,
+}
+
+// `heard` is the time at the server, since a kiosk's own clock may be wrong.
+pub data Report { sequence: Size, heard: Moment, parts: Parts }
+pub Report is Json
+
+const silent_after = 2m
+
+// A report from the future goes stale too, or setting the server's clock back would keep a dead
+// kiosk alive.
+pub fn Report.is_fresh(self, now: Moment) -> Bool {
+  now - @heard <= silent_after and @heard - now <= silent_after
+}
+
+// A report that was overtaken on the network mustn't hide the fault in a later one. But a silent
+// kiosk may start its count again, as it would after losing its disk.
+pub fn Report.gives_way_to(self, sequence: Size, now: Moment) -> Bool {
+  sequence > @sequence or not @is_fresh(now)
+}

@@ -1,0 +1,40 @@
+// The routes that a kiosk calls with its own key. The key says which kiosk it is, so one kiosk has
+// no way to name another.
+import error
+import json { Json }
+import server/api_keys
+import server/http { Request, Response, SignedIn }
+import server/members { Members }
+import server/rules
+import server/verbs { Verbs }
+import ../report { Parts, Report }
+import ../state { database }
+
+pub fn add_routes(edit router: http.Router<Text>) {
+  router.with(http.Options { caller_kinds: ["team_key"] }, group => {
+    // allow(mass-assignment): the parts are all the kiosk's to report.
+    group.write("PUT /kiosk/report", save_report)
+  })
+}
+
+fn kiosk_of(accounts: Members, caller: SignedIn<Text>) -> Text {
+  api_keys.team_of(accounts, caller) else fail error.new(401, code: "key_revoked")
+}
+
+data NewReport is Json { sequence: Size, parts: Parts }
+
+fn save_report(caller: SignedIn<Text>, request: Request, new: NewReport) -> Response {
+  // The sequence already guards against repeats, and a day of keys for reports would fill memory.
+  database.write(request, rules.caller(caller).ignore_idempotency_key(), (state, tx) => {
+    id = kiosk_of(tx.members, caller)
+    if state.reports.get(id) is some(last) and not last.gives_way_to(new.sequence, tx.now) {
+      fail error.conflict(
+        "A report with this sequence or a later one is saved.",
+        code: "stale_report",
+      )
+    }
+
+    state.reports.put(id, Report { sequence: new.sequence, heard: tx.now, parts: new.parts })
+    http.empty(204)
+  })
+}
