@@ -2,6 +2,8 @@
 import json { Json }
 import ./words { Language, max_languages }
 
+pub type Device = scanner | printer | audio
+
 // An absent part was never fitted, so there's nothing to repair.
 pub type Condition = working | broken | absent
 
@@ -14,6 +16,16 @@ pub data Parts {
   audio: Condition,
   languages: LanguagePacks,
 }
+
+pub fn Parts.condition(self, device: Device) -> Condition {
+  match device {
+    :scanner => @scanner
+    :printer => @printer
+    :audio => @audio
+  }
+}
+
+pub fn Parts.speaks(self, language: Str) -> Bool { @languages.get(language) is some(:working) }
 
 // `heard` is the time at the server, since a kiosk's own clock may be wrong.
 pub data Report { sequence: Size, heard: Moment, parts: Parts }

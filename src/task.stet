@@ -1,8 +1,8 @@
 // What a visitor can do at a kiosk, as a manager describes it.
 import json { Json }
+import ./promises { can_finish, is_best_method, method_works }
+import ./report { Device, Parts }
 import ./words { Language, Phrase, Translations, max_languages }
-
-pub type Device = scanner | printer | audio
 
 pub type Needs = List<Device> where it.size <= 3
 pub type Languages = Set<Language> where 1 <= it.size <= max_languages
@@ -20,3 +20,30 @@ pub type Steps = List<Step> where 1 <= it.size <= 20
 // A task comes in the languages that its title does.
 pub data Task { title: Translations, steps: Steps }
 pub Task is Json
+
+fn Method.works(self, parts: Parts, language: Str) -> Bool {
+  claim result == method_works(self, parts, language)
+
+  @needs.all(device => parts.condition(device) is :working)
+    and (@languages?.has(language) else true)
+}
+
+// For each step, the position of the method to use. Any but 0 is a substitute.
+pub type Plan = List<Size>
+
+// Returns none if a kiosk with these parts couldn't take a visitor all the way through.
+pub fn Task.plan(self, parts: Parts, language: Str) -> Plan? {
+  claim (result is not none) == can_finish(self, parts, language)
+  claim if result is some(plan) {
+    plan.size == @steps.size
+      and every at, step in @steps { is_best_method(step, plan[at], parts, language) }
+  }
+
+  if not @title.has(language) or not parts.speaks(language) { return none }
+  var plan = Plan()
+  for step in @steps {
+    plan.push(try step.methods.find_where(method => method.works(parts, language)))
+  }
+
+  plan
+}

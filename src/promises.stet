@@ -1,0 +1,27 @@
+// The terms that the claims use, written from the spec's words. They call none of the code that
+// they judge, so keep them apart from it however alike they look.
+import ./report { Parts }
+import ./task { Method, Step, Task }
+
+pub spec fn method_works(method: Method, parts: Parts, language: Str) -> Bool {
+  (if method.needs.has(:scanner) { parts.scanner is :working })
+    and (if method.needs.has(:printer) { parts.printer is :working })
+    and (if method.needs.has(:audio) { parts.audio is :working })
+    and (if method.languages is some(languages) { languages.has(language) })
+}
+
+// Every step has a working method in this language.
+pub spec fn can_finish(task: Task, parts: Parts, language: Str) -> Bool {
+  task.title.has(language)
+    and parts.languages.get(language) is some(:working)
+    and every step in task.steps {
+      any method in step.methods { method_works(method, parts, language) }
+    }
+}
+
+// The chosen method works, and none that the manager prefers does.
+pub spec fn is_best_method(step: Step, chosen: Int, parts: Parts, language: Str) -> Bool {
+  0 <= chosen < step.methods.size
+    and method_works(step.methods[chosen], parts, language)
+    and every at in 0..chosen { not method_works(step.methods[at], parts, language) }
+}
