@@ -1,7 +1,20 @@
 // One kiosk.
 import json { Json }
+import ./report { Report }
+import ./task { Plan, Task }
 import ./words { Id, Phrase, Translations }
 
 // What a manager says about a kiosk. `directions` tell a visitor how to find it in its lobby.
 pub data Setup { lobby: Id, name: Phrase, accessible: Bool, directions: Translations }
 pub Setup is Json
+
+// All that's known about a kiosk. It has no report until it has been heard from.
+pub data Kiosk { id: Text, setup: Setup, report: Report? = none }
+
+pub fn Kiosk.is_silent(self, now: Moment) -> Bool { not (@report?.is_fresh(now) else false) }
+
+// How it would do the task, going by its last report.
+pub fn Kiosk.plan(self, task: Task, language: Str) -> Plan? {
+  report = try @report
+  task.plan(report.parts, language)
+}

@@ -13,6 +13,7 @@ import ./routes/catalog
 import ./routes/devices
 import ./routes/kiosks
 import ./routes/lobbies
+import ./routes/menus
 import ./routes/staff
 import ./state { database }
 
@@ -22,6 +23,7 @@ fn add_routes(edit router: http.Router<Text>) {
   lobbies.add_routes(edit router)
   kiosks.add_routes(edit router)
   devices.add_routes(edit router)
+  menus.add_routes(edit router)
   router.health("/healthz", () => true)
 }
 

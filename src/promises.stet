@@ -1,5 +1,7 @@
 // The terms that the claims use, written from the spec's words. They call none of the code that
 // they judge, so keep them apart from it however alike they look.
+import ./floor { Floor }
+import ./kiosk { Kiosk }
 import ./report { Parts }
 import ./task { Method, Step, Task }
 
@@ -24,4 +26,15 @@ pub spec fn is_best_method(step: Step, chosen: Int, parts: Parts, language: Str)
   0 <= chosen < step.methods.size
     and method_works(step.methods[chosen], parts, language)
     and every at in 0..chosen { not method_works(step.methods[at], parts, language) }
+}
+
+pub spec fn is_reporting(kiosk: Kiosk, now: Moment) -> Bool {
+  kiosk.report is some(report) and now - report.heard <= 120s and report.heard - now <= 120s
+}
+
+// A visitor who walked up to this kiosk now could finish the task.
+pub spec fn is_ready_for(floor: Floor, kiosk: Kiosk, task: Task, language: Str) -> Bool {
+  is_reporting(kiosk, floor.now)
+    and kiosk.report is some(report)
+    and can_finish(task, report.parts, language)
 }

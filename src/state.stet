@@ -2,7 +2,8 @@
 import server/api_keys
 import server/saved_state { Tx }
 import server/store
-import ./kiosk { Setup }
+import ./floor { Floor }
+import ./kiosk { Kiosk, Setup }
 import ./lobby { Lobby }
 import ./report { Report }
 import ./roles { Role }
@@ -28,6 +29,28 @@ pub type State {
 pub State is store.Tables
 
 pub fn State.kiosk_count(self, lobby: Str) -> Int { @kiosks.count_by(it => it.lobby, lobby) }
+
+pub fn State.kiosk(self, id: Str) -> Kiosk? {
+  Kiosk { id, setup: try @kiosks.get(id), report: @reports.get(id) }
+}
+
+pub fn State.lobby_of(self, kiosk: Kiosk) -> Lobby {
+  @lobbies.get(kiosk.setup.lobby) else panic("every kiosk has a lobby")
+}
+
+// Its kiosks and tasks are in the order of their ids.
+pub fn State.floor(self, lobby_id: Str, now: Moment) -> Floor? {
+  lobby = try @lobbies.get(lobby_id)
+  kiosks = @kiosks
+    .all_with_key(it => it.lobby, lobby_id)
+    .keys()
+    .map(id => @kiosk(id) else panic("the index lists only kiosks"))
+  Floor(kiosks, @tasks.all().to_map(), now, lobby.opening_hours().is_open(now))
+}
+
+pub fn State.floor_of(self, kiosk: Kiosk, now: Moment) -> Floor {
+  @floor(kiosk.setup.lobby, now) else panic("every kiosk has a lobby")
+}
 
 // To server/api_keys, each kiosk is a team of its own.
 fn is_by_kiosk(tx: Tx, id: Str) -> Bool {

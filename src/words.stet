@@ -18,4 +18,13 @@ pub const max_languages = 30
 pub type Translations = Map<Language, Phrase>
   where 1 <= it.size <= max_languages, "must have 1 to 30 languages"
 
+pub data Translated { language: Text, text: Text }
+
+// Falls back on the first language that was listed, since some directions are better than none.
+pub fn translate(phrase: Translations, language: Str) -> Translated {
+  if phrase.get(language) is some(text) { return Translated { language, text } }
+  for first, text in phrase { return Translated { language: first, text } }
+  panic("a phrase has at least one language")
+}
+
 fn is_slug(text: Str) -> Bool { text.bytes.all(byte => byte is 'a'..='z' | '0'..='9' | '-') }

@@ -10,14 +10,16 @@ import server/verbs { Verbs }
 import ../report { Parts, Report }
 import ../state { database }
 
+pub const kiosks_only = http.Options { caller_kinds: ["team_key"] }
+
 pub fn add_routes(edit router: http.Router<Text>) {
-  router.with(http.Options { caller_kinds: ["team_key"] }, group => {
+  router.with(kiosks_only, group => {
     // allow(mass-assignment): the parts are all the kiosk's to report.
     group.write("PUT /kiosk/report", save_report)
   })
 }
 
-fn kiosk_of(accounts: Members, caller: SignedIn<Text>) -> Text {
+pub fn kiosk_of(accounts: Members, caller: SignedIn<Text>) -> Text {
   api_keys.team_of(accounts, caller) else fail error.new(401, code: "key_revoked")
 }
 
