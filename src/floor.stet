@@ -27,9 +27,37 @@ pub fn Floor.status(self, kiosk: Kiosk) -> Status {
   if kiosk.is_silent(@now) { :silent } else { :in_service }
 }
 
-// Returns how the kiosk does the task, or none if it doesn't offer it now.
-pub fn Floor.offer(self, kiosk: Kiosk, task: Task, language: Str) -> Plan? {
-  claim (result is not none) == is_ready_for(self, kiosk, task, language)
+pub data Visitor { language: Text, needs_accessible: Bool = false }
 
-  if @status(kiosk) is :in_service { kiosk.plan(task, language) } else { none }
+// Returns how the kiosk does the task, or none if it doesn't offer it to this visitor now.
+pub fn Floor.offer(self, kiosk: Kiosk, task: Task, visitor: Visitor) -> Plan? {
+  claim (result is not none) == is_ready_for(self, kiosk, task, visitor)
+
+  if @status(kiosk) is not :in_service { return none }
+  if visitor.needs_accessible and not kiosk.is_accessible() { return none }
+  kiosk.plan(task, visitor.language)
+}
+
+// Returns the position of the kiosk that does the task with the fewest substitutes, or none if the
+// visitor has to go to the desk.
+pub fn Floor.best_kiosk(self, task: Task, visitor: Visitor) -> Size? {
+  claim if result is some(at) {
+    at < @kiosks.size and is_ready_for(self, @kiosks[at], task, visitor)
+  }
+
+  claim if result is none {
+    every kiosk in @kiosks { not is_ready_for(self, kiosk, task, visitor) }
+  }
+
+  var best: Size? = none, fewest = 0
+  for at, kiosk in @kiosks {
+    plan = @offer(kiosk, task, visitor) else continue
+    substitutes = plan.count(chosen => chosen > 0)
+    if best is none or substitutes < fewest {
+      best = at
+      fewest = substitutes
+    }
+  }
+
+  best
 }

@@ -13,6 +13,11 @@ pub data Kiosk { id: Text, setup: Setup, report: Report? = none }
 
 pub fn Kiosk.is_silent(self, now: Moment) -> Bool { not (@report?.is_fresh(now) else false) }
 
+// Without its audio, a kiosk is no use to a visitor who can't see the screen.
+pub fn Kiosk.is_accessible(self) -> Bool {
+  @setup.accessible and @report is some(report) and report.parts.audio is :working
+}
+
 // How it would do the task, going by its last report.
 pub fn Kiosk.plan(self, task: Task, language: Str) -> Plan? {
   report = try @report

@@ -1,8 +1,9 @@
 // What a kiosk shows a visitor: the tasks that it offers, and where to go for each of the others.
 import json { Json }
-import ./floor { Floor, Status }
+import ./floor { Floor, Status, Visitor }
 import ./kiosk { Kiosk }
 import ./lobby { Desk }
+import ./promises { is_ready_for }
 import ./task { Plan, Task }
 import ./words { Translated, translate }
 
@@ -14,25 +15,45 @@ pub data OfferedStep { name: Text, method: Text, substitute: Bool }
 
 pub data Referral { id: Text, title: Translated, go_to: Destination }
 
-pub type Destination = desk(ToDesk)
+pub type Destination = kiosk(ToKiosk) | desk(ToDesk)
 pub Destination is Json { tag = :member("type") }
 
+pub data ToKiosk { id: Text, name: Text, directions: Translated }
 pub data ToDesk { name: Text, directions: Translated, open: Bool }
 
-pub fn Menu.new(floor: Floor, desk: Desk, kiosk: Kiosk, language: Str) -> Menu {
+pub fn Menu.new(floor: Floor, desk: Desk, kiosk: Kiosk, visitor: Visitor) -> Menu {
   var menu = Menu { status: floor.status(kiosk), tasks: [], elsewhere: [] }
   for id, task in floor.tasks {
-    title = translate(task.title, language)
-    if floor.offer(kiosk, task, language) is some(plan) {
+    title = translate(task.title, visitor.language)
+    if floor.offer(kiosk, task, visitor) is some(plan) {
       menu.tasks.push(Offer { id, title, steps: offered_steps(task, plan) })
     } else {
-      directions = translate(desk.directions, language)
-      go_to = Destination.desk(ToDesk { name: desk.name, directions, open: floor.is_open })
-      menu.elsewhere.push(Referral { id, title, go_to })
+      menu.elsewhere.push(Referral { id, title, go_to: destination(floor, desk, task, visitor) })
     }
   }
 
   menu
+}
+
+fn destination(floor: Floor, desk: Desk, task: Task, visitor: Visitor) -> Destination {
+  claim match result {
+    :kiosk(to) => any kiosk in floor.kiosks {
+      kiosk.id == to.id and is_ready_for(floor, kiosk, task, visitor)
+    }
+    :desk(_) => every kiosk in floor.kiosks { not is_ready_for(floor, kiosk, task, visitor) }
+  }
+
+  if floor.best_kiosk(task, visitor) is some(at) {
+    Kiosk { id, setup, .. } = floor.kiosks[at]
+    :kiosk(ToKiosk {
+      id,
+      name: setup.name,
+      directions: translate(setup.directions, visitor.language),
+    })
+  } else {
+    directions = translate(desk.directions, visitor.language)
+    :desk(ToDesk { name: desk.name, directions, open: floor.is_open })
+  }
 }
 
 fn offered_steps(task: Task, plan: Plan) -> List<OfferedStep> {

@@ -1,6 +1,6 @@
 // The terms that the claims use, written from the spec's words. They call none of the code that
 // they judge, so keep them apart from it however alike they look.
-import ./floor { Floor }
+import ./floor { Floor, Visitor }
 import ./kiosk { Kiosk }
 import ./report { Parts }
 import ./task { Method, Step, Task }
@@ -33,8 +33,9 @@ pub spec fn is_reporting(kiosk: Kiosk, now: Moment) -> Bool {
 }
 
 // A visitor who walked up to this kiosk now could finish the task.
-pub spec fn is_ready_for(floor: Floor, kiosk: Kiosk, task: Task, language: Str) -> Bool {
+pub spec fn is_ready_for(floor: Floor, kiosk: Kiosk, task: Task, visitor: Visitor) -> Bool {
   is_reporting(kiosk, floor.now)
     and kiosk.report is some(report)
-    and can_finish(task, report.parts, language)
+    and can_finish(task, report.parts, visitor.language)
+    and (if visitor.needs_accessible { kiosk.setup.accessible and report.parts.audio is :working })
 }

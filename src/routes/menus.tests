@@ -1,6 +1,6 @@
 import server/scenarios { TestClient, wait }
 import ../main { with_server }
-import ../office { install, kiosk_setup, open_office, send_report, with_new_key }
+import ../office { install, kiosk_setup, main_lobby, open_office, send_report, with_new_key }
 
 with scenarios
 
@@ -59,5 +59,50 @@ test "a kiosk offers nothing before its first report, or while it's silent" {
     wait(2s)
     expect offered_count(a, "en") == 0
     expect a.get("/kiosk/menu?language=en").text_at("status") == "silent"
+  })
+}
+
+// Where the kiosk sends a visitor for the upload task: a kiosk's id, or "desk".
+pub fn sent_to(kiosk: TestClient, query: Str = "language=en") -> Text {
+  shown = kiosk.get("/kiosk/menu?{query}")
+  if shown.text_at("elsewhere.0.go_to.type") == "desk" { return "desk" }
+  shown.text_at("elsewhere.0.go_to.id")
+}
+
+test "a visitor is sent to the kiosk with the fewest substitutes that has their language" {
+  with_server(() => {
+    root = open_office()
+    a = install(root, "a", broken: ["scanner"])
+    _ = install(root, "b", broken: ["printer"])
+    _ = install(root, "c", broken: ["es"])
+    expect sent_to(a) == "c"
+    expect a.get("/kiosk/menu?language=es").json_at("elsewhere.0.go_to")
+      == `{"type":"kiosk","id":"b","name":"Kiosk b","directions":{"language":"es","text":"Busque b"}}`
+  })
+}
+
+test "nobody is sent to a kiosk that has gone silent, or has moved to another lobby" {
+  with_server(() => {
+    root = open_office()
+    (a, b) = (install(root, "a", broken: ["scanner"]), install(root, "b"))
+    wait(121s)
+    send_report(a, broken: ["scanner"])
+    expect sent_to(a) == "desk"
+    send_report(b)
+    expect sent_to(a) == "b"
+
+    _ = root.put("/lobbies/annex", main_lobby)
+    _ = root.put("/kiosks/b", kiosk_setup("b", lobby: "annex"))
+    expect sent_to(a) == "desk"
+  })
+}
+
+test "a visitor who needs an accessible kiosk is sent only to one whose audio works" {
+  with_server(() => {
+    root = open_office()
+    (a, b) = (install(root, "a"), install(root, "b", accessible: true))
+    expect sent_to(a, "language=en&accessible=true") == "b"
+    send_report(b, broken: ["audio"])
+    expect sent_to(a, "language=en&accessible=true") == "desk"
   })
 }
