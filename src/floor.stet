@@ -1,6 +1,6 @@
 // One lobby at one moment: which of its kiosks are in service, and where a task can be done.
 import ./kiosk { Kiosk }
-import ./promises { is_ready_for, is_reporting }
+import ./promises { is_in_service, is_ready_for }
 import ./task { Plan, Task }
 
 pub type Floor {
@@ -19,11 +19,12 @@ pub fn Floor.new(
   Floor { kiosks, tasks, now, is_open }
 }
 
-pub type Status = in_service | silent
+pub type Status = in_service | silent | out_of_order
 
 pub fn Floor.status(self, kiosk: Kiosk) -> Status {
-  claim (result is :in_service) == is_reporting(kiosk, @now)
+  claim (result is :in_service) == is_in_service(self, kiosk)
 
+  if kiosk.outage is not none { return :out_of_order }
   if kiosk.is_silent(@now) { :silent } else { :in_service }
 }
 

@@ -8,8 +8,12 @@ import ./words { Id, Phrase, Translations }
 pub data Setup { lobby: Id, name: Phrase, accessible: Bool, directions: Translations }
 pub Setup is Json
 
+// A technician has taken the kiosk out of service until further notice.
+pub data Outage { reason: Phrase, since: Moment }
+pub Outage is Json
+
 // All that's known about a kiosk. It has no report until it has been heard from.
-pub data Kiosk { id: Text, setup: Setup, report: Report? = none }
+pub data Kiosk { id: Text, setup: Setup, report: Report? = none, outage: Outage? = none }
 
 pub fn Kiosk.is_silent(self, now: Moment) -> Bool { not (@report?.is_fresh(now) else false) }
 

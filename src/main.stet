@@ -10,6 +10,7 @@ import server/members
 import server/saved_state
 import ./roles { Role }
 import ./routes/catalog
+import ./routes/closures
 import ./routes/devices
 import ./routes/kiosks
 import ./routes/lobbies
@@ -24,6 +25,7 @@ fn add_routes(edit router: http.Router<Text>) {
   kiosks.add_routes(edit router)
   devices.add_routes(edit router)
   menus.add_routes(edit router)
+  closures.add_routes(edit router)
   router.health("/healthz", () => true)
 }
 

@@ -32,9 +32,13 @@ pub spec fn is_reporting(kiosk: Kiosk, now: Moment) -> Bool {
   kiosk.report is some(report) and now - report.heard <= 120s and report.heard - now <= 120s
 }
 
+pub spec fn is_in_service(floor: Floor, kiosk: Kiosk) -> Bool {
+  is_reporting(kiosk, floor.now) and kiosk.outage is none
+}
+
 // A visitor who walked up to this kiosk now could finish the task.
 pub spec fn is_ready_for(floor: Floor, kiosk: Kiosk, task: Task, visitor: Visitor) -> Bool {
-  is_reporting(kiosk, floor.now)
+  is_in_service(floor, kiosk)
     and kiosk.report is some(report)
     and can_finish(task, report.parts, visitor.language)
     and (if visitor.needs_accessible { kiosk.setup.accessible and report.parts.audio is :working })

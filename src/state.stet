@@ -3,7 +3,7 @@ import server/api_keys
 import server/saved_state { Tx }
 import server/store
 import ./floor { Floor }
-import ./kiosk { Kiosk, Setup }
+import ./kiosk { Kiosk, Outage, Setup }
 import ./lobby { Lobby }
 import ./report { Report }
 import ./roles { Role }
@@ -24,6 +24,7 @@ pub type State {
   pub lobbies: store.Table<Text, Lobby> = store.Table(),
   pub kiosks: store.Table<Text, Setup, store.InMemory, KioskIndexes> = store.Table(),
   pub reports: store.Table<Text, Report> = store.Table(),  // by kiosk
+  pub outages: store.Table<Text, Outage> = store.Table(),  // by kiosk
 }
 
 pub State is store.Tables
@@ -31,7 +32,7 @@ pub State is store.Tables
 pub fn State.kiosk_count(self, lobby: Str) -> Int { @kiosks.count_by(it => it.lobby, lobby) }
 
 pub fn State.kiosk(self, id: Str) -> Kiosk? {
-  Kiosk { id, setup: try @kiosks.get(id), report: @reports.get(id) }
+  Kiosk { id, setup: try @kiosks.get(id), report: @reports.get(id), outage: @outages.get(id) }
 }
 
 pub fn State.lobby_of(self, kiosk: Kiosk) -> Lobby {
@@ -64,7 +65,7 @@ pub State is saved_state.Stored {
 
   fn rules(before: State, after: State, edit tx: Tx) {
     // A new table won't compile until it's listed here.
-    State { tasks, lobbies, kiosks, reports } = after
+    State { tasks, lobbies, kiosks, reports, outages } = after
 
     is_manager = tx.role >= Role.manager.rank
     only_managers = tasks.all_changes(before.tasks, (_, _, _) => is_manager)
@@ -85,9 +86,15 @@ pub State is saved_state.Stored {
 
     tx.guard_rule("only a kiosk reports its own condition", own_report)
 
+    is_staff = tx.role >= Role.technician.rank
+    only_staff = outages.all_changes(before.outages, (_, _, _) => is_staff)
+    tx.guard_rule("only staff close or reopen a kiosk", only_staff)
+
     // Otherwise a new kiosk with the same id would inherit them.
-    no_leftovers =
-      kiosks.all_changes(before.kiosks, (id, _, _) => kiosks.has(id) or not reports.has(id))
+    no_leftovers = kiosks.all_changes(
+      before.kiosks,
+      (id, _, _) => kiosks.has(id) or not (reports.has(id) or outages.has(id)),
+    )
     tx.guard_rule("a removed kiosk leaves no rows behind", no_leftovers)
 
     // These have messages, so a request that breaks one gets 409 and not 500.

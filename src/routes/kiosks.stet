@@ -35,6 +35,7 @@ fn remove(manager: Manager, request: Request, id: Id) -> Response {
     if not state.kiosks.has(id) { fail error.not_found() }
     state.kiosks.remove(id)
     state.reports.remove(id)
+    state.outages.remove(id)
     api_keys.revoke_team_keys(edit tx, id)
     http.empty(204)
   })
