@@ -1,6 +1,6 @@
 // One lobby at one moment: which of its kiosks are in service, and where a task can be done.
 import ./kiosk { Kiosk }
-import ./promises { is_in_service, is_ready_for }
+import ./promises { is_covered, is_in_service, is_ready_for }
 import ./task { Plan, Task }
 
 pub type Floor {
@@ -8,7 +8,9 @@ pub type Floor {
   pub readonly tasks: Map<Text, Task>,
   pub readonly now: Moment,
   pub readonly is_open: Bool,
+  pub readonly has_cover: Bool,  // An accessible kiosk is serving, and isn't booked now.
 }
+  claim @has_cover == is_covered(@kiosks, @tasks, @now)
 
 pub fn Floor.new(
   take kiosks: List<Kiosk>,
@@ -16,16 +18,37 @@ pub fn Floor.new(
   now: Moment,
   is_open: Bool,
 ) -> Floor {
-  Floor { kiosks, tasks, now, is_open }
+  has_cover = kiosks.any(kiosk => not kiosk.is_booked(now) and kiosk.can_cover(tasks, now))
+  Floor { kiosks, tasks, now, is_open, has_cover }
 }
 
-pub type Status = in_service | silent | out_of_order
+// Whether this kiosk has to stay in service now, even if it's booked for maintenance. That's asked
+// afresh at each moment, since after a booking its cover may fail, or the opening hours may change.
+pub fn Floor.needs(self, kiosk: Kiosk) -> Bool {
+  kiosk.setup.accessible and @is_open and not @has_cover
+}
+
+pub type Status = in_service | silent | out_of_order | maintenance
 
 pub fn Floor.status(self, kiosk: Kiosk) -> Status {
   claim (result is :in_service) == is_in_service(self, kiosk)
 
   if kiosk.outage is not none { return :out_of_order }
+  if kiosk.is_booked(@now) and not @needs(kiosk) { return :maintenance }
   if kiosk.is_silent(@now) { :silent } else { :in_service }
+}
+
+// While routine maintenance has an accessible kiosk closed in an open lobby, a visitor who needs
+// one is offered a task at another.
+pub proof fn an_accessible_kiosk_stays_open(floor: Floor, closed: Kiosk) {
+  require floor.is_open and closed.setup.accessible and floor.status(closed) is :maintenance
+  claim any other in floor.kiosks {
+    any _, task in floor.tasks {
+      any language, _ in task.title {
+        is_ready_for(floor, other, task, Visitor { language, needs_accessible: true })
+      }
+    }
+  }
 }
 
 pub data Visitor { language: Text, needs_accessible: Bool = false }

@@ -1,5 +1,6 @@
 // One kiosk.
 import json { Json }
+import ./promises { serves_accessibly }
 import ./report { Report }
 import ./task { Plan, Task }
 import ./words { Id, Phrase, Translations }
@@ -12,10 +13,23 @@ pub Setup is Json
 pub data Outage { reason: Phrase, since: Moment }
 pub Outage is Json
 
+// A time that's booked for routine maintenance. It's over at `ends`.
+pub data Window { starts: Moment, ends: Moment }
+
+pub fn Window.has(self, at: Moment) -> Bool { @starts <= at < @ends }
+
 // All that's known about a kiosk. It has no report until it has been heard from.
-pub data Kiosk { id: Text, setup: Setup, report: Report? = none, outage: Outage? = none }
+pub data Kiosk {
+  id: Text,
+  setup: Setup,
+  report: Report? = none,
+  outage: Outage? = none,
+  windows: List<Window> = [],
+}
 
 pub fn Kiosk.is_silent(self, now: Moment) -> Bool { not (@report?.is_fresh(now) else false) }
+
+pub fn Kiosk.is_booked(self, at: Moment) -> Bool { @windows.any(window => window.has(at)) }
 
 // Without its audio, a kiosk is no use to a visitor who can't see the screen.
 pub fn Kiosk.is_accessible(self) -> Bool {
@@ -26,4 +40,14 @@ pub fn Kiosk.is_accessible(self) -> Bool {
 pub fn Kiosk.plan(self, task: Task, language: Str) -> Plan? {
   report = try @report
   task.plan(report.parts, language)
+}
+
+// Whether it could stand in for another accessible kiosk now, leaving aside its own maintenance.
+pub fn Kiosk.can_cover(self, tasks: Map<Text, Task>, now: Moment) -> Bool {
+  claim result == serves_accessibly(self, tasks, now)
+
+  @is_accessible()
+    and @outage is none
+    and not @is_silent(now)
+    and tasks.any((_, task) => task.title.any((language, _) => @plan(task, language) is not none))
 }

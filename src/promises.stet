@@ -32,8 +32,37 @@ pub spec fn is_reporting(kiosk: Kiosk, now: Moment) -> Bool {
   kiosk.report is some(report) and now - report.heard <= 120s and report.heard - now <= 120s
 }
 
+pub spec fn has_booking(kiosk: Kiosk, at: Moment) -> Bool {
+  any window in kiosk.windows { window.starts <= at and at < window.ends }
+}
+
+// Maintenance aside, a visitor who needs an accessible kiosk could finish some task at this one.
+pub spec fn serves_accessibly(kiosk: Kiosk, tasks: Map<Text, Task>, now: Moment) -> Bool {
+  kiosk.setup.accessible
+    and kiosk.outage is none
+    and is_reporting(kiosk, now)
+    and kiosk.report is some(report)
+    and report.parts.audio is :working
+    and any _, task in tasks {
+      any language, _ in task.title { can_finish(task, report.parts, language) }
+    }
+}
+
+pub spec fn is_covered(kiosks: [Kiosk], tasks: Map<Text, Task>, now: Moment) -> Bool {
+  any kiosk in kiosks {
+    serves_accessibly(kiosk, tasks, now) and not has_booking(kiosk, now)
+  }
+}
+
+pub spec fn is_in_maintenance(floor: Floor, kiosk: Kiosk) -> Bool {
+  has_booking(kiosk, floor.now)
+    and (if kiosk.setup.accessible and floor.is_open {
+      is_covered(floor.kiosks, floor.tasks, floor.now)
+    })
+}
+
 pub spec fn is_in_service(floor: Floor, kiosk: Kiosk) -> Bool {
-  is_reporting(kiosk, floor.now) and kiosk.outage is none
+  is_reporting(kiosk, floor.now) and kiosk.outage is none and not is_in_maintenance(floor, kiosk)
 }
 
 // A visitor who walked up to this kiosk now could finish the task.

@@ -1,0 +1,62 @@
+import ./hours { moment }
+import ./kiosk { Outage, Setup, Window }
+import ./report { Report }
+import ./task { parts_with, upload }
+import ./words { Translations }
+
+// A Monday.
+pub fn noon() -> Moment { moment("2027-03-01T12:00:00Z") }
+
+// It reported at noon.
+pub fn sample(
+  id: Str,
+  accessible: Bool = true,
+  broken: [Str] = [],
+  windows: [Window] = [],
+) -> Kiosk {
+  directions: Translations = Map.of_pairs([("en", "By the door")])
+  Kiosk {
+    id,
+    setup: Setup { lobby: "main", name: "A kiosk", accessible, directions },
+    report: Report { sequence: 1, heard: noon(), parts: parts_with(broken) },
+    windows,
+  }
+}
+
+pub fn floor_at_noon(kiosks: [Kiosk], is_open: Bool = true) -> Floor {
+  Floor(kiosks, Map.of_pairs([("upload", upload())]), noon(), is_open)
+}
+
+fn booked(id: Str, accessible: Bool = true) -> Kiosk {
+  sample(id, accessible, windows: [Window { starts: noon(), ends: noon() + 1h }])
+}
+
+fn statuses(kiosks: [Kiosk], is_open: Bool = true) -> List<Status> {
+  floor = floor_at_noon(kiosks, is_open)
+  kiosks.map(kiosk => floor.status(kiosk))
+}
+
+test "maintenance closes a kiosk that is covered, isn't accessible, or is in a closed lobby" {
+  expect statuses([booked("a"), sample("b")]) == [:maintenance, :in_service]
+  expect statuses([booked("a", accessible: false)]) == [:maintenance]
+  expect statuses([booked("a")], is_open: false) == [:maintenance]
+}
+
+test "the last accessible kiosk stays in service beside one that can't stand in for it" {
+  for other in [
+    sample("b", accessible: false),
+    sample("b", broken: ["audio"]),
+    sample("b", broken: ["scanner"]),
+    sample("b", broken: ["en", "es"]),
+    Kiosk { ..sample("b"), report: none },
+    Kiosk { ..sample("b"), outage: Outage { reason: "Flooded", since: noon() } },
+    booked("b"),
+  ] {
+    expect statuses([booked("a"), other])[0] is :in_service
+  }
+}
+
+test "a window is over at its end" {
+  ended = sample("a", accessible: false, windows: [Window { starts: noon() - 1h, ends: noon() }])
+  expect statuses([ended]) == [:in_service]
+}
