@@ -1,6 +1,6 @@
 // The people and things that scenes share.
 import json
-import server/scenarios { TestClient, anonymous, as_user, wait }
+import server/scenarios { Reply, TestClient, anonymous, as_user, wait }
 
 pub fn signed_in(name: Str) -> TestClient {
   as_user(name)
@@ -78,4 +78,9 @@ pub fn install(
   kiosk = with_new_key(manager, id)
   send_report(kiosk, broken)
   kiosk
+}
+
+// Asks for maintenance that starts now.
+pub fn book_for(staff: TestClient, id: Str, length: Duration) -> Reply {
+  staff.post("/kiosks/{id}/maintenance", json.object().put("ends", Clock.now() + length).finish())
 }

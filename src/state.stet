@@ -3,7 +3,7 @@ import server/api_keys
 import server/saved_state { Tx }
 import server/store
 import ./floor { Floor }
-import ./kiosk { Kiosk, Outage, Setup }
+import ./kiosk { Kiosk, Outage, Setup, Window }
 import ./lobby { Lobby }
 import ./report { Report }
 import ./roles { Role }
@@ -12,6 +12,7 @@ import ./task { Task }
 const max_tasks = 200
 const max_lobbies = 500
 const max_kiosks_per_lobby = 50
+const max_windows_per_kiosk = 20
 
 pub data KioskIndexes { lobby: store.Index<Text> }
 
@@ -23,8 +24,9 @@ pub type State {
   pub tasks: store.Table<Text, Task> = store.Table(),
   pub lobbies: store.Table<Text, Lobby> = store.Table(),
   pub kiosks: store.Table<Text, Setup, store.InMemory, KioskIndexes> = store.Table(),
-  pub reports: store.Table<Text, Report> = store.Table(),  // by kiosk
-  pub outages: store.Table<Text, Outage> = store.Table(),  // by kiosk
+  pub reports: store.Table<Text, Report> = store.Table(),          // by kiosk
+  pub outages: store.Table<Text, Outage> = store.Table(),          // by kiosk
+  pub windows: store.Table<(Text, Text), Window> = store.Table(),  // by kiosk and id
 }
 
 pub State is store.Tables
@@ -32,7 +34,13 @@ pub State is store.Tables
 pub fn State.kiosk_count(self, lobby: Str) -> Int { @kiosks.count_by(it => it.lobby, lobby) }
 
 pub fn State.kiosk(self, id: Str) -> Kiosk? {
-  Kiosk { id, setup: try @kiosks.get(id), report: @reports.get(id), outage: @outages.get(id) }
+  Kiosk {
+    id,
+    setup: try @kiosks.get(id),
+    report: @reports.get(id),
+    outage: @outages.get(id),
+    windows: @windows.all().under(id).values(),
+  }
 }
 
 pub fn State.lobby_of(self, kiosk: Kiosk) -> Lobby {
@@ -65,7 +73,7 @@ pub State is saved_state.Stored {
 
   fn rules(before: State, after: State, edit tx: Tx) {
     // A new table won't compile until it's listed here.
-    State { tasks, lobbies, kiosks, reports, outages } = after
+    State { tasks, lobbies, kiosks, reports, outages, windows } = after
 
     is_manager = tx.role >= Role.manager.rank
     only_managers = tasks.all_changes(before.tasks, (_, _, _) => is_manager)
@@ -88,12 +96,14 @@ pub State is saved_state.Stored {
 
     is_staff = tx.role >= Role.technician.rank
     only_staff = outages.all_changes(before.outages, (_, _, _) => is_staff)
+      and windows.all_changes(before.windows, (_, _, _) => is_staff)
     tx.guard_rule("only staff close or reopen a kiosk", only_staff)
 
     // Otherwise a new kiosk with the same id would inherit them.
     no_leftovers = kiosks.all_changes(
       before.kiosks,
-      (id, _, _) => kiosks.has(id) or not (reports.has(id) or outages.has(id)),
+      (id, _, _) => kiosks.has(id)
+        or not (reports.has(id) or outages.has(id) or windows.count_under(id) > 0),
     )
     tx.guard_rule("a removed kiosk leaves no rows behind", no_leftovers)
 
@@ -111,5 +121,11 @@ pub State is saved_state.Stored {
       id => after.kiosk_count(id) <= max_kiosks_per_lobby,
     )
     tx.guard_rule("kiosks fit", kiosks_fit, message: "That lobby has too many kiosks.")
+
+    windows_fit = windows.all_changes(
+      before.windows,
+      ((id, _), _, _) => windows.count_under(id) <= max_windows_per_kiosk,
+    )
+    tx.guard_rule("windows fit", windows_fit, message: "That kiosk has too many bookings.")
   }
 }

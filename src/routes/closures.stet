@@ -3,18 +3,24 @@ import error
 import json { Json }
 import server/http { Request, Response }
 import server/verbs { Verbs }
-import ../floor { Status }
-import ../kiosk { Outage }
+import ../booking
+import ../floor { Floor, Status }
+import ../kiosk { Kiosk, Outage, Window }
 import ../report { Report }
 import ../roles { Technician }
-import ../state { database }
+import ../state { State, database }
 import ../words { Id, Phrase }
 
 pub fn add_routes(edit router: http.Router<Text>) {
   router.read("GET /lobbies/:id/kiosks", list_kiosks)
   router.write("PUT /kiosks/:id/out-of-order", mark_out_of_order)
   router.write("DELETE /kiosks/:id/out-of-order", reopen)
+  router.write("POST /kiosks/:id/maintenance", book)
+  router.write("DELETE /kiosks/:id/maintenance/:window", cancel)
 }
+
+// It's suspended while its time has come but the lobby can't spare the kiosk.
+data Booked is Json { id: Text, starts: Moment, ends: Moment, suspended: Bool }
 
 data Listed {
   id: Text,
@@ -23,6 +29,7 @@ data Listed {
   status: Status,
   report: Report?,
   out_of_order: Outage?,
+  maintenance: List<Booked>,
 }
 
 data Listing is Json { open: Bool, kiosks: List<Listed> }
@@ -38,10 +45,22 @@ fn list_kiosks(_: Technician, request: Request, id: Id) -> Listing {
       status: floor.status(kiosk),
       report: kiosk.report,
       out_of_order: kiosk.outage,
+      maintenance: bookings(state, floor, kiosk),
     })
 
     Listing { open: floor.is_open, kiosks }
   })
+}
+
+fn bookings(state: State, floor: Floor, kiosk: Kiosk) -> List<Booked> {
+  var found = List<Booked>()
+  for ((_, id), window) in state.windows.all().under(kiosk.id).to_list() {
+    if window.ends <= floor.now { continue }
+    suspended = window.has(floor.now) and floor.needs(kiosk)
+    found.push(Booked { id, starts: window.starts, ends: window.ends, suspended })
+  }
+
+  found.sorted_by(booked => booked.starts)
 }
 
 data NewOutage is Json { reason: Phrase }
@@ -61,6 +80,60 @@ fn reopen(technician: Technician, request: Request, id: Id) -> Response {
   database.write(request, technician.caller, (state, _) => {
     if not state.outages.has(id) { fail error.not_found() }
     state.outages.remove(id)
+    http.empty(204)
+  })
+}
+
+data NewWindow is Json { starts: Moment? = none, ends: Moment }
+
+// The part of it that's still to come.
+fn NewWindow.from(self, now: Moment) -> Window {
+  window = Window { starts: max(@starts else now, now), ends: @ends }
+  error.check(
+    window.starts < window.ends,
+    "It must end after it starts, and in the future.",
+    code: "bad_window",
+  )
+  error.check(
+    window.ends - window.starts <= booking.longest_window,
+    "It can last at most 7 days.",
+    code: "bad_window",
+  )
+  window
+}
+
+data Uncovered is Json { error: Text, message: Text, at: Moment }
+
+fn book(technician: Technician, request: Request, id: Id, new: NewWindow) -> Response {
+  database.write(request, technician.caller, (state, tx) => {
+    kiosk = error.found(state.kiosk(id))
+    window = new.from(tx.now)
+    hours = state.lobby_of(kiosk).opening_hours()
+    if booking.first_uncovered(state.floor_of(kiosk, tx.now), hours, kiosk, window) is some(at) {
+      message = "The lobby would be open without an accessible kiosk."
+      return http.json(409, json.encode(Uncovered { error: "last_accessible_kiosk", message, at }))
+    }
+
+    for (key, earlier) in state.windows.all().under(id).to_list() {
+      if earlier.ends <= tx.now { state.windows.remove(key) }
+    }
+
+    window_id = tx.new_id()
+    state.windows.insert((id, window_id), window)
+    http.json_of(201, Booked {
+      id: window_id,
+      starts: window.starts,
+      ends: window.ends,
+      suspended: false,
+    })
+  })
+}
+
+// This also ends maintenance that's finished early.
+fn cancel(technician: Technician, request: Request, id: Id, window: Str) -> Response {
+  database.write(request, technician.caller, (state, _) => {
+    if not state.windows.has((id, window)) { fail error.not_found() }
+    state.windows.remove((id, window))
     http.empty(204)
   })
 }

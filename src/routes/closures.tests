@@ -1,6 +1,7 @@
-import server/scenarios { TestClient }
+import tasks
+import server/scenarios { TestClient, wait }
 import ../main { with_server }
-import ../office { hire, install, kiosk_setup, open_office, send_report }
+import ../office { book_for, hire, install, kiosk_setup, main_lobby, open_office, send_report }
 import ./menus { sent_to }
 
 with scenarios
@@ -30,8 +31,107 @@ test "a new kiosk doesn't inherit the closure of one that had its id" {
     expect root.put("/kiosks/a/out-of-order", `{"reason":"Flooded"}`).status() == 404
     _ = install(root, "a")
     _ = root.put("/kiosks/a/out-of-order", `{"reason":"Flooded"}`)
+    expect book_for(root, "a", 1h).status() == 201
     expect root.delete("/kiosks/a").status() == 204
     _ = root.put("/kiosks/a", kiosk_setup("a"))
     expect statuses(root) == ["silent"]
+  })
+}
+
+// From when the lobby closes on Monday until it opens on Tuesday.
+const overnight = `{"starts":"2027-03-01T17:00:00Z","ends":"2027-03-02T08:00:00Z"}`
+
+test "nobody is sent to a kiosk until its maintenance is over or canceled" {
+  with_server(() => {
+    (root, tom) = (open_office(), hire("tom", "technician"))
+    (a, b) = (install(root, "a", broken: ["scanner"]), install(root, "b"))
+    expect book_for(tom, "b", 30s).status() == 201
+    expect statuses(tom) == ["in_service", "maintenance"]
+    expect sent_to(a) == "desk" and sent_to(b) == "desk"
+    wait(30s)
+    expect sent_to(a) == "b"
+
+    window = book_for(tom, "b", 1h).text_at("id")
+    expect tom.delete("/kiosks/a/maintenance/{window}").status() == 404
+    expect tom.delete("/kiosks/b/maintenance/{window}").status() == 204
+    expect sent_to(a) == "b"
+  })
+}
+
+test "the last accessible kiosk can be booked only outside opening hours" {
+  with_server(() => {
+    root = open_office()
+    _ = install(root, "a", accessible: true)
+    expect book_for(root, "a", 1h).text_at("error") == "last_accessible_kiosk"
+    overrun = root.post("/kiosks/a/maintenance", overnight.replace("T08:00", "T08:01"))
+    expect overrun.status() == 409 and overrun.text_at("at") == "2027-03-02T08:00:00.000Z"
+    expect root.post("/kiosks/a/maintenance", overnight).status() == 201
+  })
+}
+
+test "when two technicians race to close the two accessible kiosks, one is refused" {
+  with_server(() => {
+    (root, ids) = (open_office(), ["a", "b"])
+    for id in ids { _ = install(root, id, accessible: true) }
+    replies =
+      simulate(only: [], () => tasks.map_index(2, at => book_for(root, ids[at], 1h).status()))
+    expect replies.sorted() == [201, 409]
+  })
+}
+
+test "maintenance is suspended while its cover is silent, and resumes afterward" {
+  with_server(() => {
+    root = open_office()
+    (a, b) = (install(root, "a", accessible: true), install(root, "b", accessible: true))
+    expect book_for(root, "a", 1h).status() == 201
+    wait(121s)
+    send_report(a)
+    expect statuses(root) == ["in_service", "silent"]
+    expect root.get("/lobbies/main/kiosks").json_at("kiosks.0.maintenance.0.suspended") == "true"
+    expect sent_to(b, "language=en&accessible=true") == "a"
+
+    send_report(b)
+    expect statuses(root) == ["maintenance", "in_service"]
+  })
+}
+
+test "overnight maintenance gives way when a manager extends the opening hours" {
+  with_server(() => {
+    root = open_office()
+    a = install(root, "a", accessible: true)
+    expect root.post("/kiosks/a/maintenance", overnight).status() == 201
+    wait(9h)
+    send_report(a)
+    expect statuses(root) == ["maintenance"]
+    _ = root.put("/lobbies/main", main_lobby.replace("17:00", "20:00"))
+    expect statuses(root) == ["in_service"]
+  })
+}
+
+test "a window can't be over, backward or longer than a week, but may be far away" {
+  with_server(() => {
+    root = open_office()
+    _ = install(root, "a", accessible: true)
+    for body in [
+      `{"ends":"2027-03-01T08:00:00Z"}`,
+      `{"starts":"2027-03-03T00:00:00Z","ends":"2027-03-02T00:00:00Z"}`,
+      `{"starts":"2027-03-03T00:00:00Z","ends":"2027-03-10T00:00:01Z"}`,
+    ] {
+      expect root.post("/kiosks/a/maintenance", body).text_at("error") == "bad_window"
+    }
+
+    last_hour = `{"starts":"9999-12-31T23:00:00Z","ends":"9999-12-31T23:59:59.999Z"}`
+    expect root.post("/kiosks/a/maintenance", last_hour).status() == 201
+  })
+}
+
+test "only windows that aren't over count toward a kiosk's limit" {
+  with_server(() => {
+    root = open_office()
+    _ = install(root, "a")
+    for _ in 0..20 { expect book_for(root, "a", 1m).status() == 201 }
+    expect book_for(root, "a", 1m).status() == 409
+    wait(1m)
+    expect book_for(root, "a", 1m).status() == 201
   })
 }

@@ -36,6 +36,7 @@ fn remove(manager: Manager, request: Request, id: Id) -> Response {
     state.kiosks.remove(id)
     state.reports.remove(id)
     state.outages.remove(id)
+    _ = state.windows.remove_range(:under(id))
     api_keys.revoke_team_keys(edit tx, id)
     http.empty(204)
   })
