@@ -4,6 +4,7 @@ import json { Json }
 import server/http { Request, Response }
 import server/verbs { Verbs }
 import ../lobby { Lobby }
+import ../repairs { Ranking }
 import ../roles { Manager, Technician }
 import ../state { database }
 import ../words { Id }
@@ -14,6 +15,7 @@ pub fn add_routes(edit router: http.Router<Text>) {
   router.read("GET /lobbies", list)
   router.read("GET /lobbies/:id", show)
   router.write("DELETE /lobbies/:id", remove)
+  router.read("GET /lobbies/:id/repairs", rank_repairs)
 }
 
 fn save(manager: Manager, request: Request, id: Id, lobby: Lobby) -> Response {
@@ -48,4 +50,12 @@ fn remove(manager: Manager, request: Request, id: Id) -> Response {
     state.lobbies.remove(id)
     http.empty(204)
   })
+}
+
+type RepairCount = Int where 1 <= it <= 200
+data Wanted is http.Query { limit: RepairCount = 50 }
+
+fn rank_repairs(_: Technician, request: Request, id: Id, wanted: Wanted) -> Ranking {
+  now = Clock.now()
+  database.read(request, state => repairs.rank(error.found(state.floor(id, now)), wanted.limit))
 }

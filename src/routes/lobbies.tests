@@ -1,6 +1,6 @@
 import server/scenarios { wait }
 import ../main { with_server }
-import ../office { main_lobby, signed_in }
+import ../office { hire, install, main_lobby, open_office, send_report, signed_in }
 
 with scenarios
 
@@ -24,5 +24,22 @@ test "a lobby with an unknown zone or impossible hours is refused" {
     for (from, to) in [("UTC", "Mars/Olympus"), ("17:00", "08:00"), ("17:00", "25:00")] {
       expect root.put("/lobbies/main", main_lobby.replace(from, to)).status() == 400
     }
+  })
+}
+
+test "a technician sees the best repair first, until the kiosk reports that it's done" {
+  with_server(() => {
+    (root, tom) = (open_office(), hire("tom", "technician"))
+    _ = install(root, "a", broken: ["printer", "es"])
+    b = install(root, "b", broken: ["scanner", "es"])
+    expect tom.get("/lobbies/main/repairs?limit=1").body
+      == `{"total":5,"repairs":[`
+        + `{"kiosk":"a","fix":["language:es"],`
+        + `"score":{"tasks":1,"services":1,"accessible_services":0,"kiosk_services":1},`
+        + `"restores":{"upload":["es"]}}]}`
+
+    send_report(b)
+    expect tom.get("/lobbies/main/repairs").int_at("repairs.0.score.tasks") == 0
+    expect tom.get("/lobbies/annex/repairs").status() == 404
   })
 }
