@@ -1,0 +1,213 @@
+// Compares menus and repairs with a slow, plain model, in thousands of small lobbies. The model
+// shares the program's data types, and none of its functions.
+import random { Rng }
+import ./floor { Floor, Visitor, noon, sample }
+import ./kiosk { Kiosk, Outage, Window }
+import ./lobby { Desk }
+import ./menu { Menu }
+import ./repairs { Score }
+import ./report { Condition, Device, Parts, Report }
+import ./task { Method, Step, Task }
+
+const languages: List<Text> = ["en", "es"]
+
+data World { kiosks: List<Kiosk>, tasks: Map<Text, Task>, is_open: Bool }
+
+fn World.new(seed: Int) -> World {
+  var rng = random.new(seed), world = World { kiosks: [], tasks: Map(), is_open: seed % 4 != 0 }
+  for at in 0..=rng.below(3) { world.kiosks.push(some_kiosk(edit rng, "k{at}")) }
+  for at in 0..rng.below(5) { world.tasks["t{at}"] = some_task(edit rng) }
+  world
+}
+
+fn some_kiosk(edit rng: Rng, id: Str) -> Kiosk {
+  var kiosk = sample(id, accessible: rng.below(2) == 0)
+  conditions = List.filled_by(
+    5,
+    _ => [Condition.working, :working, :working, :broken, :broken, :absent][rng.below(6)],
+  )
+  parts = Parts {
+    scanner: conditions[0],
+    printer: conditions[1],
+    audio: conditions[2],
+    languages: Map.of_pairs([("en", conditions[3]), ("es", conditions[4])]),
+  }
+
+  heard = if rng.below(6) == 0 { noon() - 1h } else { noon() }
+  kiosk.report = if rng.below(12) == 0 { none } else { Report { sequence: 1, heard, parts } }
+  if rng.below(8) == 0 { kiosk.outage = Outage { reason: "Wet", since: noon() } }
+  if rng.below(4) == 0 {
+    kiosk.windows = [Window { starts: noon(), ends: noon() + 1h }]
+  }
+
+  kiosk
+}
+
+fn some_task(edit rng: Rng) -> Task {
+  var task = Task {
+    title: Map.of_pairs([("en", "A task")]),
+    steps: List.filled_by(1 + rng.below(2), _ => Step {
+      name: "step",
+      methods: List.filled_by(1 + rng.below(2), _ => some_method(edit rng)),
+    }),
+  }
+
+  if rng.below(4) > 0 { task.title["es"] = "Una tarea" }
+  task
+}
+
+fn some_method(edit rng: Rng) -> Method {
+  var needs = List<Device>()
+  for device in Device.all {
+    if rng.below(3) == 0 { needs.push(device) }
+  }
+
+  var method = Method { name: "method", needs }
+  if rng.below(5) == 0 { method.languages = Set.of([languages[rng.below(2)]]) }
+  method
+}
+
+fn World.floor(self) -> Floor { Floor(@kiosks, @tasks, noon(), @is_open) }
+
+// The names of the kiosk's parts that are in this condition.
+fn named(kiosk: Kiosk, condition: Condition) -> List<Text> {
+  parts = kiosk.report?.parts else return []
+  var all: List<(Text, Condition)> = [
+    ("scanner", parts.scanner),
+    ("printer", parts.printer),
+    ("audio", parts.audio),
+  ]
+  for language, pack in parts.languages { all.push(("language:{language}", pack)) }
+  all.filter(part => part.1 == condition).map(part => part.0)
+}
+
+fn downtime(kiosk: Kiosk) -> List<Text> {
+  var causes = List<Text>()
+  if kiosk.outage is not none { causes.push("out_of_order") }
+  if kiosk.report?.heard != noon() { causes.push("connection") }
+  causes
+}
+
+// The tasks and languages that the kiosk could offer after these fixes, maintenance aside.
+fn abilities(world: World, kiosk: Kiosk, accessibly: Bool, fix: [Text] = []) -> Set<(Text, Text)> {
+  var found = Set<(Text, Text)>()
+  working = named(kiosk, :working) + fix
+  if not downtime(kiosk).all(cause => fix.has(cause)) { return found }
+  if accessibly and not (kiosk.setup.accessible and working.has("audio")) { return found }
+  for id, task in world.tasks {
+    for language in languages {
+      is_doable = task.steps.all(step => step.methods.any(method => {
+        method.needs.all(need => working.has(need.name))
+          and (method.languages is none or method.languages?.has(language) == true)
+      }))
+
+      if is_doable and task.title.has(language) and working.has("language:{language}") {
+        found.add((id, language))
+      }
+    }
+  }
+
+  found
+}
+
+fn offers(world: World, kiosk: Kiosk, accessibly: Bool) -> Set<(Text, Text)> {
+  can_be_spared = not world.is_open
+    or not kiosk.setup.accessible
+    or world.kiosks.any(
+      other => other.windows.is_empty() and abilities(world, other, true).size > 0
+    )
+  if kiosk.windows.size > 0 and can_be_spared { Set() } else { abilities(world, kiosk, accessibly) }
+}
+
+fn lobby_offers(world: World, accessibly: Bool) -> Set<(Text, Text)> {
+  Set.of(world.kiosks.flat_map(kiosk => offers(world, kiosk, accessibly).keys()))
+}
+
+test "each task is offered here, or else at a kiosk that offers it, or else at the desk" {
+  desk = Desk { name: "Desk", directions: Map.of_pairs([("en", "Window 1")]) }
+  visitor = Visitor { language: each("en", "es"), needs_accessible: each(false, true) }
+  for seed in 0..1_500 {
+    world = World(seed)
+    for kiosk in world.kiosks {
+      shown = Menu(world.floor(), desk, kiosk, visitor)
+      here = offers(world, kiosk, visitor.needs_accessible)
+      ids = world.tasks.keys()
+      expect shown.tasks.map(offer => offer.id)
+        == ids.filter(id => here.has((id, visitor.language)))
+      expect shown.elsewhere.map(referral => referral.id)
+        == ids.filter(id => not here.has((id, visitor.language)))
+
+      for referral in shown.elsewhere {
+        able = world.kiosks.filter(other => {
+          offers(world, other, visitor.needs_accessible).has((referral.id, visitor.language))
+        })
+
+        match referral.go_to {
+          :kiosk(to) => expect able.any(other => other.id == to.id)
+          :desk(_) => expect able.is_empty()
+        }
+      }
+    }
+  }
+}
+
+test "maintenance never takes away all that an open lobby offers accessibly" {
+  for seed in 0..3_000 {
+    world = World { ..World(seed), is_open: true }
+    floor = world.floor()
+    is_served = world.tasks.any((_, task) => languages.any(language => {
+      floor.best_kiosk(task, Visitor { language, needs_accessible: true }) is not none
+    }))
+
+    expect is_served == world.kiosks.any(kiosk => abilities(world, kiosk, true).size > 0)
+  }
+}
+
+// Every set of broken parts that's one part, or that some service needs all of.
+fn worthwhile_fixes(world: World, kiosk: Kiosk) -> List<List<Text>> {
+  var groups: List<List<Text>> = [[]]
+  for part in named(kiosk, :broken) { groups = groups + groups.map(group => group + [part]) }
+  groups
+    .filter(
+      group => group.size <= 1
+        or abilities(world, kiosk, false, downtime(kiosk) + group).any(service => {
+          group.all(spare => {
+            rest = downtime(kiosk) + group.filter(part => part != spare)
+            not abilities(world, kiosk, false, rest).has(service)
+          })
+        })
+    )
+    .map(group => downtime(kiosk) + group)
+    .filter(fix => fix.size > 0)
+}
+
+fn gained(world: World, kiosk: Kiosk, accessibly: Bool, fix: [Text]) -> Set<(Text, Text)> {
+  abilities(world, kiosk, accessibly, fix).difference(abilities(world, kiosk, accessibly))
+}
+
+test "repairs are listed, scored and ordered as trying each one would have it" {
+  for seed in 0..3_000 {
+    world = World(seed)
+    ranked = repairs.rank(world.floor(), 1_000).repairs
+    expect ranked.map(repair => (-repair.score.tasks, -repair.score.services)).is_sorted()
+
+    for kiosk in world.kiosks {
+      own = ranked.filter(repair => repair.kiosk == kiosk.id)
+      expect own.map(repair => repair.fix).sorted() == worthwhile_fixes(world, kiosk).sorted()
+      for repair in own {
+        at_kiosk = gained(world, kiosk, false, repair.fix)
+        restored = at_kiosk.difference(lobby_offers(world, false))
+        expect repair.score == Score {
+          tasks: Set.of(restored.map(service => service.0)).size,
+          services: restored.size,
+          accessible_services: gained(world, kiosk, true, repair.fix)
+            .difference(lobby_offers(world, true)).size,
+          kiosk_services: at_kiosk.size,
+        }
+
+        expect repair.restores.values().sum(listed => listed.size) == restored.size
+        expect restored.all(((id, language)) => repair.restores.get(id)?.has(language) == true)
+      }
+    }
+  }
+}
