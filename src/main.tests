@@ -1,8 +1,83 @@
 // Tests of the whole server. Each file in routes/ has the scenes for its own routes.
-import server/scenarios
+import server/access_test { Customer }
+import server/request_search
+import server/scenarios { Reply, TestClient, kill, start }
+import ./office {
+  book_for, hire, install, kiosk_setup, main_lobby, open_office, report_body, signed_in,
+  upload_task,
+}
 
 // Runs the real server on a simulated network, disk and clock, which starts just after 09:00 UTC on
 // Monday 2027-03-01.
 pub fn with_server(scene: fn()) {
   scenarios.run(main, settings: ["ADMIN_NAME=root", "ADMIN_PASSWORD=root password"], scene)
+}
+
+test "keys, reports and closures outlast a crash" with scenarios {
+  with_server(() => {
+    root = open_office()
+    a = install(root, "a", broken: ["scanner"])
+    for id in ["b", "c", "d"] { _ = install(root, id) }
+    _ = root.put("/kiosks/b/out-of-order", `{"reason":"Flooded"}`)
+    _ = book_for(root, "c", 1h)
+    kill()
+    start([])
+    expect a.get("/kiosk/menu?language=en").text_at("elsewhere.0.go_to.id") == "d"
+  })
+}
+
+fn book_once(staff: TestClient, id: Str) -> Reply {
+  staff.with_header("idempotency-key", id)
+    .post("/kiosks/{id}/maintenance", `{"ends":"2027-03-01T16:00:00Z"}`)
+}
+
+// This runs many times, each with a different crash, power loss or disk fault inside `simulate`.
+test "whatever fails, an acknowledged booking is kept and a retry doesn't double it"
+    with scenarios {
+  with_server(() => {
+    root = open_office()
+    _ = install(root, "a")
+    first = simulate(() => book_once(root, "a"))
+    if first.end is :status(201) {
+      expect root.get("/lobbies/main/kiosks").contains(first.text_at("id"))
+    }
+
+    expect book_once(root, "a").status() == 201
+    expect root.get("/lobbies/main/kiosks").int_at("kiosks.0.maintenance.size") == 1
+  })
+}
+
+// All staff serve the whole county, so a "customer" here is just a lobby and its people. This sends
+// each write that the tests below couldn't make up.
+fn set_up_lobby(name: Str) -> Customer {
+  root = signed_in("root")
+  (manager, technician) = (hire("{name}-manager", "manager"), hire("{name}-tech", "technician"))
+  _ = manager.put("/lobbies/main", main_lobby)
+  _ = manager.put("/tasks/{name}", upload_task)
+  kiosk = install(manager, "{name}-a", accessible: true, broken: ["printer"])
+  _ = install(manager, "{name}-b", accessible: true)
+  _ = book_for(technician, "{name}-b", 1h)
+  _ = technician.put("/kiosks/{name}-b/out-of-order", `{"reason":"Flooded"}`)
+  _ = kiosk.get("/kiosk/menu?language=en")
+  _ = technician.get("/kiosks/{name}-a/menu?language=en")
+
+  Customer {
+    people: [root, manager, technician, kiosk],
+    refused: [
+      (manager, "/staff/*"),
+      (technician, "/staff/*"),
+      (technician, "POST PUT DELETE /tasks/* /lobbies/* /kiosks/:id /kiosks/:id/key"),
+      (kiosk, "/* except /kiosk/* /login /healthz"),
+    ],
+  }
+}
+
+test "each route refuses guests, and roles that may not use it" with scenarios {
+  set_time_limit(5m)
+  access_test.run(with_server, set_up_lobby, [:shared("/*")])
+}
+
+test "no sequence of requests breaks a rule or gets a 500" (seed: request_search.Seed)
+    with scenarios {
+  request_search.run(with_server, seed, set_up_lobby)
 }

@@ -1,0 +1,75 @@
+// These tests break each rule in `State.rules` on purpose. The routes never do, so nothing else
+// would notice if a rule were weakened or removed.
+import json
+import ./floor { noon, sample }
+import ./office { main_lobby }
+import ./task { upload }
+
+// One lobby and one task, and kiosk "a" with a row in every table.
+fn furnished() -> State {
+  var state = State {}
+  kiosk = sample("a")
+  state.tasks.put("upload", upload())
+  state.lobbies.put("main", json.try_decode<Lobby>(main_lobby) else panic("that's a lobby"))
+  state.kiosks.put("a", kiosk.setup)
+  state.reports.put("a", kiosk.report else panic("it has reported"))
+  state.outages.put("a", Outage { reason: "Wet", since: noon() })
+  state.windows.put(("a", "w"), Window { starts: noon(), ends: noon() + 1h })
+  state
+}
+
+// A caller with no role stands for a kiosk.
+fn broken_rule(role: Role?, make_edit: fn(edit State)) -> Text? {
+  before = furnished()
+  var after = copy before, tx = saved_state.fake_tx("someone", noon(), role: role?.rank else 0)
+  make_edit(edit after)
+  saved_state.run_rules(before, after, edit tx)
+  tx.broken_rule.map(broken => "{broken.text()}")
+}
+
+test "only a manager describes the office" {
+  rule = "only a manager describes the office"
+  expect broken_rule(:manager, state => state.tasks.remove("upload")) is none
+  expect broken_rule(:technician, state => state.tasks.remove("upload")) == rule
+  expect broken_rule(
+    :technician,
+    state => _ = state.lobbies.update("main", lobby => lobby.hours = []),
+  ) == rule
+  expect broken_rule(
+    :technician,
+    state => _ = state.kiosks.update("a", setup => setup.accessible = false),
+  ) == rule
+}
+
+test "only staff close or reopen a kiosk" {
+  rule = "only staff close or reopen a kiosk"
+  expect broken_rule(:technician, state => state.outages.remove("a")) is none
+  expect broken_rule(none, state => state.outages.remove("a")) == rule
+  expect broken_rule(none, state => state.windows.remove(("a", "w"))) == rule
+}
+
+test "not even an admin reports for a kiosk" {
+  expect broken_rule(:admin, state => _ = state.reports.update("a", report => report.heard += 1m))
+    == "only a kiosk reports its own condition"
+}
+
+test "a kiosk can't lose its lobby" {
+  rule = "every kiosk has a lobby, and so a desk"
+  expect broken_rule(:manager, state => state.lobbies.remove("main")) == rule
+  expect broken_rule(
+    :manager,
+    state => _ = state.kiosks.update("a", setup => setup.lobby = "annex"),
+  ) == rule
+}
+
+test "a removed kiosk leaves no rows behind" {
+  forgotten = each("reports", "outages", "windows")
+  broken = broken_rule(:manager, state => {
+    state.kiosks.remove("a")
+    if forgotten != "reports" { state.reports.remove("a") }
+    if forgotten != "outages" { state.outages.remove("a") }
+    if forgotten != "windows" { state.windows.remove(("a", "w")) }
+  })
+
+  expect broken == "a removed kiosk leaves no rows behind"
+}
