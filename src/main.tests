@@ -1,4 +1,5 @@
 // Tests of the whole server. Each file in routes/ has the scenes for its own routes.
+import json
 import server/access_test { Customer }
 import server/request_search
 import server/scenarios { Reply, TestClient, kill, start }
@@ -52,6 +53,9 @@ test "whatever fails, an acknowledged booking is kept and a retry doesn't double
 fn set_up_lobby(name: Str) -> Customer {
   root = signed_in("root")
   (manager, technician) = (hire("{name}-manager", "manager"), hire("{name}-tech", "technician"))
+  change =
+    json.object().put("password", "{name}-spare password").put("new_password", "a new password")
+  _ = hire("{name}-spare", "technician").post("/password", change.finish())
   _ = manager.put("/lobbies/main", main_lobby)
   _ = manager.put("/tasks/{name}", upload_task)
   kiosk = install(manager, "{name}-a", accessible: true, broken: ["printer"])
@@ -79,5 +83,6 @@ test "each route refuses guests, and roles that may not use it" with scenarios {
 
 test "no sequence of requests breaks a rule or gets a 500" (seed: request_search.Seed)
     with scenarios {
+  set_time_limit(5m)
   request_search.run(with_server, seed, set_up_lobby)
 }

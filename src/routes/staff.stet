@@ -48,15 +48,20 @@ fn view(member: members.Member) -> MemberView {
 }
 
 // An admin can't remove a peer, so admins come only from the environment.
-type GivenRole = Role where it is not :admin, "must be technician or manager"
+table GivenRole | role: Role {
+  technician    | :technician
+  manager       | :manager
+}
+
 data NewMember is Json { name: Text, password: Text, role: GivenRole }
 
 fn add(admin: Admin, request: Request, new: NewMember) -> Response {
+  role = new.role.role
   password = members.hash_password(new.password, database)
   database.write(request, admin, (_, tx) => {
     member = members.add_account(edit tx, new.name, password, database).to_member()
-    members.set_role(edit tx, member.id, new.role.rank, members.as_staff(admin), database)
-    http.json_of(201, MemberView { id: member.id, name: member.name, role: new.role })
+    members.set_role(edit tx, member.id, role.rank, members.as_staff(admin), database)
+    http.json_of(201, MemberView { id: member.id, name: member.name, role })
   })
 }
 
