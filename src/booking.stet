@@ -10,8 +10,10 @@ pub const longest_window = 168h
 // kiosk. Only a kiosk that could cover now is counted on to cover then.
 pub fn first_uncovered(floor: Floor, hours: Hours, kiosk: Kiosk, window: Window) -> Moment? {
   if not kiosk.setup.accessible { return none }
-  covers =
-    floor.kiosks.filter(other => other.id != kiosk.id and other.can_cover(floor.tasks, floor.now))
+  var covers = List<Kiosk>()
+  for at, other in floor.kiosks {
+    if floor.is_standby[at] and other.id != kiosk.id { covers.push(other) }
+  }
 
   // A gap can only begin as a window starts, or as the lobby opens, which is on a whole minute.
   var moments = whole_minutes(window)

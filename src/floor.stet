@@ -1,25 +1,32 @@
 // One lobby at one moment: which of its kiosks are in service, and where a task can be done.
+import ./cover
 import ./kiosk { Kiosk }
 import ./promises { is_covered, is_in_service, is_ready_for }
-import ./task { Plan, Task }
+import ./task { Catalog, Plan, Task }
 
 pub type Floor {
   pub readonly kiosks: List<Kiosk>,
-  pub readonly tasks: Map<Text, Task>,
+  pub readonly tasks: Catalog,
   pub readonly now: Moment,
   pub readonly is_open: Bool,
-  pub readonly has_cover: Bool,  // An accessible kiosk is serving, and isn't booked now.
+  pub readonly is_standby: List<Bool>,  // For each kiosk, whether it could cover for another.
+  pub readonly has_cover: Bool,         // One of those isn't booked now.
 }
   claim @has_cover == is_covered(@kiosks, @tasks, @now)
 
 pub fn Floor.new(
   take kiosks: List<Kiosk>,
-  take tasks: Map<Text, Task>,
+  take tasks: Catalog,
   now: Moment,
   is_open: Bool,
 ) -> Floor {
-  has_cover = kiosks.any(kiosk => not kiosk.is_booked(now) and kiosk.can_cover(tasks, now))
-  Floor { kiosks, tasks, now, is_open, has_cover }
+  is_standby = cover.standbys(kiosks, tasks, now)
+  var has_cover = false
+  for at, kiosk in kiosks {
+    if is_standby[at] and not kiosk.is_booked(now) { has_cover = true }
+  }
+
+  Floor { kiosks, tasks, now, is_open, is_standby, has_cover }
 }
 
 // Whether this kiosk has to stay in service now, even if it's booked for maintenance. That's asked

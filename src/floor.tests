@@ -24,7 +24,7 @@ pub fn sample(
 }
 
 pub fn floor_at_noon(kiosks: [Kiosk], is_open: Bool = true) -> Floor {
-  Floor(kiosks, Map.of_pairs([("upload", upload())]), noon(), is_open)
+  Floor(kiosks, Map.of_pairs([("upload", Frozen.of(upload()))]), noon(), is_open)
 }
 
 fn booked(id: Str, accessible: Bool = true) -> Kiosk {

@@ -1,6 +1,5 @@
 // One kiosk.
 import json { Json }
-import ./promises { serves_accessibly }
 import ./report { Report }
 import ./task { Plan, Task }
 import ./words { Id, Phrase, Translations }
@@ -40,14 +39,4 @@ pub fn Kiosk.is_accessible(self) -> Bool {
 pub fn Kiosk.plan(self, task: Task, language: Str) -> Plan? {
   report = try @report
   task.plan(report.parts, language)
-}
-
-// Whether it could stand in for another accessible kiosk now, leaving aside its own maintenance.
-pub fn Kiosk.can_cover(self, tasks: Map<Text, Task>, now: Moment) -> Bool {
-  claim result == serves_accessibly(self, tasks, now)
-
-  @is_accessible()
-    and @outage is none
-    and not @is_silent(now)
-    and tasks.any((_, task) => task.title.any((language, _) => @plan(task, language) is not none))
 }

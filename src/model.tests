@@ -7,16 +7,16 @@ import ./lobby { Desk }
 import ./menu { Menu }
 import ./repairs { Score }
 import ./report { Condition, Device, Parts, Report }
-import ./task { Method, Step, Task }
+import ./task { Catalog, Method, Step, Task }
 
 const languages: List<Text> = ["en", "es"]
 
-data World { kiosks: List<Kiosk>, tasks: Map<Text, Task>, is_open: Bool }
+data World { kiosks: List<Kiosk>, tasks: Catalog, is_open: Bool }
 
 fn World.new(seed: Int) -> World {
   var rng = random.new(seed), world = World { kiosks: [], tasks: Map(), is_open: seed % 4 != 0 }
   for at in 0..=rng.below(3) { world.kiosks.push(some_kiosk(edit rng, "k{at}")) }
-  for at in 0..rng.below(5) { world.tasks["t{at}"] = some_task(edit rng) }
+  for at in 0..rng.below(5) { world.tasks["t{at}"] = Frozen.of(some_task(edit rng)) }
   world
 }
 

@@ -3,7 +3,7 @@
 import ./floor { Floor, Visitor }
 import ./kiosk { Kiosk }
 import ./report { Parts }
-import ./task { Method, Step, Task }
+import ./task { Catalog, Method, Step, Task }
 
 pub spec fn method_works(method: Method, parts: Parts, language: Str) -> Bool {
   (if method.needs.has(:scanner) { parts.scanner is :working })
@@ -37,7 +37,7 @@ pub spec fn has_booking(kiosk: Kiosk, at: Moment) -> Bool {
 }
 
 // Maintenance aside, a visitor who needs an accessible kiosk could finish some task at this one.
-pub spec fn serves_accessibly(kiosk: Kiosk, tasks: Map<Text, Task>, now: Moment) -> Bool {
+pub spec fn serves_accessibly(kiosk: Kiosk, tasks: Catalog, now: Moment) -> Bool {
   kiosk.setup.accessible
     and kiosk.outage is none
     and is_reporting(kiosk, now)
@@ -48,7 +48,7 @@ pub spec fn serves_accessibly(kiosk: Kiosk, tasks: Map<Text, Task>, now: Moment)
     }
 }
 
-pub spec fn is_covered(kiosks: [Kiosk], tasks: Map<Text, Task>, now: Moment) -> Bool {
+pub spec fn is_covered(kiosks: [Kiosk], tasks: Catalog, now: Moment) -> Bool {
   any kiosk in kiosks {
     serves_accessibly(kiosk, tasks, now) and not has_booking(kiosk, now)
   }

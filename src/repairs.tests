@@ -1,6 +1,6 @@
 import ./floor { noon, sample }
 import ./kiosk { Outage, Window }
-import ./task { Method, Step, Task }
+import ./task { Catalog, Method, Step, Task }
 
 // A task in English and Spanish, which has no substitutes.
 fn needing(devices: [Device]) -> Task {
@@ -11,8 +11,8 @@ fn needing(devices: [Device]) -> Task {
 }
 
 fn ranked(kiosks: [Kiosk], needs: [List<Device>]) -> List<Repair> {
-  var tasks = Map<Text, Task>()
-  for at, devices in needs { tasks["t{at}"] = needing(devices) }
+  var tasks = Catalog()
+  for at, devices in needs { tasks["t{at}"] = Frozen.of(needing(devices)) }
   rank(Floor(kiosks, tasks, noon(), true), 100).repairs
 }
 

@@ -21,7 +21,7 @@ pub KioskIndexes is store.Indexes<Text, Setup> {
 }
 
 pub type State {
-  pub tasks: store.Table<Text, Task> = store.Table(),
+  pub tasks: store.Table<Text, Frozen<Task>> = store.Table(),
   pub lobbies: store.Table<Text, Lobby> = store.Table(),
   pub kiosks: store.Table<Text, Setup, store.InMemory, KioskIndexes> = store.Table(),
   pub reports: store.Table<Text, Report> = store.Table(),          // by kiosk

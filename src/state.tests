@@ -9,7 +9,7 @@ import ./task { upload }
 fn furnished() -> State {
   var state = State {}
   kiosk = sample("a")
-  state.tasks.put("upload", upload())
+  state.tasks.put("upload", Frozen.of(upload()))
   state.lobbies.put("main", json.try_decode<Lobby>(main_lobby) else panic("that's a lobby"))
   state.kiosks.put("a", kiosk.setup)
   state.reports.put("a", kiosk.report else panic("it has reported"))

@@ -21,6 +21,9 @@ pub type Steps = List<Step> where 1 <= it.size <= 20
 pub data Task { title: Translations, steps: Steps }
 pub Task is Json
 
+// The county's tasks, by id. They're frozen so that each menu shares them, and doesn't copy them.
+pub type Catalog = Map<Text, Frozen<Task>>
+
 fn Method.works(self, parts: Parts, language: Str) -> Bool {
   claim result == method_works(self, parts, language)
 

@@ -19,7 +19,7 @@ pub fn add_routes(edit router: http.Router<Text>) {
 fn save(manager: Manager, request: Request, id: Id, task: Task) -> Response {
   database.write(request, manager.caller, (state, _) => {
     status: u16 = if state.tasks.has(id) { 200 } else { 201 }
-    state.tasks.put(id, task)
+    state.tasks.put(id, Frozen.of(task))
     http.json_of(status, task)
   })
 }
