@@ -3,7 +3,7 @@ import json { Json }
 import ./floor { Floor, Status, Visitor }
 import ./kiosk { Kiosk }
 import ./lobby { Desk }
-import ./promises { is_ready_for }
+import ./promises { is_ready_for, is_right_place }
 import ./task { Plan, Task }
 import ./words { Translated, translate }
 
@@ -22,6 +22,17 @@ pub data ToKiosk { id: Text, name: Text, directions: Translated }
 pub data ToDesk { name: Text, directions: Translated, open: Bool }
 
 pub fn Menu.new(floor: Floor, desk: Desk, kiosk: Kiosk, visitor: Visitor) -> Menu {
+  claim result.tasks.size + result.elsewhere.size == floor.tasks.size
+  claim every offer in result.tasks {
+    floor.tasks.get(offer.id) is some(task) and is_ready_for(floor, kiosk, task, visitor)
+  }
+
+  claim every referral in result.elsewhere {
+    floor.tasks.get(referral.id) is some(task)
+      and not is_ready_for(floor, kiosk, task, visitor)
+      and is_right_place(referral.go_to, floor, task, visitor)
+  }
+
   var menu = Menu { status: floor.status(kiosk), tasks: [], elsewhere: [] }
   for id, task in floor.tasks {
     title = translate(task.title, visitor.language)
@@ -36,12 +47,7 @@ pub fn Menu.new(floor: Floor, desk: Desk, kiosk: Kiosk, visitor: Visitor) -> Men
 }
 
 fn destination(floor: Floor, desk: Desk, task: Task, visitor: Visitor) -> Destination {
-  claim match result {
-    :kiosk(to) => any kiosk in floor.kiosks {
-      kiosk.id == to.id and is_ready_for(floor, kiosk, task, visitor)
-    }
-    :desk(_) => every kiosk in floor.kiosks { not is_ready_for(floor, kiosk, task, visitor) }
-  }
+  claim is_right_place(result, floor, task, visitor)
 
   if floor.best_kiosk(task, visitor) is some(at) {
     Kiosk { id, setup, .. } = floor.kiosks[at]

@@ -2,6 +2,7 @@
 // they judge, so keep them apart from it however alike they look.
 import ./floor { Floor, Visitor }
 import ./kiosk { Kiosk }
+import ./menu { Destination }
 import ./report { Parts }
 import ./task { Catalog, Method, Step, Task }
 
@@ -71,4 +72,14 @@ pub spec fn is_ready_for(floor: Floor, kiosk: Kiosk, task: Task, visitor: Visito
     and kiosk.report is some(report)
     and can_finish(task, report.parts, visitor.language)
     and (if visitor.needs_accessible { kiosk.setup.accessible and report.parts.audio is :working })
+}
+
+// A kiosk at which the visitor could finish the task, or the desk if there's none.
+pub spec fn is_right_place(place: Destination, floor: Floor, task: Task, visitor: Visitor) -> Bool {
+  match place {
+    :kiosk(to) => any kiosk in floor.kiosks {
+      kiosk.id == to.id and is_ready_for(floor, kiosk, task, visitor)
+    }
+    :desk(_) => every kiosk in floor.kiosks { not is_ready_for(floor, kiosk, task, visitor) }
+  }
 }
