@@ -1,6 +1,7 @@
 // The routes by which technicians close kiosks, and see which are closed.
 import error
 import json { Json }
+import time
 import server/http { Request, Response }
 import server/verbs { Verbs }
 import ../booking
@@ -97,6 +98,13 @@ fn NewWindow.from(self, now: Moment) -> Window {
   error.check(
     window.ends - window.starts <= booking.longest_window,
     "It can last at most 7 days.",
+    code: "bad_window",
+  )
+
+  // An offset can carry a time past the last year that RFC 3339 and the time zones cover.
+  error.check(
+    window.ends.ms() <= time.max_millis,
+    "It must end by the year 9999.",
     code: "bad_window",
   )
   window

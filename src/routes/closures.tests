@@ -116,6 +116,7 @@ test "a window can't be over, backward or longer than a week, but may be far awa
       `{"ends":"2027-03-01T08:00:00Z"}`,
       `{"starts":"2027-03-03T00:00:00Z","ends":"2027-03-02T00:00:00Z"}`,
       `{"starts":"2027-03-03T00:00:00Z","ends":"2027-03-10T00:00:01Z"}`,
+      `{"starts":"9999-12-31T23:00:00-23:00","ends":"9999-12-31T23:59:59-23:00"}`,
     ] {
       expect root.post("/kiosks/a/maintenance", body).text_at("error") == "bad_window"
     }
