@@ -43,3 +43,15 @@ test "a technician sees the best repair first, until the kiosk reports that it's
     expect tom.get("/lobbies/annex/repairs").status() == 404
   })
 }
+
+test "the county's lobbies can all be listed, and there's no room for another" {
+  with_server(() => {
+    root = signed_in("root")
+    for number in 0..500 {
+      expect root.put("/lobbies/l{number}", main_lobby).status() == 201
+    }
+
+    expect root.put("/lobbies/another", main_lobby).status() == 409
+    expect root.get("/lobbies").int_at("lobbies.size") == 500
+  })
+}
