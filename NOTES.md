@@ -1,15 +1,45 @@
 # Notes
 
 ## Open questions
-- **What makes a kiosk accessible?** The spec doesn't say. Here a manager marks it so, and it counts as accessible for visitors only while its audio works.
-- **What happens to routine maintenance when the kiosk that covered for it fails?** Here it's suspended, and the kiosk goes back into service until there's cover again. A technician who can't allow that marks the kiosk out of order, which isn't routine and is never refused.
+- **What makes a kiosk accessible?** The spec doesn't say. Here a manager marks it so. It's then protected from routine maintenance, but it takes visitors who need it, or covers for another, only while its audio works.
+- **What happens to routine maintenance when the kiosk that covered for it fails?** Here it's suspended, and the kiosk goes back into service until there's cover again. Nobody is notified, though the lobby's list of kiosks shows it. A technician who can't allow that marks the kiosk out of order, which isn't routine and is allowed even for the last one.
+- **How much does the covering kiosk have to do?** Here, at least one task in one language. It needn't offer all that the closed one did.
 - **When is a kiosk silent?** Here, after two minutes without a report.
-- **Is a task "unavailable" at a kiosk or in a lobby?** Here repairs are ranked first by what no kiosk in the lobby offers.
+- **Is a task "unavailable" at a kiosk or in a lobby?** Here it's unavailable if no kiosk in the lobby offers it in one of its languages. So a language pack that brings back ten tasks in one language outranks a scanner that brings back three in all of them.
 
 ## What must always hold
 1. A kiosk offers me a task only if every step has a working method in my language.
 2. I'm never sent to a kiosk that is silent, closed or can't do my task, or to one that isn't accessible if I need that.
 3. I'm never left with nowhere to go: each task is offered here, or at another kiosk, or else at the desk.
 4. Routine maintenance never closes my lobby's last accessible kiosk during opening hours.
-5. The repair at the top of my list brings back the most tasks that are unavailable now.
+5. No repair in my list brings back more of the tasks that are unavailable now than the one above it.
 6. Only a kiosk reports its own condition, only managers describe tasks, lobbies and kiosks, and only staff close a kiosk.
+
+## Other rules
+Menus
+- All lobbies share the tasks. A task comes in the languages of its title, and needs the kiosk's pack for that language. A method comes in all of them unless it lists its own.
+- Ids and language tags are lower-case, and match exactly: `es-mx` isn't `es`.
+- A title or directions that lack the visitor's language come in the first one listed, and say which that is.
+- A kiosk that is silent or closed offers nothing, but still gets directions for every task.
+- A referral stays within the lobby, and goes to the kiosk that needs the fewest substitutes, and then to the lowest id.
+- A lobby has one desk, which takes every task. Menus work outside opening hours, and then say that the desk isn't open.
+- Opening hours are weekly, on the lobby's own clock, with no holidays. Hours that pass midnight are two entries, the first closing at `24:00`.
+
+Reports
+- A report replaces the last one whole, and a language pack that it leaves out is absent.
+- A report whose sequence isn't higher than the last gets 409 `stale_report`, unless the kiosk has gone silent.
+- A kiosk is silent until its first report, and again after it's given a new key.
+
+Maintenance
+- A booking counts only on kiosks that could cover when it's made, less the times that they're booked themselves.
+- A booking that starts in the past starts now. It ends by itself, but a kiosk stays out of order until it's reopened.
+
+Repairs
+- They're ranked within a lobby. A service is one task in one language. The order is: most `tasks` brought back to the lobby, most `services`, most `accessible_services`, least to fix, and then most `kiosk_services`, which counts what other kiosks still offer.
+- Every broken part is a repair, and so is a group of them that some service needs all of. Absent parts aren't.
+- A kiosk that is silent or out of order is judged by its last report, and each of its repairs includes `connection` or `out_of_order`. One in routine maintenance is judged as it will be afterward.
+
+Accounts and limits
+- Admins come only from the environment, and can't be removed through the API.
+- A lobby can't be removed while it has kiosks.
+- At most 200 tasks, 20 steps in a task, 5 methods in a step, 30 languages in a list, 500 bytes in a name or a phrase, 500 lobbies, 50 kiosks and 50 openings in a lobby, 20 bookings to come for a kiosk, 7 days in a booking, and 200 repairs in a reply.
