@@ -3,7 +3,7 @@ import json { Json }
 import ./floor { Floor, Status, Visitor }
 import ./kiosk { Kiosk }
 import ./lobby { Desk }
-import ./promises { is_ready_for, is_right_place }
+import ./promises { is_ready_for, is_right_place, shows_best_methods }
 import ./task { Plan, Task }
 import ./words { Translated, translate }
 
@@ -24,7 +24,10 @@ pub data ToDesk { name: Text, directions: Translated, open: Bool }
 pub fn Menu.new(floor: Floor, desk: Desk, kiosk: Kiosk, visitor: Visitor) -> Menu {
   claim result.tasks.size + result.elsewhere.size == floor.tasks.size
   claim every offer in result.tasks {
-    floor.tasks.get(offer.id) is some(task) and is_ready_for(floor, kiosk, task, visitor)
+    floor.tasks.get(offer.id) is some(task)
+      and is_ready_for(floor, kiosk, task, visitor)
+      and kiosk.report is some(report)
+      and shows_best_methods(offer.steps, task, report.parts, visitor.language)
   }
 
   claim every referral in result.elsewhere {

@@ -4,7 +4,7 @@ import random { Rng }
 import ./floor { Floor, Visitor, noon, sample }
 import ./kiosk { Kiosk, Outage, Window }
 import ./lobby { Desk }
-import ./menu { Menu }
+import ./menu { Menu, OfferedStep }
 import ./repairs { Score }
 import ./report { Condition, Device, Parts, Report }
 import ./task { Catalog, Method, Step, Task }
@@ -46,23 +46,26 @@ fn some_kiosk(edit rng: Rng, id: Str) -> Kiosk {
 fn some_task(edit rng: Rng) -> Task {
   var task = Task {
     title: Map.of_pairs([("en", "A task")]),
-    steps: List.filled_by(1 + rng.below(2), _ => Step {
-      name: "step",
-      methods: List.filled_by(1 + rng.below(2), _ => some_method(edit rng)),
-    }),
+    steps: List.filled_by(1 + rng.below(2), at => some_step(edit rng, "step {at}")),
   }
 
   if rng.below(4) > 0 { task.title["es"] = "Una tarea" }
   task
 }
 
-fn some_method(edit rng: Rng) -> Method {
+// Most have few methods, or hardly a task would ever be unavailable.
+fn some_step(edit rng: Rng, name: Str) -> Step {
+  count = if rng.below(4) == 0 { 5 } else { 1 + rng.below(2) }
+  Step { name, methods: List.filled_by(count, at => some_method(edit rng, "{name}, method {at}")) }
+}
+
+fn some_method(edit rng: Rng, name: Str) -> Method {
   var needs = List<Device>()
   for device in Device.all {
     if rng.below(3) == 0 { needs.push(device) }
   }
 
-  var method = Method { name: "method", needs }
+  var method = Method { name, needs }
   if rng.below(5) == 0 { method.languages = Set.of([languages[rng.below(2)]]) }
   method
 }
@@ -88,6 +91,21 @@ fn downtime(kiosk: Kiosk) -> List<Text> {
   causes
 }
 
+fn usable(step: Step, working: [Text], language: Str) -> List<Method> {
+  step.methods.filter(method => {
+    method.needs.all(need => working.has(need.name))
+      and (method.languages is none or method.languages?.has(language) == true)
+  })
+}
+
+// What a kiosk that can do the task should print for it.
+fn steps_at(kiosk: Kiosk, task: Task, language: Str) -> List<OfferedStep> {
+  task.steps.map(step => {
+    method = usable(step, named(kiosk, :working), language)[0].name
+    OfferedStep { name: step.name, method, substitute: method != step.methods[0].name }
+  })
+}
+
 // The tasks and languages that the kiosk could offer after these fixes, maintenance aside.
 fn abilities(world: World, kiosk: Kiosk, accessibly: Bool, fix: [Text] = []) -> Set<(Text, Text)> {
   var found = Set<(Text, Text)>()
@@ -96,11 +114,7 @@ fn abilities(world: World, kiosk: Kiosk, accessibly: Bool, fix: [Text] = []) -> 
   if accessibly and not (kiosk.setup.accessible and working.has("audio")) { return found }
   for id, task in world.tasks {
     for language in languages {
-      is_doable = task.steps.all(step => step.methods.any(method => {
-        method.needs.all(need => working.has(need.name))
-          and (method.languages is none or method.languages?.has(language) == true)
-      }))
-
+      is_doable = task.steps.all(step => usable(step, working, language).size > 0)
       if is_doable and task.title.has(language) and working.has("language:{language}") {
         found.add((id, language))
       }
@@ -136,6 +150,10 @@ test "each task is offered here, or else at a kiosk that offers it, or else at t
         == ids.filter(id => here.has((id, visitor.language)))
       expect shown.elsewhere.map(referral => referral.id)
         == ids.filter(id => not here.has((id, visitor.language)))
+
+      for offer in shown.tasks {
+        expect offer.steps == steps_at(kiosk, world.tasks[offer.id], visitor.language)
+      }
 
       for referral in shown.elsewhere {
         able = world.kiosks.filter(other => {

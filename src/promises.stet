@@ -2,7 +2,7 @@
 // they judge, so keep them apart from it however alike they look.
 import ./floor { Floor, Visitor }
 import ./kiosk { Kiosk }
-import ./menu { Destination }
+import ./menu { Destination, OfferedStep }
 import ./report { Parts }
 import ./task { Catalog, Method, Step, Task }
 
@@ -27,6 +27,22 @@ pub spec fn is_best_method(step: Step, chosen: Int, parts: Parts, language: Str)
   0 <= chosen < step.methods.size
     and method_works(step.methods[chosen], parts, language)
     and every at in 0..chosen { not method_works(step.methods[at], parts, language) }
+}
+
+// Each of the task's steps is shown, in order, with the name of the best method that works.
+pub spec fn shows_best_methods(
+  shown: [OfferedStep],
+  task: Task,
+  parts: Parts,
+  language: Str,
+) -> Bool {
+  shown.size == task.steps.size and every at, step in task.steps {
+    shown[at].name == step.name and any chosen, method in step.methods {
+      is_best_method(step, chosen, parts, language)
+        and shown[at].method == method.name
+        and shown[at].substitute == (chosen > 0)
+    }
+  }
 }
 
 pub spec fn is_reporting(kiosk: Kiosk, now: Moment) -> Bool {

@@ -1,6 +1,8 @@
 import server/scenarios { TestClient, wait }
 import ../main { with_server }
-import ../office { install, kiosk_setup, main_lobby, open_office, send_report, with_new_key }
+import ../office {
+  install, kiosk_setup, main_lobby, open_office, send_report, upload_task, with_new_key,
+}
 
 with scenarios
 
@@ -18,6 +20,17 @@ test "a kiosk with a broken printer offers the receipt on screen" {
         + `{"name":"Scan","method":"scanner","substitute":false},`
         + `{"name":"Receipt","method":"on-screen","substitute":true}]}],"elsewhere":[]}`
     expect root.get("/kiosks/a/menu?language=es").body == shown.body
+  })
+}
+
+test "a step shows its third method when the first two are broken" {
+  with_server(() => {
+    root = open_office()
+    spoken = `{"name":"read aloud","needs":["audio"]},{"name":"on-screen"`
+    expect root.put("/tasks/upload", upload_task.replace(`{"name":"on-screen"`, spoken)).status()
+      == 200
+    shown = install(root, "a", broken: ["printer", "audio"]).get("/kiosk/menu?language=en")
+    expect shown.text_at("tasks.0.steps.1.method") == "on-screen"
   })
 }
 
