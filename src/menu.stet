@@ -3,7 +3,7 @@ import json { Json }
 import ./floor { Floor, Status, Visitor }
 import ./kiosk { Kiosk }
 import ./lobby { Desk }
-import ./promises { is_ready_for, is_right_place, shows_best_methods }
+import ./promises { is_ready_for, is_right_place, is_translation, shows_best_methods, times_listed }
 import ./task { Plan, Task }
 import ./words { Translated, translate }
 
@@ -23,8 +23,10 @@ pub data ToDesk { name: Text, directions: Translated, open: Bool }
 
 pub fn Menu.new(floor: Floor, desk: Desk, kiosk: Kiosk, visitor: Visitor) -> Menu {
   claim result.tasks.size + result.elsewhere.size == floor.tasks.size
+  claim every id, _ in floor.tasks { times_listed(result, id) == 1 }
   claim every offer in result.tasks {
     floor.tasks.get(offer.id) is some(task)
+      and is_translation(offer.title, task.title, visitor.language)
       and is_ready_for(floor, kiosk, task, visitor)
       and kiosk.report is some(report)
       and shows_best_methods(offer.steps, task, report.parts, visitor.language)
@@ -32,8 +34,9 @@ pub fn Menu.new(floor: Floor, desk: Desk, kiosk: Kiosk, visitor: Visitor) -> Men
 
   claim every referral in result.elsewhere {
     floor.tasks.get(referral.id) is some(task)
+      and is_translation(referral.title, task.title, visitor.language)
       and not is_ready_for(floor, kiosk, task, visitor)
-      and is_right_place(referral.go_to, floor, task, visitor)
+      and is_right_place(referral.go_to, floor, desk, task, visitor)
   }
 
   var menu = Menu { status: floor.status(kiosk), tasks: [], elsewhere: [] }
@@ -50,7 +53,7 @@ pub fn Menu.new(floor: Floor, desk: Desk, kiosk: Kiosk, visitor: Visitor) -> Men
 }
 
 fn destination(floor: Floor, desk: Desk, task: Task, visitor: Visitor) -> Destination {
-  claim is_right_place(result, floor, task, visitor)
+  claim is_right_place(result, floor, desk, task, visitor)
 
   if floor.best_kiosk(task, visitor) is some(at) {
     Kiosk { id, setup, .. } = floor.kiosks[at]

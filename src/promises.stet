@@ -2,9 +2,11 @@
 // they judge, so keep them apart from it however alike they look.
 import ./floor { Floor, Visitor }
 import ./kiosk { Kiosk }
-import ./menu { Destination, OfferedStep }
+import ./lobby { Desk }
+import ./menu { Destination, Menu, OfferedStep }
 import ./report { Parts }
 import ./task { Catalog, Method, Step, Task }
+import ./words { Translated, Translations }
 
 pub spec fn method_works(method: Method, parts: Parts, language: Str) -> Bool {
   (if method.needs.has(:scanner) { parts.scanner is :working })
@@ -90,12 +92,38 @@ pub spec fn is_ready_for(floor: Floor, kiosk: Kiosk, task: Task, visitor: Visito
     and (if visitor.needs_accessible { kiosk.setup.accessible and report.parts.audio is :working })
 }
 
-// A kiosk at which the visitor could finish the task, or the desk if there's none.
-pub spec fn is_right_place(place: Destination, floor: Floor, task: Task, visitor: Visitor) -> Bool {
+// It's in the visitor's language if the phrase comes in that, and otherwise in the first one
+// listed.
+pub spec fn is_translation(shown: Translated, phrase: Translations, language: Str) -> Bool {
+  phrase.get(shown.language) is some(text)
+    and shown.text == text
+    and shown.language == if phrase.has(language) { language } else { phrase.entry_list()[0].key }
+}
+
+// The id, name and directions are all those of one kiosk, at which the visitor could finish the
+// task. If there's no such kiosk, they're the desk's.
+pub spec fn is_right_place(
+  place: Destination,
+  floor: Floor,
+  desk: Desk,
+  task: Task,
+  visitor: Visitor,
+) -> Bool {
   match place {
     :kiosk(to) => any kiosk in floor.kiosks {
-      kiosk.id == to.id and is_ready_for(floor, kiosk, task, visitor)
+      is_ready_for(floor, kiosk, task, visitor)
+        and to.id == kiosk.id
+        and to.name == kiosk.setup.name
+        and is_translation(to.directions, kiosk.setup.directions, visitor.language)
     }
-    :desk(_) => every kiosk in floor.kiosks { not is_ready_for(floor, kiosk, task, visitor) }
+    :desk(to) => to.name == desk.name
+      and is_translation(to.directions, desk.directions, visitor.language)
+      and to.open == floor.is_open
+      and every kiosk in floor.kiosks { not is_ready_for(floor, kiosk, task, visitor) }
   }
+}
+
+pub spec fn times_listed(menu: Menu, task_id: Str) -> Int {
+  menu.tasks.count(offer => offer.id == task_id)
+    + menu.elsewhere.count(referral => referral.id == task_id)
 }

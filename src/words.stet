@@ -1,5 +1,6 @@
 // The kinds of text that the service accepts. Ids and languages are lower-case, so that each has
 // only one spelling.
+import ./promises { is_translation }
 
 // Chosen by a manager, as in "upload-documents".
 pub type Id = Text
@@ -22,6 +23,8 @@ pub data Translated { language: Text, text: Text }
 
 // Falls back on the first language that was listed, since some directions are better than none.
 pub fn translate(phrase: Translations, language: Str) -> Translated {
+  claim is_translation(result, phrase, language)
+
   if phrase.get(language) is some(text) { return Translated { language, text } }
   for first, text in phrase { return Translated { language: first, text } }
   panic("a phrase has at least one language")

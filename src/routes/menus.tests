@@ -1,4 +1,4 @@
-import server/scenarios { TestClient, wait }
+import server/scenarios { TestClient, kill, start, wait }
 import ../main { with_server }
 import ../office {
   install, kiosk_setup, main_lobby, open_office, send_report, upload_task, with_new_key,
@@ -57,6 +57,23 @@ test "a visitor whose language nobody has is still given directions, but has to 
     a = install(open_office(), "a")
     expect a.get("/kiosk/menu?language=vi").text_at("elsewhere.0.go_to.directions.language") == "en"
     expect a.get("/kiosk/menu").status() == 400
+  })
+}
+
+// `==` ignores a Map's order, so this change could be taken for no change at all.
+test "listing another language first changes the one to fall back on, even after a restart" {
+  with_server(() => {
+    root = open_office()
+    a = install(root, "a")
+    swapped = main_lobby.replace(
+      `"en":"Window 1","es":"Ventanilla 1"`,
+      `"es":"Ventanilla 1","en":"Window 1"`,
+    )
+    expect root.put("/lobbies/main", swapped).status() == 200
+    kill()
+    start([])
+    expect a.get("/kiosk/menu?language=vi").json_at("elsewhere.0.go_to.directions")
+      == `{"language":"es","text":"Ventanilla 1"}`
   })
 }
 
