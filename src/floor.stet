@@ -1,7 +1,7 @@
 // One lobby at one moment: which of its kiosks are in service, and where a task can be done.
 import ./cover
 import ./kiosk { Kiosk }
-import ./promises { is_covered, is_in_service, is_ready_for }
+import ./promises { is_best_kiosk, is_covered, is_in_service, is_ready_for, substitutes_at }
 import ./task { Catalog, Plan, Task }
 
 pub type Floor {
@@ -69,21 +69,32 @@ pub fn Floor.offer(self, kiosk: Kiosk, task: Task, visitor: Visitor) -> Plan? {
   kiosk.plan(task, visitor.language)
 }
 
-// Returns the position of the kiosk that does the task with the fewest substitutes, or none if the
-// visitor has to go to the desk.
+// Returns the position of the kiosk that does the task with the fewest substitutes, and the first
+// if they tie. Returns none if the visitor has to go to the desk.
 pub fn Floor.best_kiosk(self, task: Task, visitor: Visitor) -> Size? {
-  claim if result is some(at) {
-    at < @kiosks.size and is_ready_for(self, @kiosks[at], task, visitor)
-  }
-
+  claim if result is some(at) { is_best_kiosk(self, at, task, visitor) }
   claim if result is none {
     every kiosk in @kiosks { not is_ready_for(self, kiosk, task, visitor) }
   }
 
   var best: Size? = none, fewest = 0
   for at, kiosk in @kiosks {
+    invariant if best is some(leader) {
+      leader < at
+        and is_ready_for(self, @kiosks[leader], task, visitor)
+        and fewest == substitutes_at(@kiosks[leader], task, visitor.language)
+    }
+
+    invariant every earlier in 0..at {
+      if is_ready_for(self, @kiosks[earlier], task, visitor) {
+        needed = substitutes_at(@kiosks[earlier], task, visitor.language)
+        best is some(leader) and (fewest < needed or (fewest == needed and leader <= earlier))
+      }
+    }
+
     plan = @offer(kiosk, task, visitor) else continue
     substitutes = plan.count(chosen => chosen > 0)
+    prove substitutes == substitutes_at(kiosk, task, visitor.language)
     if best is none or substitutes < fewest {
       best = at
       fewest = substitutes

@@ -160,8 +160,13 @@ test "each task is offered here, or else at a kiosk that offers it, or else at t
           offers(world, other, visitor.needs_accessible).has((referral.id, visitor.language))
         })
 
+        best = able.min_by(other => {
+          steps = steps_at(other, world.tasks[referral.id], visitor.language)
+          (steps.count(step => step.substitute), other.id)
+        })
+
         match referral.go_to {
-          :kiosk(to) => expect able.any(other => other.id == to.id)
+          :kiosk(to) => expect best?.id == to.id
           :desk(_) => expect able.is_empty()
         }
       }

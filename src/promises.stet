@@ -92,6 +92,26 @@ pub spec fn is_ready_for(floor: Floor, kiosk: Kiosk, task: Task, visitor: Visito
     and (if visitor.needs_accessible { kiosk.setup.accessible and report.parts.audio is :working })
 }
 
+// How many of the task's steps the kiosk can't do by the preferred method.
+pub spec fn substitutes_at(kiosk: Kiosk, task: Task, language: Str) -> Int {
+  report = kiosk.report else return task.steps.size
+  task.steps.count(step => not method_works(step.methods[0], report.parts, language))
+}
+
+// The kiosk at this position is ready, and any other that is needs more substitutes, or needs as
+// many and comes later.
+pub spec fn is_best_kiosk(floor: Floor, best: Int, task: Task, visitor: Visitor) -> Bool {
+  0 <= best < floor.kiosks.size
+    and is_ready_for(floor, floor.kiosks[best], task, visitor)
+    and every at, other in floor.kiosks {
+      fewest = substitutes_at(floor.kiosks[best], task, visitor.language)
+      needed = substitutes_at(other, task, visitor.language)
+      if is_ready_for(floor, other, task, visitor) {
+        fewest < needed or (fewest == needed and best <= at)
+      }
+    }
+}
+
 // It's in the visitor's language if the phrase comes in that, and otherwise in the first one
 // listed.
 pub spec fn is_translation(shown: Translated, phrase: Translations, language: Str) -> Bool {
@@ -100,8 +120,8 @@ pub spec fn is_translation(shown: Translated, phrase: Translations, language: St
     and shown.language == if phrase.has(language) { language } else { phrase.entry_list()[0].key }
 }
 
-// The id, name and directions are all those of one kiosk, at which the visitor could finish the
-// task. If there's no such kiosk, they're the desk's.
+// The id, name and directions are all those of the best kiosk at which the visitor could finish
+// the task. If there's no such kiosk, they're the desk's.
 pub spec fn is_right_place(
   place: Destination,
   floor: Floor,
@@ -110,8 +130,8 @@ pub spec fn is_right_place(
   visitor: Visitor,
 ) -> Bool {
   match place {
-    :kiosk(to) => any kiosk in floor.kiosks {
-      is_ready_for(floor, kiosk, task, visitor)
+    :kiosk(to) => any at, kiosk in floor.kiosks {
+      is_best_kiosk(floor, at, task, visitor)
         and to.id == kiosk.id
         and to.name == kiosk.setup.name
         and is_translation(to.directions, kiosk.setup.directions, visitor.language)

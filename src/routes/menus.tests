@@ -111,6 +111,15 @@ test "a visitor is sent to the kiosk with the fewest substitutes that has their 
   })
 }
 
+test "of kiosks that are as good, a visitor is sent to the lowest id, whichever was added first" {
+  with_server(() => {
+    root = open_office()
+    a = install(root, "a", broken: ["scanner"])
+    for id in ["k2", "k10", "k3"] { _ = install(root, id) }
+    expect sent_to(a) == "k10"
+  })
+}
+
 test "nobody is sent to a kiosk that has gone silent, or has moved to another lobby" {
   with_server(() => {
     root = open_office()
