@@ -2,6 +2,7 @@
 import time
 import tzdata
 import zone { Zone }
+import ./promises { is_on_the_calendar, is_open_at, ms_per_day }
 
 pub type ZoneName = Text
   where tzdata.load(it) is not none, "must be a time zone, such as America/Chicago"
@@ -43,10 +44,33 @@ pub fn Hours.new(zone_name: ZoneName, take week: Week) -> Hours {
 }
 
 pub fn Hours.is_open(self, at: Moment) -> Bool {
+  claim if is_on_the_calendar(at) { result == is_open_at(@week, @zone, at) }
+
   wall = @zone.to_local(at)
   minute = wall.time.hour * 60 + wall.time.minute
+  proof reads_the_wall_clock(@zone, at, wall)
   @week.any(opening => {
     Int(opening.day) + 1 == wall.date.weekday()
       and opening.opens.minute <= minute < opening.closes.minute
   })
+}
+
+// The library's weekday, hour and minute are those that come from counting milliseconds.
+proof fn reads_the_wall_clock(in_zone: Zone, at: Moment, wall: zone.LocalTime) {
+  require wall == in_zone.to_local(at)
+
+  spec ms = at.ms() + 1_000 * in_zone.offset_at(at).seconds
+  claim if is_on_the_calendar(at) {
+    wall.date.weekday() == (ms.floor_div(ms_per_day) + 3).floor_mod(7) + 1
+      and wall.time.hour * 60 + wall.time.minute == ms.floor_mod(ms_per_day) / 60_000
+  }
+
+  if is_on_the_calendar(at) {
+    shown = at + 1s * in_zone.offset_at(at).seconds
+    prove shown.ms() == ms
+    prove time.epoch_ms(shown) == ms
+    time.date_round_trip_from_day(ms.floor_div(ms_per_day))
+    prove time.epoch_day(wall.date) == ms.floor_div(ms_per_day)
+    prove wall.time.ms_since_midnight() == ms.floor_mod(ms_per_day)
+  }
 }

@@ -1,6 +1,9 @@
 // The terms that the claims use, written from the spec's words. They call none of the code that
 // they judge, so keep them apart from it however alike they look.
+import time
+import zone { Zone }
 import ./floor { Floor, Visitor }
+import ./hours { Opening, Weekday }
 import ./kiosk { Kiosk }
 import ./lobby { Desk }
 import ./menu { Destination, Menu, OfferedStep }
@@ -44,6 +47,36 @@ pub spec fn shows_best_methods(
         and shown[at].method == method.name
         and shown[at].substitute == (chosen > 0)
     }
+  }
+}
+
+pub const ms_per_day = 86_400_000
+
+// From 1970 until shortly before the calendar ends in 9999, leaving room for any zone's offset.
+pub spec fn is_on_the_calendar(at: Moment) -> Bool {
+  0 <= at.ms() <= time.max_millis - 8 * ms_per_day
+}
+
+// 1970-01-01 was a Thursday.
+spec fn days_after_thursday(day: Weekday) -> Int {
+  match day {
+    :thursday => 0
+    :friday => 1
+    :saturday => 2
+    :sunday => 3
+    :monday => 4
+    :tuesday => 5
+    :wednesday => 6
+  }
+}
+
+// The clock on the wall shows a day and time that's within one of the openings.
+pub spec fn is_open_at(week: [Opening], zone: Zone, at: Moment) -> Bool {
+  wall = at.ms() + 1_000 * zone.offset_at(at).seconds
+  any opening in week {
+    wall.floor_div(ms_per_day).floor_mod(7) == days_after_thursday(opening.day)
+      and opening.opens.minute * 60_000 <= wall.floor_mod(ms_per_day)
+      and wall.floor_mod(ms_per_day) < opening.closes.minute * 60_000
   }
 }
 
