@@ -20,6 +20,9 @@ pub fn Floor.new(
   now: Moment,
   is_open: Bool,
 ) -> Floor {
+  claim identical(result.kiosks, old kiosks) and identical(result.tasks, old tasks)
+  claim result.now == now and result.is_open == is_open
+
   is_standby = cover.standbys(kiosks, tasks, now)
   var has_cover = false
   for at, kiosk in kiosks {

@@ -1,13 +1,15 @@
 // The terms that the claims use, written from the spec's words. They call none of the code that
 // they judge, so keep them apart from it however alike they look.
 import time
+import tzdata
 import zone { Zone }
 import ./floor { Floor, Visitor }
 import ./hours { Opening, Weekday }
 import ./kiosk { Kiosk }
-import ./lobby { Desk }
+import ./lobby { Desk, Lobby }
 import ./menu { Destination, Menu, OfferedStep }
 import ./report { Parts }
+import ./state { State }
 import ./task { Catalog, Method, Step, Task }
 import ./words { Translated, Translations }
 
@@ -179,4 +181,43 @@ pub spec fn is_right_place(
 pub spec fn times_listed(menu: Menu, task_id: Str) -> Int {
   menu.tasks.count(offer => offer.id == task_id)
     + menu.elsewhere.count(referral => referral.id == task_id)
+}
+
+// ## What's saved
+
+// The kiosk has all that's saved under its id, and nothing else.
+pub spec fn is_as_saved(kiosk: Kiosk, state: State) -> Bool {
+  identical(state.kiosks.row(kiosk.id), some(kiosk.setup))
+    and identical(state.reports.row(kiosk.id), kiosk.report)
+    and state.outages.row(kiosk.id) == kiosk.outage
+    and (every window in kiosk.windows {
+      any key: (Text, Text) { key.0 == kiosk.id and state.windows.row(key) == window }
+    })
+    and every key: (Text, Text) {
+      if key.0 == kiosk.id and state.windows.row(key) is some(window) { kiosk.windows.has(window) }
+    }
+}
+
+// They're all of this lobby's kiosks, and no others.
+pub spec fn are_kiosks_of(kiosks: [Kiosk], state: State, lobby_id: Str) -> Bool {
+  (every kiosk in kiosks { kiosk.setup.lobby == lobby_id and is_as_saved(kiosk, state) })
+    and every id: Text {
+      if state.kiosks.row(id) is some(setup) and setup.lobby == lobby_id {
+        any kiosk in kiosks { kiosk.id == id }
+      }
+    }
+}
+
+pub spec fn keeps_hours_of(is_open: Bool, lobby: Lobby, now: Moment) -> Bool {
+  if is_on_the_calendar(now) {
+    tzdata.load(lobby.time_zone) is some(zone) and is_open == is_open_at(lobby.hours, zone, now)
+  }
+}
+
+pub spec fn is_floor_of(floor: Floor, state: State, lobby_id: Str, now: Moment) -> Bool {
+  floor.now == now
+    and are_kiosks_of(floor.kiosks, state, lobby_id)
+    and (every id: Text { identical(floor.tasks.get(id), state.tasks.row(id)) })
+    and state.lobbies.row(lobby_id) is some(lobby)
+    and keeps_hours_of(floor.is_open, lobby, now)
 }

@@ -5,6 +5,7 @@ import server/store
 import ./floor { Floor }
 import ./kiosk { Kiosk, Outage, Setup, Window }
 import ./lobby { Lobby }
+import ./promises { is_as_saved, is_floor_of }
 import ./report { Report }
 import ./roles { Role }
 import ./task { Task }
@@ -34,6 +35,9 @@ pub State is store.Tables
 pub fn State.kiosk_count(self, lobby: Str) -> Int { @kiosks.count_by(it => it.lobby, lobby) }
 
 pub fn State.kiosk(self, id: Str) -> Kiosk? {
+  claim (result is none) == (@kiosks.row(id) is none)
+  claim if result is some(kiosk) { kiosk.id == id and is_as_saved(kiosk, self) }
+
   Kiosk {
     id,
     setup: try @kiosks.get(id),
@@ -47,14 +51,28 @@ pub fn State.lobby_of(self, kiosk: Kiosk) -> Lobby {
   @lobbies.get(kiosk.setup.lobby) else panic("every kiosk has a lobby")
 }
 
+fn State.kiosk_ids(self, lobby_id: Str) -> List<Text> {
+  claim every id in result { @kiosks.row(id) is some(setup) and setup.lobby == lobby_id }
+  claim every id: Text {
+    if @kiosks.row(id) is some(setup) and setup.lobby == lobby_id { result.has(id) }
+  }
+
+  claim every at in 1..result.size { result[at - 1] < result[at] }
+
+  @kiosks.all_with_key(it => it.lobby, lobby_id).keys()
+}
+
 // Its kiosks and tasks are in the order of their ids.
 pub fn State.floor(self, lobby_id: Str, now: Moment) -> Floor? {
+  claim (result is none) == (@lobbies.row(lobby_id) is none)
+  claim if result is some(floor) { is_floor_of(floor, self, lobby_id, now) }
+  claim if result is some(floor) {
+    every at in 1..floor.kiosks.size { floor.kiosks[at - 1].id < floor.kiosks[at].id }
+  }
+
   lobby = try @lobbies.get(lobby_id)
-  kiosks = @kiosks
-    .all_with_key(it => it.lobby, lobby_id)
-    .keys()
-    .map(id => @kiosk(id) else panic("the index lists only kiosks"))
-  Floor(kiosks, @tasks.all().to_map(), now, lobby.opening_hours().is_open(now))
+  kiosks = @kiosk_ids(lobby_id).map(id => @kiosk(id) else panic("the index lists only kiosks"))
+  Floor(kiosks, @tasks.all().to_map(), now, lobby.is_open(now))
 }
 
 pub fn State.floor_of(self, kiosk: Kiosk, now: Moment) -> Floor {

@@ -32,9 +32,9 @@ data Listing is Json { lobbies: List<Listed> }
 fn list(_: Technician, request: Request) -> Listing {
   now = Clock.now()
   database.read(request, state => Listing {
-    lobbies: state.lobbies.all().to_list().map(((id, lobby)) => {
-      Listed { id, name: lobby.name, open: lobby.opening_hours().is_open(now) }
-    }),
+    lobbies: state.lobbies.all()
+      .to_list()
+      .map(((id, lobby)) => { Listed { id, name: lobby.name, open: lobby.is_open(now) } }),
   })
 }
 
