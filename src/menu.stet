@@ -3,7 +3,7 @@ import json { Json }
 import ./floor { Floor, Status, Visitor }
 import ./kiosk { Kiosk }
 import ./lobby { Desk }
-import ./promises { is_ready_for, is_right_place, is_translation, shows_best_methods, times_listed }
+import ./promises { is_right_offer, is_right_place, is_right_referral, times_listed }
 import ./task { Plan, Task }
 import ./words { Translated, translate }
 
@@ -24,19 +24,9 @@ pub data ToDesk { name: Text, directions: Translated, open: Bool }
 pub fn Menu.new(floor: Floor, desk: Desk, kiosk: Kiosk, visitor: Visitor) -> Menu {
   claim result.tasks.size + result.elsewhere.size == floor.tasks.size
   claim every id, _ in floor.tasks { times_listed(result, id) == 1 }
-  claim every offer in result.tasks {
-    floor.tasks.get(offer.id) is some(task)
-      and is_translation(offer.title, task.title, visitor.language)
-      and is_ready_for(floor, kiosk, task, visitor)
-      and kiosk.report is some(report)
-      and shows_best_methods(offer.steps, task, report.parts, visitor.language)
-  }
-
+  claim every offer in result.tasks { is_right_offer(offer, floor, kiosk, visitor) }
   claim every referral in result.elsewhere {
-    floor.tasks.get(referral.id) is some(task)
-      and is_translation(referral.title, task.title, visitor.language)
-      and not is_ready_for(floor, kiosk, task, visitor)
-      and is_right_place(referral.go_to, floor, desk, task, visitor)
+    is_right_referral(referral, floor, desk, kiosk, visitor)
   }
 
   var menu = Menu { status: floor.status(kiosk), tasks: [], elsewhere: [] }

@@ -7,7 +7,7 @@ import ./floor { Floor, Visitor }
 import ./hours { Opening, Weekday }
 import ./kiosk { Kiosk }
 import ./lobby { Desk, Lobby }
-import ./menu { Destination, Menu, OfferedStep }
+import ./menu { Destination, Menu, Offer, OfferedStep, Referral }
 import ./report { Parts }
 import ./state { State }
 import ./task { Catalog, Method, Step, Task }
@@ -183,6 +183,27 @@ pub spec fn times_listed(menu: Menu, task_id: Str) -> Int {
     + menu.elsewhere.count(referral => referral.id == task_id)
 }
 
+pub spec fn is_right_offer(offer: Offer, floor: Floor, kiosk: Kiosk, visitor: Visitor) -> Bool {
+  floor.tasks.get(offer.id) is some(task)
+    and is_translation(offer.title, task.title, visitor.language)
+    and is_ready_for(floor, kiosk, task, visitor)
+    and kiosk.report is some(report)
+    and shows_best_methods(offer.steps, task, report.parts, visitor.language)
+}
+
+pub spec fn is_right_referral(
+  referral: Referral,
+  floor: Floor,
+  desk: Desk,
+  kiosk: Kiosk,
+  visitor: Visitor,
+) -> Bool {
+  floor.tasks.get(referral.id) is some(task)
+    and is_translation(referral.title, task.title, visitor.language)
+    and not is_ready_for(floor, kiosk, task, visitor)
+    and is_right_place(referral.go_to, floor, desk, task, visitor)
+}
+
 // ## What's saved
 
 // The kiosk has all that's saved under its id, and nothing else.
@@ -220,4 +241,24 @@ pub spec fn is_floor_of(floor: Floor, state: State, lobby_id: Str, now: Moment) 
     and (every id: Text { identical(floor.tasks.get(id), state.tasks.row(id)) })
     and state.lobbies.row(lobby_id) is some(lobby)
     and keeps_hours_of(floor.is_open, lobby, now)
+}
+
+// Going by the saved rows alone, the kiosk is in this lobby, has been heard from, isn't out of
+// order, and won't fail the visitor partway through the task.
+pub spec fn is_worth_the_walk(
+  state: State,
+  lobby_id: Str,
+  kiosk_id: Str,
+  task_id: Str,
+  visitor: Visitor,
+  now: Moment,
+) -> Bool {
+  state.kiosks.row(kiosk_id) is some(setup)
+    and setup.lobby == lobby_id
+    and state.outages.row(kiosk_id) is none
+    and state.reports.row(kiosk_id) is some(report)
+    and now - report.heard <= 120s
+    and state.tasks.row(task_id) is some(task)
+    and can_finish(task, report.parts, visitor.language)
+    and (if visitor.needs_accessible { setup.accessible })
 }

@@ -2,10 +2,15 @@
 import error
 import server/http { Request }
 import server/verbs { Verbs }
-import ../floor { Visitor }
-import ../menu { Menu }
+import ../floor { Floor, Visitor }
+import ../kiosk { Kiosk }
+import ../lobby { Desk }
+import ../menu { Menu, Referral }
+import ../promises {
+  is_as_saved, is_floor_of, is_right_offer, is_right_referral, is_worth_the_walk, times_listed,
+}
 import ../roles { Technician }
-import ../state { database }
+import ../state { State, database }
 import ../words { Id, Language }
 import ./devices
 
@@ -27,8 +32,61 @@ fn preview(_: Technician, request: Request, id: Id, wanted: Wanted) -> Menu {
 fn menu_at(request: Request, id: Str, wanted: Wanted) -> Menu {
   visitor = Visitor { language: wanted.language, needs_accessible: wanted.accessible }
   now = Clock.now()
-  database.read(request, state => {
-    kiosk = error.found(state.kiosk(id))
-    Menu(state.floor_of(kiosk, now), state.lobby_of(kiosk).desk, kiosk, visitor)
-  })
+  database.read(request, state => error.found(saved_menu(state, id, visitor, now)))
+}
+
+// Returns none if there's no such kiosk.
+fn saved_menu(state: State, id: Str, visitor: Visitor, now: Moment) -> Menu? {
+  claim (result is none) == (state.kiosks.row(id) is none)
+  claim if result is some(menu) {
+    state.kiosk(id) is some(kiosk)
+      and state.lobbies.row(kiosk.setup.lobby) is some(lobby)
+      and state.floor(kiosk.setup.lobby, now) is some(floor)
+      and (every task_id, _ in floor.tasks { times_listed(menu, task_id) == 1 })
+      and (every offer in menu.tasks { is_right_offer(offer, floor, kiosk, visitor) })
+      and every referral in menu.elsewhere {
+        is_right_referral(referral, floor, lobby.desk, kiosk, visitor)
+      }
+  }
+
+  // Nobody loses an hour at this kiosk, or at one that it sends them to.
+  claim if result is some(menu) and state.kiosks.row(id) is some(here) {
+    (every offer in menu.tasks {
+      is_worth_the_walk(state, here.lobby, id, offer.id, visitor, now)
+    })
+      and every referral in menu.elsewhere {
+        if referral.go_to is :kiosk(to) {
+          to.id != id and is_worth_the_walk(state, here.lobby, to.id, referral.id, visitor, now)
+        }
+      }
+  }
+
+  kiosk = try state.kiosk(id)
+  (floor, desk) = (state.floor_of(kiosk, now), state.lobby_of(kiosk).desk)
+  menu = Menu(floor, desk, kiosk, visitor)
+  prove every referral in menu.elsewhere {
+    if referral.go_to is :kiosk(to) {
+      to.id != id and is_worth_the_walk(state, kiosk.setup.lobby, to.id, referral.id, visitor, now)
+    }
+  } by {
+    referral_is_worth_the_walk(referral, state, floor, desk, kiosk, visitor)
+  }
+
+  menu
+}
+
+proof fn referral_is_worth_the_walk(
+  referral: Referral,
+  state: State,
+  floor: Floor,
+  desk: Desk,
+  kiosk: Kiosk,
+  visitor: Visitor,
+) {
+  require is_as_saved(kiosk, state) and is_floor_of(floor, state, kiosk.setup.lobby, floor.now)
+  require is_right_referral(referral, floor, desk, kiosk, visitor)
+  claim if referral.go_to is :kiosk(to) { to.id != kiosk.id }
+  claim if referral.go_to is :kiosk(to) {
+    is_worth_the_walk(state, kiosk.setup.lobby, to.id, referral.id, visitor, floor.now)
+  }
 }
