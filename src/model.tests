@@ -5,7 +5,7 @@ import ./floor { Floor, Visitor, noon, sample }
 import ./kiosk { Kiosk, Outage, Window }
 import ./lobby { Desk }
 import ./menu { Menu, OfferedStep }
-import ./repairs { Score }
+import ./repairs { Repair, Score }
 import ./report { Condition, Device, Parts, Report }
 import ./task { Catalog, Method, Step, Task }
 
@@ -208,11 +208,28 @@ fn gained(world: World, kiosk: Kiosk, accessibly: Bool, fix: [Text]) -> Set<(Tex
   abilities(world, kiosk, accessibly, fix).difference(abilities(world, kiosk, accessibly))
 }
 
+// More is better, and the first matters most.
+fn merits(repair: Repair) -> List<Int> {
+  Score { tasks, services, accessible_services, kiosk_services } = repair.score
+  [tasks, services, accessible_services, -repair.fix.size, kiosk_services]
+}
+
+test "a limit cuts off the end of the list, and changes nothing else" {
+  for seed in 0..500 {
+    floor = World(seed).floor()
+    whole = repairs.rank(floor, 1_000).repairs
+    for limit in 1..=3 {
+      ranking = repairs.rank(floor, limit)
+      expect ranking.total == whole.size and ranking.repairs == whole.first_items(limit)
+    }
+  }
+}
+
 test "repairs are listed, scored and ordered as trying each one would have it" {
   for seed in 0..3_000 {
     world = World(seed)
     ranked = repairs.rank(world.floor(), 1_000).repairs
-    expect ranked.map(repair => (-repair.score.tasks, -repair.score.services)).is_sorted()
+    expect ranked.map(merits).reversed().is_sorted()
 
     for kiosk in world.kiosks {
       own = ranked.filter(repair => repair.kiosk == kiosk.id)

@@ -8,6 +8,7 @@ import ./hours { Opening, Weekday }
 import ./kiosk { Kiosk }
 import ./lobby { Desk, Lobby }
 import ./menu { Destination, Menu, Offer, OfferedStep, Referral }
+import ./repairs { Repair }
 import ./report { Parts }
 import ./state { State }
 import ./task { Catalog, Method, Step, Task }
@@ -261,4 +262,19 @@ pub spec fn is_worth_the_walk(
     and state.tasks.row(task_id) is some(task)
     and can_finish(task, report.parts, visitor.language)
     and (if visitor.needs_accessible { setup.accessible })
+}
+
+// ## Repairs
+
+// The first thing in which they differ decides.
+pub spec fn may_come_before(upper: Repair, lower: Repair) -> Bool {
+  (a, b) = (upper.score, lower.score)
+  if a.tasks != b.tasks { return a.tasks > b.tasks }
+  if a.services != b.services { return a.services > b.services }
+  if a.accessible_services != b.accessible_services {
+    return a.accessible_services > b.accessible_services
+  }
+
+  if upper.fix.size != lower.fix.size { return upper.fix.size < lower.fix.size }
+  a.kiosk_services >= b.kiosk_services
 }

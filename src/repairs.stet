@@ -2,6 +2,7 @@
 import json { Json }
 import ./floor { Floor }
 import ./kiosk { Kiosk }
+import ./promises { may_come_before }
 import ./report { Device, Parts }
 import ./services { Devices, Service, Services, bit, devices_in, includes, services_of }
 
@@ -22,6 +23,13 @@ pub Ranking is Json
 // Returns the best `limit` repairs. Of two that give the lobby as much, the one with less to fix is
 // better, whatever they give their own kiosks.
 pub fn rank(floor: Floor, limit: Size) -> Ranking {
+  claim result.repairs.size == min(limit, result.total)
+  claim every lower in 0..result.repairs.size {
+    every upper in 0..lower {
+      may_come_before(result.repairs[upper], result.repairs[lower])
+    }
+  }
+
   services = services_of(floor)
   var scored = List<(Job, Score)>()
   for at in 0..floor.kiosks.size {

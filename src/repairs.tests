@@ -33,6 +33,12 @@ test "a task that the lobby has lost outranks two that another kiosk still offer
   expect repairs[2].score == Score { kiosk_services: 4 }
 }
 
+test "of two repairs that give the lobby nothing, the one that gives its own kiosk more is first" {
+  kiosks = [sample("a", broken: ["scanner", "printer"]), sample("b")]
+  expect summary(ranked(kiosks, [[:scanner], [:printer], [:printer]]))
+    == ["a printer 0", "a scanner 0"]
+}
+
 test "parts that are only useful together are ranked together" {
   repairs = ranked([sample("a", broken: ["scanner", "printer"])], [[:scanner, :printer]])
   expect summary(repairs) == ["a scanner+printer 1", "a scanner 0", "a printer 0"]
