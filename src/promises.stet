@@ -21,13 +21,17 @@ pub spec fn method_works(method: Method, parts: Parts, language: Str) -> Bool {
     and (if method.languages is some(languages) { languages.has(language) })
 }
 
+pub spec fn every_step_works(task: Task, parts: Parts, language: Str) -> Bool {
+  every step in task.steps {
+    any method in step.methods { method_works(method, parts, language) }
+  }
+}
+
 // Every step has a working method in this language.
 pub spec fn can_finish(task: Task, parts: Parts, language: Str) -> Bool {
   task.title.has(language)
     and parts.languages.get(language) is some(:working)
-    and every step in task.steps {
-      any method in step.methods { method_works(method, parts, language) }
-    }
+    and every_step_works(task, parts, language)
 }
 
 // The chosen method works, and none that the manager prefers does.
@@ -265,6 +269,11 @@ pub spec fn is_worth_the_walk(
 }
 
 // ## Repairs
+
+// Some kiosk in the lobby offers the task in this language now.
+pub spec fn is_available(floor: Floor, task: Task, language: Text) -> Bool {
+  any kiosk in floor.kiosks { is_ready_for(floor, kiosk, task, Visitor { language }) }
+}
 
 // The first thing in which they differ decides.
 pub spec fn may_come_before(upper: Repair, lower: Repair) -> Bool {
