@@ -9,7 +9,7 @@ import ./kiosk { Kiosk }
 import ./lobby { Desk, Lobby }
 import ./menu { Destination, Menu, Offer, OfferedStep, Referral }
 import ./repairs { Repair }
-import ./report { Parts }
+import ./report { Condition, Parts }
 import ./state { State }
 import ./task { Catalog, Method, Step, Task }
 import ./words { Translated, Translations }
@@ -273,6 +273,59 @@ pub spec fn is_worth_the_walk(
 // Some kiosk in the lobby offers the task in this language now.
 pub spec fn is_available(floor: Floor, task: Task, language: Text) -> Bool {
   any kiosk in floor.kiosks { is_ready_for(floor, kiosk, task, Visitor { language }) }
+}
+
+spec fn after_fix(condition: Condition, is_fixed: Bool) -> Condition {
+  if condition is :broken and is_fixed { :working } else { condition }
+}
+
+pub spec fn fixes_pack(fix: [Text], language: Str) -> Bool {
+  any name in fix { name.bytes == "language:".bytes + language.bytes }
+}
+
+pub spec fn with_devices_fixed(parts: Parts, fix: [Text]) -> Parts {
+  Parts {
+    ..parts,
+    scanner: after_fix(parts.scanner, fix.has("scanner")),
+    printer: after_fix(parts.printer, fix.has("printer")),
+    audio: after_fix(parts.audio, fix.has("audio")),
+  }
+}
+
+// Maintenance aside, the kiosk could do the task once the things that `fix` names were put right.
+pub spec fn works_after(fix: [Text], kiosk: Kiosk, task: Task, language: Str, now: Moment) -> Bool {
+  (kiosk.outage is none or fix.has("out_of_order"))
+    and (is_reporting(kiosk, now) or fix.has("connection"))
+    and kiosk.report is some(report)
+    and report.parts.languages.get(language) is some(pack)
+    and after_fix(pack, fixes_pack(fix, language)) is :working
+    and every_step_works(task, with_devices_fixed(report.parts, fix), language)
+}
+
+pub spec fn works_now(kiosk: Kiosk, task: Task, language: Str, now: Moment) -> Bool {
+  kiosk.outage is none
+    and is_reporting(kiosk, now)
+    and kiosk.report is some(report)
+    and can_finish(task, report.parts, language)
+}
+
+// The lobby lacks the task in this language, and it's the fix that would change that.
+pub spec fn brings_back(
+  fix: [Text],
+  kiosk: Kiosk,
+  floor: Floor,
+  task: Task,
+  language: Text,
+) -> Bool {
+  not is_available(floor, task, language)
+    and not works_now(kiosk, task, language, floor.now)
+    and works_after(fix, kiosk, task, language, floor.now)
+}
+
+pub spec fn tasks_brought_back(fix: [Text], kiosk: Kiosk, floor: Floor) -> Int {
+  floor.tasks.entry_list().count(entry => {
+    any language, _ in entry.value.title { brings_back(fix, kiosk, floor, entry.value, language) }
+  })
 }
 
 // The first thing in which they differ decides.

@@ -1,10 +1,17 @@
 // Ranks a lobby's repairs by the services that they would bring back.
+part repairs_proof
+
 import json { Json }
 import ./floor { Floor }
 import ./kiosk { Kiosk }
-import ./promises { may_come_before }
+import ./promises {
+  brings_back, fixes_pack, is_reporting, may_come_before, tasks_brought_back, with_devices_fixed,
+}
 import ./report { Device, Parts }
-import ./services { Devices, Service, Services, bit, devices_in, includes, services_of }
+import ./services {
+  Devices, Service, Services, are_services_of, bit, devices_in, includes, is_right_service,
+  services_of, set_of,
+}
 
 // What a repair would bring back, most important first.
 pub data Score {
@@ -30,10 +37,24 @@ pub fn rank(floor: Floor, limit: Size) -> Ranking {
     }
   }
 
+  // A repair's `tasks` is how many the work that it names would really bring back.
+  claim every repair in result.repairs {
+    any kiosk in floor.kiosks {
+      kiosk.id == repair.kiosk
+        and repair.score.tasks == tasks_brought_back(repair.fix, kiosk, floor)
+    }
+  }
+
   services = services_of(floor)
   var scored = List<(Job, Score)>()
   for at in 0..floor.kiosks.size {
-    for job in jobs_for(floor, at, services) { scored.push((job, job.score(floor, services))) }
+    invariant every (job, score) in scored { is_scored(job, score, floor) }
+
+    for job in jobs_for(floor, at, services) {
+      invariant every (earlier, score) in scored { is_scored(earlier, score, floor) }
+
+      scored.push((job, job.score(floor, services, (_, _) => {})))
+    }
   }
 
   scored.sort_by(((job, score)) => {
@@ -55,6 +76,8 @@ pub fn rank(floor: Floor, limit: Size) -> Ranking {
 data Job { kiosk: Size, devices: Devices = 0, pack: Text? = none, fix: List<Text> }
 
 fn blockers(floor: Floor, kiosk: Kiosk) -> List<Text> {
+  claim are_blockers_of(result, kiosk, floor.now)
+
   var found = List<Text>()
   if kiosk.outage is not none { found.push("out_of_order") }
   if kiosk.is_silent(floor.now) { found.push("connection") }
@@ -64,22 +87,24 @@ fn blockers(floor: Floor, kiosk: Kiosk) -> List<Text> {
 // Each broken part is a job. So is a group of them that some service needs all of, since otherwise
 // a task that has lost both its scanner and its printer would make each look worthless.
 fn jobs_for(floor: Floor, at: Size, services: Services) -> List<Job> {
+  claim every job in result { job.kiosk == at and is_well_named(job, floor) }
+
   kiosk = floor.kiosks[at]
   blocked_by = blockers(floor, kiosk)
   report = kiosk.report else return [Job { kiosk: at, fix: blocked_by }]
   broken = devices_in(report.parts, :broken)
 
-  var packs: List<Text?> = [none]
-  for language, condition in report.parts.languages {
-    if condition is :broken { packs.push(language) }
-  }
-
   var jobs = List<Job>()
-  for pack in packs {
+  for pack in packs_to_mend(report.parts) {
+    invariant every job in jobs { job.kiosk == at and is_well_named(job, floor) }
+
     for devices in 0..8 {
+      invariant every job in jobs { job.kiosk == at and is_well_named(job, floor) }
+
       if (devices & broken) != devices { continue }
       mended = part_names(devices, pack)
       job = Job { kiosk: at, devices, pack, fix: blocked_by + mended }
+      proof names_what_it_mends(job, floor, blocked_by, mended)
       if job.fix.is_empty() { continue }
       if mended.size <= 1 or job.is_needed_whole(report.parts, services) { jobs.push(job) }
     }
@@ -88,7 +113,23 @@ fn jobs_for(floor: Floor, at: Size, services: Services) -> List<Job> {
   jobs
 }
 
+// Each broken one, after the choice of mending none.
+fn packs_to_mend(parts: Parts) -> List<Text?> {
+  claim every pack in result {
+    if pack is some(language) { parts.languages.get(language) is some(:broken) }
+  }
+
+  var packs: List<Text?> = [none]
+  for language, condition in parts.languages {
+    if condition is :broken { packs.push(language) }
+  }
+
+  packs
+}
+
 fn part_names(devices: Devices, pack: Text?) -> List<Text> {
+  claim are_names_of(result, devices, pack)
+
   var names = List<Text>()
   for device in Device.all {
     if includes(devices, device) { names.push(device.name) }
@@ -114,57 +155,73 @@ fn Job.is_needed_whole(self, parts: Parts, services: Services) -> Bool {
   false
 }
 
-// Who gains from having one service at the mended kiosk.
-data Gain { kiosk: Bool, lobby: Bool, accessible: Bool }
-
+// Calls `on_restored` with the language and the task of each service that comes back to the lobby.
 // Routine maintenance ends by itself, so a kiosk that's in it is judged as it will be afterward.
-fn Job.each_gain(self, floor: Floor, services: Services, visit: fn(Str, Service, Gain)) {
+fn Job.score(self, floor: Floor, services: Services, on_restored: fn(Str, Size)) -> Score {
+  proved require is_well_named(self, floor) and are_services_of(services, floor)
+  claim result.tasks == tasks_brought_back(@fix, floor.kiosks[@kiosk], floor)
+
   kiosk = floor.kiosks[@kiosk]
-  parts = kiosk.report?.parts else return
+  parts = kiosk.report?.parts else return Score {}
   before = devices_in(parts, :working)
   after = before | @devices
   was_up = blockers(floor, kiosk).is_empty()
   was_accessible = kiosk.is_accessible()
   is_accessible = kiosk.setup.accessible and includes(after, :audio)
 
+  var score = Score {}, is_back = List.filled(floor.tasks.size, false)
   for language, condition in parts.languages {
+    invariant is_back.size == floor.tasks.size
+    invariant every at, back in is_back {
+      back == any done, _ in parts.languages {
+        not _rest.has(done) and @brings_back_at(floor, at, done)
+      }
+    }
+
     if condition is not :working and @pack != language { continue }
-    for service in services.get(language) else continue {
-      if not service.works_with[after] { continue }
-      had = was_up and condition is :working and service.works_with[before]
-      gain = Gain {
-        kiosk: not had,
-        lobby: not had and service.is_missing,
-        accessible: is_accessible
-          and not (had and was_accessible)
-          and service.is_missing_accessibly,
+    listed = services.get(language) else continue
+    spec earlier = is_back
+    for seen, service in listed {
+      invariant is_back.size == floor.tasks.size
+      invariant every at, back in is_back {
+        back
+          == (earlier[at]
+            or (@brings_back_at(floor, at, language) and any i in 0..seen { listed[i].task == at }))
       }
 
-      visit(language, service, gain)
+      had = was_up and condition is :working and service.works_with[before]
+      prove @brings_back_at(floor, service.task, language)
+          == (service.works_with[after] and not had and service.is_missing) by {
+        table_tells_what_comes_back(self, floor, service, language)
+      }
+
+      if not service.works_with[after] { continue }
+      if is_accessible and not (had and was_accessible) and service.is_missing_accessibly {
+        score.accessible_services += 1
+      }
+
+      if had { continue }
+      score.kiosk_services += 1
+      if service.is_missing {
+        score.services += 1
+        is_back[service.task] = true
+        on_restored(language, service.task)
+      }
     }
   }
-}
-
-fn Job.score(self, floor: Floor, services: Services) -> Score {
-  var score = Score {}, is_back = List.filled(floor.tasks.size, false)
-  @each_gain(floor, services, (_, service, gain) => {
-    if gain.kiosk { score.kiosk_services += 1 }
-    if gain.accessible { score.accessible_services += 1 }
-    if gain.lobby {
-      score.services += 1
-      is_back[service.task] = true
-    }
-  })
 
   Score { ..score, tasks: is_back.count(back => back) }
 }
 
 fn Job.restores(self, floor: Floor, services: Services) -> Map<Text, List<Text>> {
+  proved require is_well_named(self, floor) and are_services_of(services, floor)
+
   ids = floor.tasks.keys()
   var restored = Map<Text, List<Text>>()
-  @each_gain(floor, services, (language, service, gain) => {
-    if gain.lobby { restored.get_or_insert(ids[service.task], []).push(language) }
-  })
-
+  _ = @score(
+    floor,
+    services,
+    (language, task) => restored.get_or_insert(ids[task], []).push(language),
+  )
   restored
 }

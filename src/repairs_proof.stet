@@ -1,0 +1,71 @@
+// Why the bits and tables in repairs.stet agree with the plain terms in promises.stet.
+part of repairs
+
+// What a technician is told to fix is just what the job is scored for.
+spec fn is_well_named(job: Job, floor: Floor) -> Bool {
+  floor.kiosks.get(job.kiosk) is some(kiosk)
+    and (kiosk.outage is none or job.fix.has("out_of_order"))
+    and (is_reporting(kiosk, floor.now) or job.fix.has("connection"))
+    and (every language: Text { fixes_pack(job.fix, language) == (job.pack == language) })
+    and if kiosk.report is some(report) {
+      set_of(with_devices_fixed(report.parts, job.fix), :working)
+          == (set_of(report.parts, :working) | job.devices)
+        and if job.pack is some(language) { report.parts.languages.get(language) is some(:broken) }
+    }
+}
+
+spec fn is_scored(job: Job, score: Score, floor: Floor) -> Bool {
+  is_well_named(job, floor)
+    and score.tasks == tasks_brought_back(job.fix, floor.kiosks[job.kiosk], floor)
+}
+
+spec fn are_names_of(names: [Text], devices: Devices, pack: Text?) -> Bool {
+  names.has("scanner") == ((devices & 1) != 0)
+    and names.has("printer") == ((devices & 2) != 0)
+    and names.has("audio") == ((devices & 4) != 0)
+    and every language: Text { fixes_pack(names, language) == (pack == language) }
+}
+
+spec fn are_blockers_of(names: [Text], kiosk: Kiosk, now: Moment) -> Bool {
+  names.has("out_of_order") == (kiosk.outage is not none)
+    and names.has("connection") == not is_reporting(kiosk, now)
+    and every name in names { name == "out_of_order" or name == "connection" }
+}
+
+proof fn names_what_it_mends(job: Job, floor: Floor, blocked_by: [Text], mended: [Text]) {
+  require job.fix == blocked_by + mended and are_names_of(mended, job.devices, job.pack)
+  require floor.kiosks.get(job.kiosk) is some(kiosk)
+    and are_blockers_of(blocked_by, kiosk, floor.now)
+    and kiosk.report is some(report)
+    and (job.devices & set_of(report.parts, :broken)) == job.devices
+    and if job.pack is some(language) { report.parts.languages.get(language) is some(:broken) }
+  claim is_well_named(job, floor)
+
+  prove are_names_of(job.fix, job.devices, job.pack)
+}
+
+// The same as `brings_back`, for the task at this position.
+spec fn Job.brings_back_at(self, floor: Floor, task: Int, language: Text) -> Bool {
+  floor.kiosks.get(@kiosk) is some(kiosk)
+    and floor.tasks.entry_list().get(task) is some(entry)
+    and entry.value.title.has(language)
+    and brings_back(@fix, kiosk, floor, entry.value, language)
+}
+
+proof fn table_tells_what_comes_back(job: Job, floor: Floor, service: Service, language: Text) {
+  require is_well_named(job, floor) and is_right_service(service, floor, language)
+  claim if floor.kiosks[job.kiosk].report is some(report)
+      and report.parts.languages.get(language) is some(condition) {
+    kiosk = floor.kiosks[job.kiosk]
+    before = set_of(report.parts, :working)
+    had = kiosk.outage is none
+      and is_reporting(kiosk, floor.now)
+      and condition is :working
+      and service.works_with[before]
+    job.brings_back_at(floor, service.task, language)
+      == ((condition is :working or job.pack == language)
+        and service.works_with[before | job.devices]
+        and not had
+        and service.is_missing)
+  }
+}
