@@ -279,8 +279,12 @@ spec fn after_fix(condition: Condition, is_fixed: Bool) -> Condition {
   if condition is :broken and is_fixed { :working } else { condition }
 }
 
+pub spec fn names_pack(name: Str, language: Str) -> Bool {
+  name.bytes == "language:".bytes + language.bytes
+}
+
 pub spec fn fixes_pack(fix: [Text], language: Str) -> Bool {
-  any name in fix { name.bytes == "language:".bytes + language.bytes }
+  any name in fix { names_pack(name, language) }
 }
 
 pub spec fn with_devices_fixed(parts: Parts, fix: [Text]) -> Parts {
@@ -326,6 +330,40 @@ pub spec fn tasks_brought_back(fix: [Text], kiosk: Kiosk, floor: Floor) -> Int {
   floor.tasks.entry_list().count(entry => {
     any language, _ in entry.value.title { brings_back(fix, kiosk, floor, entry.value, language) }
   })
+}
+
+// The kiosk's last report has a broken part with this name.
+pub spec fn is_broken(kiosk: Kiosk, name: Text) -> Bool {
+  kiosk.report is some(report)
+    and ((name == "scanner" and report.parts.scanner is :broken)
+      or (name == "printer" and report.parts.printer is :broken)
+      or (name == "audio" and report.parts.audio is :broken)
+      or any language, pack in report.parts.languages {
+        pack is :broken and names_pack(name, language)
+      })
+}
+
+// It mends this part and no other, and gets the kiosk back if it's silent or out of order.
+pub spec fn mends_just(fix: [Text], part: Text, kiosk: Kiosk, now: Moment) -> Bool {
+  every name: Text {
+    fix.has(name)
+      == (name == part
+        or (name == "out_of_order" and kiosk.outage is not none)
+        or (name == "connection" and not is_reporting(kiosk, now)))
+  }
+}
+
+// The repair is listed, or else the list is full of others that bring back at least as many tasks.
+pub spec fn is_listed_or_beaten(
+  fix: [Text],
+  kiosk: Kiosk,
+  floor: Floor,
+  listed: [Repair],
+  limit: Int,
+) -> Bool {
+  (any repair in listed { repair.kiosk == kiosk.id and repair.fix == fix })
+    or (listed.size == limit
+      and every repair in listed { repair.score.tasks >= tasks_brought_back(fix, kiosk, floor) })
 }
 
 // The first thing in which they differ decides.

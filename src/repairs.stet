@@ -5,7 +5,8 @@ import json { Json }
 import ./floor { Floor }
 import ./kiosk { Kiosk }
 import ./promises {
-  brings_back, fixes_pack, is_reporting, may_come_before, tasks_brought_back, with_devices_fixed,
+  brings_back, fixes_pack, is_broken, is_listed_or_beaten, mends_just, names_pack, is_reporting,
+  may_come_before, tasks_brought_back, with_devices_fixed,
 }
 import ./report { Device, Parts }
 import ./services {
@@ -45,18 +46,20 @@ pub fn rank(floor: Floor, limit: Size) -> Ranking {
     }
   }
 
-  services = services_of(floor)
-  var scored = List<(Job, Score)>()
-  for at in 0..floor.kiosks.size {
-    invariant every (job, score) in scored { is_scored(job, score, floor) }
-
-    for job in jobs_for(floor, at, services) {
-      invariant every (earlier, score) in scored { is_scored(earlier, score, floor) }
-
-      scored.push((job, job.score(floor, services, (_, _) => {})))
+  // No broken part is overlooked.
+  claim every kiosk in floor.kiosks {
+    every part: Text {
+      if is_broken(kiosk, part) {
+        any fix: List<Text> {
+          mends_just(fix, part, kiosk, floor.now)
+            and is_listed_or_beaten(fix, kiosk, floor, result.repairs, limit)
+        }
+      }
     }
   }
 
+  services = services_of(floor)
+  var scored = all_jobs(floor, services).map(job => (job, job.score(floor, services, (_, _) => {})))
   scored.sort_by(((job, score)) => {
     (-score.tasks, -score.services, -score.accessible_services, job.fix.size, -score.kiosk_services)
   })
@@ -67,6 +70,10 @@ pub fn rank(floor: Floor, limit: Size) -> Ranking {
     score,
     restores: job.restores(floor, services),
   })
+
+  prove every (job, _) in scored {
+    is_listed_or_beaten(job.fix, floor.kiosks[job.kiosk], floor, repairs, limit)
+  }
 
   Ranking { total: scored.size, repairs }
 }
@@ -84,10 +91,26 @@ fn blockers(floor: Floor, kiosk: Kiosk) -> List<Text> {
   found
 }
 
+fn all_jobs(floor: Floor, services: Services) -> List<Job> {
+  claim every job in result { is_well_named(job, floor) }
+  claim every at in 0..floor.kiosks.size { has_each_part(result, floor, at) }
+
+  var jobs = List<Job>()
+  for at in 0..floor.kiosks.size {
+    invariant every job in jobs { is_well_named(job, floor) }
+    invariant every done in 0..at { has_each_part(jobs, floor, done) }
+
+    jobs.append(jobs_for(floor, at, services))
+  }
+
+  jobs
+}
+
 // Each broken part is a job. So is a group of them that some service needs all of, since otherwise
 // a task that has lost both its scanner and its printer would make each look worthless.
 fn jobs_for(floor: Floor, at: Size, services: Services) -> List<Job> {
   claim every job in result { job.kiosk == at and is_well_named(job, floor) }
+  claim has_each_part(result, floor, at)
 
   kiosk = floor.kiosks[at]
   blocked_by = blockers(floor, kiosk)
@@ -95,21 +118,32 @@ fn jobs_for(floor: Floor, at: Size, services: Services) -> List<Job> {
   broken = devices_in(report.parts, :broken)
 
   var jobs = List<Job>()
-  for pack in packs_to_mend(report.parts) {
+  packs = packs_to_mend(report.parts)
+  for done, pack in packs {
     invariant every job in jobs { job.kiosk == at and is_well_named(job, floor) }
+    invariant has_tried_all(jobs, kiosk, floor.now, packs[..done])
 
     for devices in 0..8 {
       invariant every job in jobs { job.kiosk == at and is_well_named(job, floor) }
+      invariant has_tried_all(jobs, kiosk, floor.now, packs[..done])
+      invariant every tried in 0..devices { has_tried(jobs, kiosk, floor.now, tried, pack) }
 
       if (devices & broken) != devices { continue }
       mended = part_names(devices, pack)
       job = Job { kiosk: at, devices, pack, fix: blocked_by + mended }
       proof names_what_it_mends(job, floor, blocked_by, mended)
+      prove every part: Text {
+        if is_one_part(part, devices, pack) {
+          mended.size == 1 and mends_just(job.fix, part, kiosk, floor.now)
+        }
+      }
+
       if job.fix.is_empty() { continue }
       if mended.size <= 1 or job.is_needed_whole(report.parts, services) { jobs.push(job) }
     }
   }
 
+  proof no_part_is_missed(jobs, floor, at, report.parts, packs)
   jobs
 }
 
@@ -117,6 +151,11 @@ fn jobs_for(floor: Floor, at: Size, services: Services) -> List<Job> {
 fn packs_to_mend(parts: Parts) -> List<Text?> {
   claim every pack in result {
     if pack is some(language) { parts.languages.get(language) is some(:broken) }
+  }
+
+  claim result.has(none)
+  claim every language, condition in parts.languages {
+    if condition is :broken { result.has(some(language)) }
   }
 
   var packs: List<Text?> = [none]
@@ -129,6 +168,9 @@ fn packs_to_mend(parts: Parts) -> List<Text?> {
 
 fn part_names(devices: Devices, pack: Text?) -> List<Text> {
   claim are_names_of(result, devices, pack)
+  claim every part: Text {
+    if is_one_part(part, devices, pack) { result == [part] }
+  }
 
   var names = List<Text>()
   for device in Device.all {

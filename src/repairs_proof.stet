@@ -14,11 +14,6 @@ spec fn is_well_named(job: Job, floor: Floor) -> Bool {
     }
 }
 
-spec fn is_scored(job: Job, score: Score, floor: Floor) -> Bool {
-  is_well_named(job, floor)
-    and score.tasks == tasks_brought_back(job.fix, floor.kiosks[job.kiosk], floor)
-}
-
 spec fn are_names_of(names: [Text], devices: Devices, pack: Text?) -> Bool {
   names.has("scanner") == ((devices & 1) != 0)
     and names.has("printer") == ((devices & 2) != 0)
@@ -67,5 +62,59 @@ proof fn table_tells_what_comes_back(job: Job, floor: Floor, service: Service, l
         and service.works_with[before | job.devices]
         and not had
         and service.is_missing)
+  }
+}
+
+spec fn has_each_part(jobs: [Job], floor: Floor, at: Int) -> Bool {
+  floor.kiosks.get(at) is some(kiosk) and every part: Text {
+    if is_broken(kiosk, part) {
+      any job in jobs {
+        job.kiosk == at and mends_just(job.fix, part, kiosk, floor.now)
+      }
+    }
+  }
+}
+
+// These devices and this pack come to just one part, which has this name.
+spec fn is_one_part(part: Text, devices: Int, pack: Text?) -> Bool {
+  if pack is some(language) { return devices == 0 and names_pack(part, language) }
+  (devices == 1 and part == "scanner")
+    or (devices == 2 and part == "printer")
+    or (devices == 4 and part == "audio")
+}
+
+// If they come to one broken part, that has a job.
+spec fn has_tried(jobs: [Job], kiosk: Kiosk, now: Moment, devices: Int, pack: Text?) -> Bool {
+  every part: Text {
+    if is_one_part(part, devices, pack) and is_broken(kiosk, part) {
+      any job in jobs { mends_just(job.fix, part, kiosk, now) }
+    }
+  }
+}
+
+spec fn has_tried_all(jobs: [Job], kiosk: Kiosk, now: Moment, packs: [Text?]) -> Bool {
+  every pack in packs {
+    every devices in 0..8 { has_tried(jobs, kiosk, now, devices, pack) }
+  }
+}
+
+proof fn no_part_is_missed(jobs: [Job], floor: Floor, at: Size, parts: Parts, packs: [Text?]) {
+  require floor.kiosks.get(at) is some(kiosk)
+    and kiosk.report is some(report)
+    and identical(report.parts, parts)
+  require has_tried_all(jobs, floor.kiosks[at], floor.now, packs)
+    and every job in jobs { job.kiosk == at }
+  require packs.has(none) and every language, pack in parts.languages {
+    if pack is :broken { packs.has(some(language)) }
+  }
+
+  claim has_each_part(jobs, floor, at)
+
+  kiosk = floor.kiosks[at]
+  prove has_tried(jobs, kiosk, floor.now, 1, none)
+  prove has_tried(jobs, kiosk, floor.now, 2, none)
+  prove has_tried(jobs, kiosk, floor.now, 4, none)
+  prove every language, pack in parts.languages {
+    if pack is :broken { has_tried(jobs, kiosk, floor.now, 0, some(language)) }
   }
 }
