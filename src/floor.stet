@@ -1,7 +1,10 @@
 // One lobby at one moment: which of its kiosks are in service, and where a task can be done.
 import ./cover
 import ./kiosk { Kiosk }
-import ./promises { is_best_kiosk, is_covered, is_in_service, is_ready_for, substitutes_at }
+import ./promises {
+  is_best_kiosk, is_covered, is_in_maintenance, is_in_service, is_ready_for, serves_accessibly,
+  substitutes_at,
+}
 import ./task { Catalog, Plan, Task }
 
 pub type Floor {
@@ -13,6 +16,8 @@ pub type Floor {
   pub readonly has_cover: Bool,         // One of those isn't booked now.
 }
   claim @has_cover == is_covered(@kiosks, @tasks, @now)
+  claim @is_standby.size == @kiosks.size
+    and every at, kiosk in @kiosks { @is_standby[at] == serves_accessibly(kiosk, @tasks, @now) }
 
 pub fn Floor.new(
   take kiosks: List<Kiosk>,
@@ -42,6 +47,8 @@ pub type Status = in_service | silent | out_of_order | maintenance
 
 pub fn Floor.status(self, kiosk: Kiosk) -> Status {
   claim (result is :in_service) == is_in_service(self, kiosk)
+  claim (result is :out_of_order) == (kiosk.outage is not none)
+  claim (result is :maintenance) == (kiosk.outage is none and is_in_maintenance(self, kiosk))
 
   if kiosk.outage is not none { return :out_of_order }
   if kiosk.is_booked(@now) and not @needs(kiosk) { return :maintenance }
@@ -58,6 +65,17 @@ pub proof fn an_accessible_kiosk_stays_open(floor: Floor, closed: Kiosk) {
         is_ready_for(floor, other, task, Visitor { language, needs_accessible: true })
       }
     }
+  }
+}
+
+// However an open lobby's kiosks are booked, if one could serve visitors who need an accessible
+// kiosk, then one does.
+pub proof fn bookings_never_end_accessible_service(floor: Floor, able: Kiosk) {
+  require floor.is_open
+    and floor.kiosks.has(able)
+    and serves_accessibly(able, floor.tasks, floor.now)
+  claim any kiosk in floor.kiosks {
+    floor.status(kiosk) is :in_service and serves_accessibly(kiosk, floor.tasks, floor.now)
   }
 }
 

@@ -4,7 +4,7 @@ import time
 import tzdata
 import zone { Zone }
 import ./floor { Floor, Visitor }
-import ./hours { Opening, Weekday }
+import ./hours { Hours, Opening, Weekday }
 import ./kiosk { Kiosk }
 import ./lobby { Desk, Lobby }
 import ./menu { Destination, Menu, Offer, OfferedStep, Referral }
@@ -110,6 +110,21 @@ pub spec fn serves_accessibly(kiosk: Kiosk, tasks: Catalog, now: Moment) -> Bool
 pub spec fn is_covered(kiosks: [Kiosk], tasks: Catalog, now: Moment) -> Bool {
   any kiosk in kiosks {
     serves_accessibly(kiosk, tasks, now) and not has_booking(kiosk, now)
+  }
+}
+
+// Some other kiosk that could cover now isn't booked at that time.
+pub spec fn would_be_covered(floor: Floor, kiosk: Kiosk, at: Moment) -> Bool {
+  any other in floor.kiosks {
+    other.id != kiosk.id
+      and serves_accessibly(other, floor.tasks, floor.now)
+      and not has_booking(other, at)
+  }
+}
+
+pub spec fn is_open_all_minute(hours: Hours, at: Moment) -> Bool {
+  every other: Moment {
+    if other.ms().floor_div(60_000) == at.ms().floor_div(60_000) { hours.is_open(other) }
   }
 }
 

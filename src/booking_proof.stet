@@ -1,0 +1,36 @@
+// Why trying only a window's turning points finds every gap in it.
+part of booking
+
+spec fn has_whole_minutes(moments: [Moment], from: Moment, to: Moment) -> Bool {
+  every at: Moment {
+    if from <= at < to and is_on_the_calendar(at) and at.micros().floor_mod(60_000_000) == 0 {
+      moments.has(at)
+    }
+  }
+}
+
+spec fn begins_gap(start: Moment, at: Moment, window: Window, covers: [Kiosk]) -> Bool {
+  window.starts <= start <= at
+    and start.ms().floor_div(60_000) == at.ms().floor_div(60_000)
+    and every cover in covers { has_booking(cover, start) }
+}
+
+// The latest turning point up to `at` is in the same minute, and every cover is booked by then.
+proof fn gap_has_a_start(at: Moment, window: Window, covers: [Kiosk], moments: [Moment]) {
+  require moments.has(window.starts) and has_whole_minutes(moments, window.starts, window.ends)
+  require every cover in covers {
+    every other in cover.windows { moments.has(other.starts) }
+  }
+
+  require is_on_the_calendar(at) and moments.size <= Size.max_items()
+  require window.has(at) and every cover in covers { has_booking(cover, at) }
+  claim any start in moments { begins_gap(start, at, window, covers) }
+
+  if moments.filter(moment => moment <= at).max() is some(start) {
+    prove every moment in moments { moment <= start or moment > at }
+    minute = Moment.from_ms(at.ms().floor_div(60_000) * 60_000)
+    prove minute <= at and minute.micros().floor_mod(60_000_000) == 0
+    prove minute <= start
+    prove begins_gap(start, at, window, covers)
+  }
+}
