@@ -104,7 +104,8 @@ pub State is saved_state.Stored {
         before.lobbies,
         (id, _, _) => lobbies.has(id) or after.kiosk_count(id) == 0,
       )
-    tx.guard_rule("every kiosk has a lobby, and so a desk", has_lobby)
+    kept_has_lobby = tx.keeps_rule("every kiosk has a lobby, and so a desk", has_lobby)
+    proved require kept_has_lobby
 
     own_report = reports.all_changes(before.reports, (id, _, report) => {
       if report is none { is_manager } else { is_by_kiosk(tx, id) }
@@ -123,7 +124,8 @@ pub State is saved_state.Stored {
       (id, _, _) => kiosks.has(id)
         or not (reports.has(id) or outages.has(id) or windows.count_under(id) > 0),
     )
-    tx.guard_rule("a removed kiosk leaves no rows behind", no_leftovers)
+    kept_no_leftovers = tx.keeps_rule("a removed kiosk leaves no rows behind", no_leftovers)
+    proved require kept_no_leftovers
 
     // These have messages, so a request that breaks one gets 409 and not 500.
     tx.guard_rule("tasks fit", tasks.size() <= max_tasks, message: "There are too many tasks.")

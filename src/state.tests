@@ -53,6 +53,12 @@ test "not even an admin reports for a kiosk" {
     == "only a kiosk reports its own condition"
 }
 
+test "only a manager discards a kiosk's report" {
+  expect broken_rule(:manager, state => state.reports.remove("a")) is none
+  expect broken_rule(each(some(Role.technician), none), state => state.reports.remove("a"))
+    == "only a kiosk reports its own condition"
+}
+
 test "a kiosk can't lose its lobby" {
   rule = "every kiosk has a lobby, and so a desk"
   expect broken_rule(:manager, state => state.lobbies.remove("main")) == rule
