@@ -1,17 +1,19 @@
 // Compares menus and repairs with a slow, plain model, in thousands of small lobbies. The model
 // shares the program's data types, and none of its functions.
 import random { Rng }
-import ./floor { Floor, Visitor, noon, sample }
+import ./floor { Floor, Status, Visitor, noon, sample }
 import ./kiosk { Kiosk, Outage, Window }
 import ./lobby { Desk }
-import ./menu { Menu, OfferedStep }
+import ./menu { Destination, Menu, Offer, OfferedStep, Referral, ToDesk, ToKiosk }
 import ./repairs { Repair, Score }
 import ./report { Condition, Device, Parts, Report }
 import ./task { Catalog, Method, Step, Task }
+import ./words { Translated, Translations }
 
 const languages: List<Text> = ["en", "es"]
 
-data World { kiosks: List<Kiosk>, tasks: Catalog, is_open: Bool }
+// It's noon there. A kiosk is silent unless it reported at noon, and is booked if it has a window.
+pub data World { kiosks: List<Kiosk>, tasks: Catalog, is_open: Bool }
 
 fn World.new(seed: Int) -> World {
   var rng = random.new(seed), world = World { kiosks: [], tasks: Map(), is_open: seed % 4 != 0 }
@@ -22,6 +24,8 @@ fn World.new(seed: Int) -> World {
 
 fn some_kiosk(edit rng: Rng, id: Str) -> Kiosk {
   var kiosk = sample(id, accessible: rng.below(2) == 0)
+  kiosk.setup.name = "Kiosk {id}"
+  kiosk.setup.directions = Map.of_pairs([("vi", "Tìm {id}"), ("en", "Look for {id}")])
   conditions = List.filled_by(
     5,
     _ => [Condition.working, :working, :working, :broken, :broken, :absent][rng.below(6)],
@@ -70,7 +74,7 @@ fn some_method(edit rng: Rng, name: Str) -> Method {
   method
 }
 
-fn World.floor(self) -> Floor { Floor(@kiosks, @tasks, noon(), @is_open) }
+pub fn World.floor(self) -> Floor { Floor(@kiosks, @tasks, noon(), @is_open) }
 
 // The names of the kiosk's parts that are in this condition.
 fn named(kiosk: Kiosk, condition: Condition) -> List<Text> {
@@ -107,7 +111,12 @@ fn steps_at(kiosk: Kiosk, task: Task, language: Str) -> List<OfferedStep> {
 }
 
 // The tasks and languages that the kiosk could offer after these fixes, maintenance aside.
-fn abilities(world: World, kiosk: Kiosk, accessibly: Bool, fix: [Text] = []) -> Set<(Text, Text)> {
+pub fn abilities(
+  world: World,
+  kiosk: Kiosk,
+  accessibly: Bool,
+  fix: [Text] = [],
+) -> Set<(Text, Text)> {
   var found = Set<(Text, Text)>()
   working = named(kiosk, :working) + fix
   if not downtime(kiosk).all(cause => fix.has(cause)) { return found }
@@ -124,17 +133,65 @@ fn abilities(world: World, kiosk: Kiosk, accessibly: Bool, fix: [Text] = []) -> 
   found
 }
 
-fn offers(world: World, kiosk: Kiosk, accessibly: Bool) -> Set<(Text, Text)> {
+pub fn status_in(world: World, kiosk: Kiosk) -> Status {
   can_be_spared = not world.is_open
     or not kiosk.setup.accessible
     or world.kiosks.any(
       other => other.windows.is_empty() and abilities(world, other, true).size > 0
     )
-  if kiosk.windows.size > 0 and can_be_spared { Set() } else { abilities(world, kiosk, accessibly) }
+  if kiosk.outage is not none { return :out_of_order }
+  if kiosk.windows.size > 0 and can_be_spared { return :maintenance }
+  if downtime(kiosk).is_empty() { :in_service } else { :silent }
+}
+
+fn offers(world: World, kiosk: Kiosk, accessibly: Bool) -> Set<(Text, Text)> {
+  if status_in(world, kiosk) is :maintenance { Set() } else { abilities(world, kiosk, accessibly) }
 }
 
 fn lobby_offers(world: World, accessibly: Bool) -> Set<(Text, Text)> {
   Set.of(world.kiosks.flat_map(kiosk => offers(world, kiosk, accessibly).keys()))
+}
+
+fn said(phrase: Translations, language: Str) -> Translated {
+  used = phrase.keys().first_where(listed => listed == language) else phrase.keys()[0]
+  Translated { language: used, text: phrase[used] }
+}
+
+fn place_for(world: World, desk: Desk, id: Text, visitor: Visitor) -> Destination {
+  Visitor { language, needs_accessible } = visitor
+  able = world.kiosks.filter(other => offers(world, other, needs_accessible).has((id, language)))
+  best = able.min_by(other => {
+    (steps_at(other, world.tasks[id], language).count(step => step.substitute), other.id)
+  })
+
+  if best is some(to) {
+    :kiosk(ToKiosk {
+      id: to.id,
+      name: to.setup.name,
+      directions: said(to.setup.directions, language),
+    })
+  } else {
+    :desk(ToDesk {
+      name: desk.name,
+      directions: said(desk.directions, language),
+      open: world.is_open,
+    })
+  }
+}
+
+pub fn menu_in(world: World, desk: Desk, kiosk: Kiosk, visitor: Visitor) -> Menu {
+  here = offers(world, kiosk, visitor.needs_accessible)
+  var menu = Menu { status: status_in(world, kiosk), tasks: [], elsewhere: [] }
+  for id, task in world.tasks {
+    title = said(task.title, visitor.language)
+    if here.has((id, visitor.language)) {
+      menu.tasks.push(Offer { id, title, steps: steps_at(kiosk, task, visitor.language) })
+    } else {
+      menu.elsewhere.push(Referral { id, title, go_to: place_for(world, desk, id, visitor) })
+    }
+  }
+
+  menu
 }
 
 test "each task is offered here, or else at a kiosk that offers it, or else at the desk" {
@@ -143,33 +200,7 @@ test "each task is offered here, or else at a kiosk that offers it, or else at t
   for seed in 0..1_500 {
     world = World(seed)
     for kiosk in world.kiosks {
-      shown = Menu(world.floor(), desk, kiosk, visitor)
-      here = offers(world, kiosk, visitor.needs_accessible)
-      ids = world.tasks.keys()
-      expect shown.tasks.map(offer => offer.id)
-        == ids.filter(id => here.has((id, visitor.language)))
-      expect shown.elsewhere.map(referral => referral.id)
-        == ids.filter(id => not here.has((id, visitor.language)))
-
-      for offer in shown.tasks {
-        expect offer.steps == steps_at(kiosk, world.tasks[offer.id], visitor.language)
-      }
-
-      for referral in shown.elsewhere {
-        able = world.kiosks.filter(other => {
-          offers(world, other, visitor.needs_accessible).has((referral.id, visitor.language))
-        })
-
-        best = able.min_by(other => {
-          steps = steps_at(other, world.tasks[referral.id], visitor.language)
-          (steps.count(step => step.substitute), other.id)
-        })
-
-        match referral.go_to {
-          :kiosk(to) => expect best?.id == to.id
-          :desk(_) => expect able.is_empty()
-        }
-      }
+      expect Menu(world.floor(), desk, kiosk, visitor) == menu_in(world, desk, kiosk, visitor)
     }
   }
 }
