@@ -1,0 +1,217 @@
+// Takes the real server and the plain model through the same days in a county with two lobbies, and
+// compares their replies after each event. The proofs stop short of the routes, and this doesn't.
+import json
+import server/scenarios { TestClient, kill, start, wait }
+import ./floor { Visitor, noon }
+import ./hours { moment }
+import ./kiosk { Kiosk, Outage, Setup, Window }
+import ./lobby { Lobby }
+import ./main { with_server }
+import ./model { World, abilities, menu_in, status_in }
+import ./office { book_for, kiosk_setup, main_lobby, open_office, send_report, with_new_key }
+import ./repairs
+import ./report { Report }
+import ./task { parts_with, upload }
+
+// Its clock is 5:30 ahead of the main lobby's, and it has a desk of its own.
+const annex_lobby = `{"name":"Annex","time_zone":"Asia/Kolkata",`
+  + `"hours":[{"day":"monday","opens":"15:00","closes":"17:00"}],`
+  + `"desk":{"name":"Annex desk","directions":{"en":"Upstairs"}}}`
+
+// When each is open on the scene's Monday, in UTC.
+table Place | body: Str   | opens: Str | closes: Str {
+  main      | main_lobby  | "08:00"    | "17:00"
+  annex     | annex_lobby | "09:30"    | "11:30"
+}
+
+fn Place.opening(self) -> Window {
+  Window { starts: moment("2027-03-01T{@opens}:00Z"), ends: moment("2027-03-01T{@closes}:00Z") }
+}
+
+// One id begins with another, to catch rows that are found by a prefix.
+type Name = k1 | k10 | k2
+type Fault = nothing | scanner | printer | audio | es
+
+type Event =
+  | set_up(Name, Place, Bool)
+  | replace(Name)
+  | report(Name, Fault)
+  | new_key(Name)
+  | close(Name)
+  | reopen(Name)
+  | book(Name)
+  | cancel(Name)
+  | fall_silent
+  | an_hour_passes
+  | crash
+
+type Events = List<Event> where it.size <= 12
+
+const booking_length = 90m
+
+data Known { kiosk: Kiosk, client: TestClient, fault: Fault = :nothing, bookings: List<Text> = [] }
+
+// It has a kiosk for each Name, in that order.
+data County { root: TestClient, known: List<Known> }
+
+fn add_kiosk(root: TestClient, id: Str) -> Known {
+  body = kiosk_setup(id, accessible: true)
+  expect root.put("/kiosks/{id}", body).status() == 201
+  Known { kiosk: Kiosk { id, setup: json.decode<Setup>(body) }, client: with_new_key(root, id) }
+}
+
+fn Known.report(edit self, fault: Fault) {
+  send_report(@client, [fault.name])
+  @fault = fault
+  @kiosk.report = Report { sequence: 1, heard: Clock.now(), parts: parts_with([fault.name]) }
+}
+
+fn County.new() -> County {
+  root = open_office()
+  expect root.put("/lobbies/annex", annex_lobby).status() == 201
+  var county = County { root, known: Name.all.map(name => add_kiosk(root, name.name)) }
+  for edit known in county.known { known.report(:nothing) }
+  county
+}
+
+// The lobby as it is now, in the model's terms.
+fn County.world(self, place: Place) -> World {
+  now = Clock.now()
+  var kiosks = @known.map(known => known.kiosk).filter(kiosk => kiosk.setup.lobby == place.name)
+  for edit kiosk in kiosks {
+    kiosk.windows.retain(window => now < window.ends)
+    if edit kiosk.report is some(report) {
+      report.heard = if now - report.heard <= 2m { noon() } else { noon() - 1h }
+    }
+  }
+
+  World {
+    kiosks,
+    tasks: Map.of_pairs([("upload", Frozen.of(upload()))]),
+    is_open: place.opening().starts <= now < place.opening().ends,
+  }
+}
+
+// Every booking here has already started, so cover is thinnest as soon as the lobby is open.
+fn County.may_book(self, kiosk: Kiosk) -> Bool {
+  place = Place.from_name(kiosk.setup.lobby) else panic("that's a lobby")
+  (world, first) = (@world(place), max(Clock.now(), place.opening().starts))
+  not kiosk.setup.accessible or first >= place.opening().ends or world.kiosks.any(other => {
+    other.id != kiosk.id
+      and abilities(world, other, true).size > 0
+      and other.windows.all(window => window.ends <= first)
+  })
+}
+
+fn County.play(edit self, event: Event) {
+  match event {
+    :set_up(name, place, accessible) => {
+      body = kiosk_setup(name.name, accessible, place.name)
+      expect @root.put("/kiosks/{name}", body).status() == 200
+      @known[Int(name)].kiosk.setup = json.decode<Setup>(body)
+    }
+    :replace(name) => {
+      expect @root.delete("/kiosks/{name}").status() == 204
+      @known[Int(name)] = add_kiosk(@root, name.name)
+    }
+    :report(name, fault) => @known[Int(name)].report(fault)
+    :new_key(name) => {
+      @known[Int(name)].client = with_new_key(@root, name.name)
+      @known[Int(name)].kiosk.report = none
+    }
+    :close(name) => {
+      expect @root.put("/kiosks/{name}/out-of-order", `{"reason":"Wet"}`).status() == 204
+      @known[Int(name)].kiosk.outage = Outage { reason: "Wet", since: noon() }
+    }
+    :reopen(name) => {
+      status = if @known[Int(name)].kiosk.outage.take() is none { 404 } else { 204 }
+      expect @root.delete("/kiosks/{name}/out-of-order").status() == status
+    }
+    :book(name) => @book(name)
+    :cancel(name) => @cancel(name)
+    :fall_silent => wait(121s)
+    :an_hour_passes => {
+      wait(1h)
+      for edit known in @known { known.report(known.fault) }
+    }
+    :crash => {
+      kill()
+      start([])
+    }
+  }
+}
+
+fn County.book(edit self, name: Name) {
+  is_allowed = @may_book(@known[Int(name)].kiosk)
+  window = Window { starts: Clock.now(), ends: Clock.now() + booking_length }
+  reply = book_for(@root, name.name, booking_length)
+  expect reply.status() == if is_allowed { 201 } else { 409 }
+  if is_allowed {
+    @known[Int(name)].kiosk.windows.push(window)
+    @known[Int(name)].bookings.push(reply.text_at("id"))
+  }
+}
+
+// Cancels its latest booking, unless that's over.
+fn County.cancel(edit self, name: Name) {
+  edit known = @known[Int(name)]
+  id = known.bookings.pop() else return
+  if known.kiosk.windows.pop() is some(window) and Clock.now() < window.ends {
+    expect @root.delete("/kiosks/{name}/maintenance/{id}").status() == 204
+  }
+}
+
+fn County.compare(self, place: Place) {
+  world = @world(place)
+  desk = json.decode<Lobby>(place.body).desk
+  listing = @root.get("/lobbies/{place}/kiosks")
+  expect listing.json_at("open") == "{world.is_open}"
+  expect listing.int_at("kiosks.size") == world.kiosks.size
+  for at, kiosk in world.kiosks {
+    expect listing.text_at("kiosks.{at}.status") == status_in(world, kiosk).name
+    expect listing.int_at("kiosks.{at}.maintenance.size") == kiosk.windows.size
+    known = @known.first_where(known => known.kiosk.id == kiosk.id) else panic("it came from there")
+    for (language, needs_accessible) in [("en", true), ("es", false)] {
+      expected = menu_in(world, desk, kiosk, Visitor { language, needs_accessible })
+      shown = known.client.get("/kiosk/menu?language={language}&accessible={needs_accessible}")
+      expect shown.body == json.encode(expected)
+    }
+  }
+
+  // model.tests checks `rank`. This checks that the route gives it the right lobby.
+  expect @root.get("/lobbies/{place}/repairs").body == json.encode(repairs.rank(world.floor(), 50))
+}
+
+fn play_all(events: [Event]) {
+  with_server(() => {
+    var county = County()
+    for event in events {
+      county.play(event)
+      for place in Place.all { county.compare(place) }
+    }
+  })
+}
+
+test "the server agrees with the model, whatever happens in the county" (events: Events)
+    with scenarios {
+  set_time_limit(2m)
+  play_all(events)
+}
+
+test "a lobby's maintenance follows its own hours and its own kiosks" with scenarios {
+  play_all([
+    :set_up(:k1, :annex, true),
+    :book(:k1),  // Refused, since it would run into the annex's hours.
+    :set_up(:k10, :annex, true),
+    :book(:k1),
+    :set_up(:k10, :main, true),
+    :an_hour_passes,  // The annex has opened, and needs k1.
+    :book(:k10),
+    :report(:k2, :audio),
+    :crash,
+    :an_hour_passes,
+    :an_hour_passes,
+    :book(:k1),  // The annex has closed.
+    :cancel(:k1),
+  ])
+}
