@@ -1,7 +1,9 @@
 import tasks
-import server/scenarios { TestClient, wait }
+import server/scenarios {
+  TestClient, as_user, checkpoint, count_writes_containing, fill_in_path, served_routes, wait,
+}
 import ../main { with_server }
-import ../office { install, kiosk_setup, open_office, report_body, send_report, with_new_key }
+import ../office { hire, install, kiosk_setup, open_office, report_body, send_report, with_new_key }
 
 with scenarios
 
@@ -56,5 +58,40 @@ test "a key and its report end when the key is replaced or its kiosk is removed"
     _ = root.put("/kiosks/a", kiosk_setup("a"))
     expect second.put("/kiosk/report", report_body(1)).status() == 401
     expect root.get("/kiosks/a/report").status() == 404
+  })
+}
+
+// Whoever learned a key could report for its kiosk.
+test "a key is shown once, and is in no other reply, on the disk or in the log" {
+  with_server(() => {
+    (root, since) = (open_office(), checkpoint())
+    _ = root.put("/kiosks/a", kiosk_setup("a"))
+    asker = root.with_header("idempotency-key", "once")
+    key = asker.post("/kiosks/a/key", "").text_at("key")
+    a = as_user("a").with_header("authorization", "Bearer {key}")
+    send_report(a)
+
+    stale = a.put("/kiosk/report", report_body(1))
+    expect stale.status() == 409 and not stale.contains(key)
+    for (method, pattern) in served_routes() {
+      if method != "GET" { continue }
+      for path in fill_in_path(pattern, ["a", "main"]) {
+        for client in [root, a] { expect not client.get("{path}?language=en").contains(key) }
+      }
+    }
+
+    expect not asker.post("/kiosks/a/key", "").contains(key)
+    expect count_writes_containing(key) == 0 and since.places_reached(key).is_empty()
+  })
+}
+
+test "a kiosk's key outlasts the manager who made it, and has none of their rights" {
+  with_server(() => {
+    (root, mia) = (open_office(), hire("mia", "manager"))
+    a = install(mia, "a")
+    expect a.put("/kiosks/a/out-of-order", `{"reason":"Tired"}`).status() == 401
+    expect root.delete("/staff/{root.get("/staff").text_at("staff.1.id")}").status() == 204
+    send_report(a, broken: ["scanner"])
+    expect scanner_of(root, "a") == "broken"
   })
 }

@@ -1,4 +1,4 @@
-import server/scenarios { anonymous }
+import server/scenarios { anonymous, checkpoint, count_writes_containing }
 import ../main { with_server }
 import ../office { hire, signed_in, new_member, upload_task }
 
@@ -42,5 +42,21 @@ test "a new password replaces the one that the admin chose" {
     expect tom.get("/tasks").status() == 401
     expect tom.with_login(changed).get("/tasks").status() == 200
     expect anonymous().post("/login", `{"name":"tom","password":"tom password"}`).status() == 401
+  })
+}
+
+test "a password is never on the disk or in the log" {
+  with_server(() => {
+    since = checkpoint()
+    added = signed_in("root")
+      .with_header("idempotency-key", "once")
+      .post("/staff", new_member("tom", "technician"))
+    changed = signed_in("tom")
+      .post("/password", `{"password":"tom password","new_password":"only tom knows"}`)
+    expect added.status() == 201 and changed.status() == 200
+    for password in ["tom password", "only tom knows"] {
+      expect not added.contains(password) and not changed.contains(password)
+      expect count_writes_containing(password) == 0 and since.places_reached(password).is_empty()
+    }
   })
 }
