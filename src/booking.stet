@@ -73,7 +73,6 @@ fn whole_minutes(window: Window) -> List<Moment> {
   var minutes = List<Moment>(), at = Moment.from_ms(window.starts.ms().round_up(60_000))
   while at < window.ends {
     invariant at.ms() > time.max_millis or at.micros().floor_mod(60_000_000) == 0
-    invariant has_whole_minutes(minutes, window.starts, at)
 
     minutes.push(at)
     at += 1m

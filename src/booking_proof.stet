@@ -27,10 +27,8 @@ proof fn gap_has_a_start(at: Moment, window: Window, covers: [Kiosk], moments: [
   claim any start in moments { begins_gap(start, at, window, covers) }
 
   if moments.filter(moment => moment <= at).max() is some(start) {
-    prove every moment in moments { moment <= start or moment > at }
     minute = Moment.from_ms(at.ms().floor_div(60_000) * 60_000)
     prove minute <= at and minute.micros().floor_mod(60_000_000) == 0
-    prove minute <= start
     prove begins_gap(start, at, window, covers)
   }
 }

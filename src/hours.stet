@@ -64,13 +64,4 @@ proof fn reads_the_wall_clock(in_zone: Zone, at: Moment, wall: zone.LocalTime) {
     wall.date.weekday() == (ms.floor_div(ms_per_day) + 3).floor_mod(7) + 1
       and wall.time.hour * 60 + wall.time.minute == ms.floor_mod(ms_per_day) / 60_000
   }
-
-  if is_on_the_calendar(at) {
-    shown = at + 1s * in_zone.offset_at(at).seconds
-    prove shown.ms() == ms
-    prove time.epoch_ms(shown) == ms
-    time.date_round_trip_from_day(ms.floor_div(ms_per_day))
-    prove time.epoch_day(wall.date) == ms.floor_div(ms_per_day)
-    prove wall.time.ms_since_midnight() == ms.floor_mod(ms_per_day)
-  }
 }

@@ -96,13 +96,7 @@ fn all_jobs(floor: Floor, services: Services) -> List<Job> {
   claim every at in 0..floor.kiosks.size { has_each_part(result, floor, at) }
 
   var jobs = List<Job>()
-  for at in 0..floor.kiosks.size {
-    invariant every job in jobs { is_well_named(job, floor) }
-    invariant every done in 0..at { has_each_part(jobs, floor, done) }
-
-    jobs.append(jobs_for(floor, at, services))
-  }
-
+  for at in 0..floor.kiosks.size { jobs.append(jobs_for(floor, at, services)) }
   jobs
 }
 
@@ -124,8 +118,6 @@ fn jobs_for(floor: Floor, at: Size, services: Services) -> List<Job> {
     invariant has_tried_all(jobs, kiosk, floor.now, packs[..done])
 
     for devices in 0..8 {
-      invariant every job in jobs { job.kiosk == at and is_well_named(job, floor) }
-      invariant has_tried_all(jobs, kiosk, floor.now, packs[..done])
       invariant every tried in 0..devices { has_tried(jobs, kiosk, floor.now, tried, pack) }
 
       if (devices & broken) != devices { continue }

@@ -111,9 +111,13 @@ proof fn no_part_is_missed(jobs: [Job], floor: Floor, at: Size, parts: Parts, pa
   claim has_each_part(jobs, floor, at)
 
   kiosk = floor.kiosks[at]
+
+  // Each device was tried alone.
   prove has_tried(jobs, kiosk, floor.now, 1, none)
-  prove has_tried(jobs, kiosk, floor.now, 2, none)
-  prove has_tried(jobs, kiosk, floor.now, 4, none)
+    and has_tried(jobs, kiosk, floor.now, 2, none)
+    and has_tried(jobs, kiosk, floor.now, 4, none)
+
+  // So was each pack.
   prove every language, pack in parts.languages {
     if pack is :broken { has_tried(jobs, kiosk, floor.now, 0, some(language)) }
   }
