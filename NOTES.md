@@ -41,5 +41,6 @@ Repairs
 
 Accounts and limits
 - Admins come only from the environment, and can't be removed through the API.
+- A kiosk's key keeps working when the manager who made it is removed.
 - A lobby can't be removed while it has kiosks.
 - At most 200 tasks, 20 steps in a task, 5 methods in a step, 30 languages in a list, 500 bytes in a name or a phrase, 500 lobbies, 50 kiosks and 50 openings in a lobby, 20 bookings to come for a kiosk, 7 days in a booking, and 200 repairs in a reply.

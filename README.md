@@ -54,11 +54,22 @@ Send a login's token, or a kiosk's key, as a bearer token. An admin may do all t
 
 ## How it's checked
 
-**Proved,** for any lobby's kiosks and tasks at any moment, in the terms of src/promises.stet:
-- A menu offers a task only if the kiosk is in service and every step has a working method in the visitor's language. It sends the visitor elsewhere only if that isn't so, or if they need an accessible kiosk and this isn't one.
-- A visitor is referred only to a kiosk that isn't silent or closed, can do the whole task, and is accessible if they need that. They're sent to the desk only if there's no such kiosk.
-- While routine maintenance has an accessible kiosk closed in an open lobby, another accessible kiosk is in service and offers at least one task.
+**Proved,** for whatever is saved, in the terms of src/promises.stet:
+- A menu lists each task once. It offers a task just when the kiosk is in service, is accessible if the visitor needs that, and has a working method for every step in their language. Each step shows the first of its methods that works.
+- For any other task, it gives the id, name and directions of one other kiosk in the same lobby that would offer it. That's the one that needs the fewest substitutes, and then the one with the lowest id. If there's none, it gives the lobby's own desk.
+- Titles and directions are in the visitor's language if they come in it, and otherwise in the first one listed.
+- A lobby is judged by all of its own kiosks and no others, each with its own report, outage and bookings. It counts as open just when the clock in its time zone is within one of its openings.
+- However an open lobby's kiosks are booked, if an accessible one could offer some task, then an accessible one is in service and does.
+- When a booking is refused as `last_accessible_kiosk`, the lobby would be open without cover at the time that's given. No such gap is missed in a minute throughout which the lobby is open.
+- Repairs are in the order that NOTES.md gives, and each one's count of `tasks` is just how many its `fix` would bring back to the lobby. Every broken part has a repair in the list, unless the list is full of others that bring back at least as many.
+- No route leaves a kiosk without a lobby, or leaves a removed kiosk's report, outage or bookings behind.
 
-**Only tested:** loading the right lobby's rows for those proofs, telling whether it's open, and the titles, directions and methods that a menu prints. So are the choice among kiosks that could all do a task, the ranking of repairs and the refusal of bookings. Menus, repairs and bookings are compared with plain models. Other tests cover each role on each route, races, crashes, disk faults, and the largest lobby that the limits allow.
+**Where the proofs stop.** They cover the functions that routes call, and not reading the request, signing in, reading the clock, passing the right lobby and hours to a booking or a ranking, or writing the reply. They trust the store and the time zone database, and cover opening hours from 1970 until the last days of 9999. They say nothing of a request that panics or runs out of time.
 
-**Checked at every save:** only a kiosk reports its own condition, only managers describe the office, only staff close a kiosk, and every kiosk has a lobby.
+**Only tested:**
+- What the routes do around those functions, and what they save. The whole server is compared with a plain model as kiosks in two lobbies move, fail, fall silent and are booked.
+- A repair's other three scores and what it `restores`, which groups of parts are listed, the repair that only reconnects or reopens a kiosk, and the `status` at the top of a menu. These are compared with a plain model too.
+- That a late report can't replace a newer one, and that keys and passwords aren't shown again, saved or logged.
+- Each role on each route, races, crashes, disk faults, and the largest lobby that the limits allow.
+
+**Checked at every save,** and not proved: only a kiosk reports its own condition, only managers describe the office, only staff close a kiosk, and the limits on how many tasks, lobbies, kiosks and bookings there are.
