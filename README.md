@@ -61,7 +61,7 @@ Send a login's token, or a kiosk's key, as a bearer token. An admin may do all t
 - A lobby is judged by all of its own kiosks and no others, each with its own report, outage and bookings. It counts as open just when the clock in its time zone is within one of its openings.
 - However an open lobby's kiosks are booked, if an accessible one could offer some task, then an accessible one is in service and does.
 - When a booking is refused as `last_accessible_kiosk`, the lobby would be open without cover at the time that's given. No such gap is missed in a minute throughout which the lobby is open.
-- Repairs are in the order that NOTES.md gives, and each one's count of `tasks` is just how many its `fix` would bring back to the lobby. Every broken part has a repair in the list, unless the list is full of others that bring back at least as many.
+- Repairs are in the order that NOTES.md gives, and each one's count of `tasks` is just how many its `fix` would bring back to the lobby, in any of their languages and leaving aside the kiosk's own maintenance. Every broken part has a repair in the list, unless the list is full of others that bring back at least as many.
 - No route leaves a kiosk without a lobby, or leaves a removed kiosk's report, outage or bookings behind.
 
 **Where the proofs stop.** They cover the functions that routes call, and not reading the request, signing in, reading the clock, passing the right lobby and hours to a booking or a ranking, or writing the reply. They trust the store and the time zone database, and cover opening hours from 1970 until the last days of 9999. They say nothing of a request that panics or runs out of time.
