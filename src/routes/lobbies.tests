@@ -1,6 +1,6 @@
 import server/scenarios { wait }
 import ../main { with_server }
-import ../office { hire, install, main_lobby, open_office, send_report, signed_in }
+import ../office { book_for, hire, install, main_lobby, open_office, send_report, signed_in }
 
 with scenarios
 
@@ -41,6 +41,25 @@ test "a technician sees the best repair first, until the kiosk reports that it's
     send_report(b)
     expect tom.get("/lobbies/main/repairs").int_at("repairs.0.score.tasks") == 0
     expect tom.get("/lobbies/annex/repairs").status() == 404
+  })
+}
+
+test "a kiosk that's switched off for maintenance needs reconnecting only once that's over" {
+  with_server(() => {
+    root = open_office()
+    _ = install(root, "a")
+    b = install(root, "b", broken: ["scanner", "es"])
+    expect book_for(root, "a", 1h).status() == 201
+    wait(121s)
+    send_report(b, broken: ["scanner", "es"])
+    during = root.get("/lobbies/main/repairs")
+    expect during.text_at("repairs.0.kiosk") == "b" and not during.contains("connection")
+
+    wait(1h)
+    send_report(b, broken: ["scanner", "es"])
+    after = root.get("/lobbies/main/repairs")
+    expect after.text_at("repairs.0.kiosk") == "a"
+    expect after.json_at("repairs.0.fix") == `["connection"]`
   })
 }
 
