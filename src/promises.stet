@@ -358,6 +358,20 @@ pub spec fn is_broken(kiosk: Kiosk, name: Text) -> Bool {
       })
 }
 
+// It's silent, and routine maintenance doesn't explain why.
+pub spec fn is_cut_off(floor: Floor, kiosk: Kiosk) -> Bool {
+  not is_reporting(kiosk, floor.now) and not is_in_maintenance(floor, kiosk)
+}
+
+// There's something to do, and all of it is really wrong with the kiosk.
+pub spec fn names_only_faults(fix: [Text], kiosk: Kiosk, floor: Floor) -> Bool {
+  fix.size > 0 and every name in fix {
+    is_broken(kiosk, name)
+      or (name == "out_of_order" and kiosk.outage is not none)
+      or (name == "connection" and is_cut_off(floor, kiosk))
+  }
+}
+
 // It mends this part and no other, and gets the kiosk back if it's silent or out of order.
 pub spec fn mends_just(fix: [Text], part: Text, kiosk: Kiosk, now: Moment) -> Bool {
   every name: Text {

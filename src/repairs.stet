@@ -6,7 +6,7 @@ import ./floor { Floor }
 import ./kiosk { Kiosk }
 import ./promises {
   brings_back, fixes_pack, is_broken, is_listed_or_beaten, mends_just, names_pack, is_reporting,
-  may_come_before, tasks_brought_back, with_devices_fixed,
+  may_come_before, names_only_faults, tasks_brought_back, with_devices_fixed,
 }
 import ./report { Device, Parts }
 import ./services {
@@ -43,6 +43,13 @@ pub fn rank(floor: Floor, limit: Size) -> Ranking {
     any kiosk in floor.kiosks {
       kiosk.id == repair.kiosk
         and repair.score.tasks == tasks_brought_back(repair.fix, kiosk, floor)
+    }
+  }
+
+  // Nobody is sent to mend what isn't broken.
+  claim every repair in result.repairs {
+    any kiosk in floor.kiosks {
+      kiosk.id == repair.kiosk and names_only_faults(repair.fix, kiosk, floor)
     }
   }
 
