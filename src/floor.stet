@@ -43,6 +43,11 @@ pub fn Floor.needs(self, kiosk: Kiosk) -> Bool {
   kiosk.setup.accessible and @is_open and not @has_cover
 }
 
+// Its booking has begun, and isn't suspended.
+pub fn Floor.has_maintenance_on(self, kiosk: Kiosk) -> Bool {
+  kiosk.is_booked(@now) and not @needs(kiosk)
+}
+
 pub type Status = in_service | silent | out_of_order | maintenance
 
 pub fn Floor.status(self, kiosk: Kiosk) -> Status {
@@ -51,7 +56,7 @@ pub fn Floor.status(self, kiosk: Kiosk) -> Status {
   claim (result is :maintenance) == (kiosk.outage is none and is_in_maintenance(self, kiosk))
 
   if kiosk.outage is not none { return :out_of_order }
-  if kiosk.is_booked(@now) and not @needs(kiosk) { return :maintenance }
+  if @has_maintenance_on(kiosk) { return :maintenance }
   if kiosk.is_silent(@now) { :silent } else { :in_service }
 }
 

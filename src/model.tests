@@ -217,6 +217,15 @@ test "maintenance never takes away all that an open lobby offers accessibly" {
   }
 }
 
+// Whoever finishes a kiosk's maintenance switches it back on.
+fn after_maintenance(world: World, take kiosk: Kiosk) -> Kiosk {
+  is_in_hand = status_in(world, Kiosk { ..kiosk, outage: none }) is :maintenance
+  if not is_in_hand { return kiosk }
+  parts = kiosk.report?.parts
+    else Parts { scanner: :absent, printer: :absent, audio: :absent, languages: Map() }
+  Kiosk { ..kiosk, report: Report { sequence: 1, heard: noon(), parts } }
+}
+
 // Every set of broken parts that's one part, or that some service needs all of.
 fn worthwhile_fixes(world: World, kiosk: Kiosk) -> List<List<Text>> {
   var groups: List<List<Text>> = [[]]
@@ -262,7 +271,7 @@ test "repairs are listed, scored and ordered as trying each one would have it" {
     ranked = repairs.rank(world.floor(), 1_000).repairs
     expect ranked.map(merits).reversed().is_sorted()
 
-    for kiosk in world.kiosks {
+    for kiosk in world.kiosks.map(kiosk => after_maintenance(world, kiosk)) {
       own = ranked.filter(repair => repair.kiosk == kiosk.id)
       expect own.map(repair => repair.fix).sorted() == worthwhile_fixes(world, kiosk).sorted()
       for repair in own {

@@ -290,6 +290,11 @@ pub spec fn is_available(floor: Floor, task: Task, language: Text) -> Bool {
   any kiosk in floor.kiosks { is_ready_for(floor, kiosk, task, Visitor { language }) }
 }
 
+// It's silent, and routine maintenance doesn't explain why.
+pub spec fn is_cut_off(floor: Floor, kiosk: Kiosk) -> Bool {
+  not is_reporting(kiosk, floor.now) and not is_in_maintenance(floor, kiosk)
+}
+
 spec fn after_fix(condition: Condition, is_fixed: Bool) -> Condition {
   if condition is :broken and is_fixed { :working } else { condition }
 }
@@ -312,18 +317,24 @@ pub spec fn with_devices_fixed(parts: Parts, fix: [Text]) -> Parts {
 }
 
 // Maintenance aside, the kiosk could do the task once the things that `fix` names were put right.
-pub spec fn works_after(fix: [Text], kiosk: Kiosk, task: Task, language: Str, now: Moment) -> Bool {
+pub spec fn works_after(
+  fix: [Text],
+  kiosk: Kiosk,
+  task: Task,
+  language: Str,
+  floor: Floor,
+) -> Bool {
   (kiosk.outage is none or fix.has("out_of_order"))
-    and (is_reporting(kiosk, now) or fix.has("connection"))
+    and (not is_cut_off(floor, kiosk) or fix.has("connection"))
     and kiosk.report is some(report)
     and report.parts.languages.get(language) is some(pack)
     and after_fix(pack, fixes_pack(fix, language)) is :working
     and every_step_works(task, with_devices_fixed(report.parts, fix), language)
 }
 
-pub spec fn works_now(kiosk: Kiosk, task: Task, language: Str, now: Moment) -> Bool {
+pub spec fn works_now(kiosk: Kiosk, task: Task, language: Str, floor: Floor) -> Bool {
   kiosk.outage is none
-    and is_reporting(kiosk, now)
+    and not is_cut_off(floor, kiosk)
     and kiosk.report is some(report)
     and can_finish(task, report.parts, language)
 }
@@ -337,8 +348,8 @@ pub spec fn brings_back(
   language: Text,
 ) -> Bool {
   not is_available(floor, task, language)
-    and not works_now(kiosk, task, language, floor.now)
-    and works_after(fix, kiosk, task, language, floor.now)
+    and not works_now(kiosk, task, language, floor)
+    and works_after(fix, kiosk, task, language, floor)
 }
 
 pub spec fn tasks_brought_back(fix: [Text], kiosk: Kiosk, floor: Floor) -> Int {
@@ -358,11 +369,6 @@ pub spec fn is_broken(kiosk: Kiosk, name: Text) -> Bool {
       })
 }
 
-// It's silent, and routine maintenance doesn't explain why.
-pub spec fn is_cut_off(floor: Floor, kiosk: Kiosk) -> Bool {
-  not is_reporting(kiosk, floor.now) and not is_in_maintenance(floor, kiosk)
-}
-
 // There's something to do, and all of it is really wrong with the kiosk.
 pub spec fn names_only_faults(fix: [Text], kiosk: Kiosk, floor: Floor) -> Bool {
   fix.size > 0 and every name in fix {
@@ -372,13 +378,13 @@ pub spec fn names_only_faults(fix: [Text], kiosk: Kiosk, floor: Floor) -> Bool {
   }
 }
 
-// It mends this part and no other, and gets the kiosk back if it's silent or out of order.
-pub spec fn mends_just(fix: [Text], part: Text, kiosk: Kiosk, now: Moment) -> Bool {
+// It mends this part and no other, and gets the kiosk back if it's cut off or out of order.
+pub spec fn mends_just(fix: [Text], part: Text, kiosk: Kiosk, floor: Floor) -> Bool {
   every name: Text {
     fix.has(name)
       == (name == part
         or (name == "out_of_order" and kiosk.outage is not none)
-        or (name == "connection" and not is_reporting(kiosk, now)))
+        or (name == "connection" and is_cut_off(floor, kiosk)))
   }
 }
 

@@ -5,7 +5,7 @@ import json { Json }
 import ./floor { Floor }
 import ./kiosk { Kiosk }
 import ./promises {
-  brings_back, fixes_pack, is_broken, is_listed_or_beaten, mends_just, names_pack, is_reporting,
+  brings_back, fixes_pack, is_broken, is_cut_off, is_listed_or_beaten, mends_just, names_pack,
   may_come_before, names_only_faults, tasks_brought_back, with_devices_fixed,
 }
 import ./report { Device, Parts }
@@ -58,7 +58,7 @@ pub fn rank(floor: Floor, limit: Size) -> Ranking {
     every part: Text {
       if is_broken(kiosk, part) {
         any fix: List<Text> {
-          mends_just(fix, part, kiosk, floor.now)
+          mends_just(fix, part, kiosk, floor)
             and is_listed_or_beaten(fix, kiosk, floor, result.repairs, limit)
         }
       }
@@ -86,15 +86,16 @@ pub fn rank(floor: Floor, limit: Size) -> Ranking {
 }
 
 // Work on the kiosk at this position: mending some devices and at most one language pack, since no
-// service needs two. If the kiosk is silent or out of order, each of its jobs puts that right too.
+// service needs two. If the kiosk is cut off or out of order, each of its jobs puts that right too.
 data Job { kiosk: Size, devices: Devices = 0, pack: Text? = none, fix: List<Text> }
 
+// A kiosk may be switched off for its maintenance, so silence is no fault then.
 fn blockers(floor: Floor, kiosk: Kiosk) -> List<Text> {
-  claim are_blockers_of(result, kiosk, floor.now)
+  claim are_blockers_of(result, kiosk, floor)
 
   var found = List<Text>()
   if kiosk.outage is not none { found.push("out_of_order") }
-  if kiosk.is_silent(floor.now) { found.push("connection") }
+  if kiosk.is_silent(floor.now) and not floor.has_maintenance_on(kiosk) { found.push("connection") }
   found
 }
 
@@ -115,17 +116,20 @@ fn jobs_for(floor: Floor, at: Size, services: Services) -> List<Job> {
 
   kiosk = floor.kiosks[at]
   blocked_by = blockers(floor, kiosk)
-  report = kiosk.report else return [Job { kiosk: at, fix: blocked_by }]
+  report = kiosk.report else {
+    return if blocked_by.is_empty() { [] } else { [Job { kiosk: at, fix: blocked_by }] }
+  }
+
   broken = devices_in(report.parts, :broken)
 
   var jobs = List<Job>()
   packs = packs_to_mend(report.parts)
   for done, pack in packs {
     invariant every job in jobs { job.kiosk == at and is_well_named(job, floor) }
-    invariant has_tried_all(jobs, kiosk, floor.now, packs[..done])
+    invariant has_tried_all(jobs, kiosk, floor, packs[..done])
 
     for devices in 0..8 {
-      invariant every tried in 0..devices { has_tried(jobs, kiosk, floor.now, tried, pack) }
+      invariant every tried in 0..devices { has_tried(jobs, kiosk, floor, tried, pack) }
 
       if (devices & broken) != devices { continue }
       mended = part_names(devices, pack)
@@ -133,7 +137,7 @@ fn jobs_for(floor: Floor, at: Size, services: Services) -> List<Job> {
       proof names_what_it_mends(job, floor, blocked_by, mended)
       prove every part: Text {
         if is_one_part(part, devices, pack) {
-          mended.size == 1 and mends_just(job.fix, part, kiosk, floor.now)
+          mended.size == 1 and mends_just(job.fix, part, kiosk, floor)
         }
       }
 
@@ -166,7 +170,7 @@ fn packs_to_mend(parts: Parts) -> List<Text?> {
 }
 
 fn part_names(devices: Devices, pack: Text?) -> List<Text> {
-  claim are_names_of(result, devices, pack)
+  claim are_names_of(result, devices, pack) and has_only_parts(result, pack)
   claim every part: Text {
     if is_one_part(part, devices, pack) { result == [part] }
   }

@@ -4,8 +4,9 @@ part of repairs
 // What a technician is told to fix is just what the job is scored for.
 spec fn is_well_named(job: Job, floor: Floor) -> Bool {
   floor.kiosks.get(job.kiosk) is some(kiosk)
+    and names_only_faults(job.fix, kiosk, floor)
     and (kiosk.outage is none or job.fix.has("out_of_order"))
-    and (is_reporting(kiosk, floor.now) or job.fix.has("connection"))
+    and (not is_cut_off(floor, kiosk) or job.fix.has("connection"))
     and (every language: Text { fixes_pack(job.fix, language) == (job.pack == language) })
     and if kiosk.report is some(report) {
       set_of(with_devices_fixed(report.parts, job.fix), :working)
@@ -21,22 +22,33 @@ spec fn are_names_of(names: [Text], devices: Devices, pack: Text?) -> Bool {
     and every language: Text { fixes_pack(names, language) == (pack == language) }
 }
 
-spec fn are_blockers_of(names: [Text], kiosk: Kiosk, now: Moment) -> Bool {
+spec fn has_only_parts(names: [Text], pack: Text?) -> Bool {
+  every name in names {
+    name == "scanner"
+      or name == "printer"
+      or name == "audio"
+      or (pack is some(language) and names_pack(name, language))
+  }
+}
+
+spec fn are_blockers_of(names: [Text], kiosk: Kiosk, floor: Floor) -> Bool {
   names.has("out_of_order") == (kiosk.outage is not none)
-    and names.has("connection") == not is_reporting(kiosk, now)
+    and names.has("connection") == is_cut_off(floor, kiosk)
     and every name in names { name == "out_of_order" or name == "connection" }
 }
 
 proof fn names_what_it_mends(job: Job, floor: Floor, blocked_by: [Text], mended: [Text]) {
   require job.fix == blocked_by + mended and are_names_of(mended, job.devices, job.pack)
+  require has_only_parts(mended, job.pack)
   require floor.kiosks.get(job.kiosk) is some(kiosk)
-    and are_blockers_of(blocked_by, kiosk, floor.now)
+    and are_blockers_of(blocked_by, kiosk, floor)
     and kiosk.report is some(report)
     and (job.devices & set_of(report.parts, :broken)) == job.devices
     and if job.pack is some(language) { report.parts.languages.get(language) is some(:broken) }
-  claim is_well_named(job, floor)
+  claim job.fix.is_empty() or is_well_named(job, floor)
 
   prove are_names_of(job.fix, job.devices, job.pack)
+  prove every name in mended { is_broken(floor.kiosks[job.kiosk], name) }
 }
 
 // The same as `brings_back`, for the task at this position.
@@ -54,7 +66,7 @@ proof fn table_tells_what_comes_back(job: Job, floor: Floor, service: Service, l
     kiosk = floor.kiosks[job.kiosk]
     before = set_of(report.parts, :working)
     had = kiosk.outage is none
-      and is_reporting(kiosk, floor.now)
+      and not is_cut_off(floor, kiosk)
       and condition is :working
       and service.works_with[before]
     job.brings_back_at(floor, service.task, language)
@@ -68,9 +80,7 @@ proof fn table_tells_what_comes_back(job: Job, floor: Floor, service: Service, l
 spec fn has_each_part(jobs: [Job], floor: Floor, at: Int) -> Bool {
   floor.kiosks.get(at) is some(kiosk) and every part: Text {
     if is_broken(kiosk, part) {
-      any job in jobs {
-        job.kiosk == at and mends_just(job.fix, part, kiosk, floor.now)
-      }
+      any job in jobs { job.kiosk == at and mends_just(job.fix, part, kiosk, floor) }
     }
   }
 }
@@ -84,17 +94,17 @@ spec fn is_one_part(part: Text, devices: Int, pack: Text?) -> Bool {
 }
 
 // If they come to one broken part, that has a job.
-spec fn has_tried(jobs: [Job], kiosk: Kiosk, now: Moment, devices: Int, pack: Text?) -> Bool {
+spec fn has_tried(jobs: [Job], kiosk: Kiosk, floor: Floor, devices: Int, pack: Text?) -> Bool {
   every part: Text {
     if is_one_part(part, devices, pack) and is_broken(kiosk, part) {
-      any job in jobs { mends_just(job.fix, part, kiosk, now) }
+      any job in jobs { mends_just(job.fix, part, kiosk, floor) }
     }
   }
 }
 
-spec fn has_tried_all(jobs: [Job], kiosk: Kiosk, now: Moment, packs: [Text?]) -> Bool {
+spec fn has_tried_all(jobs: [Job], kiosk: Kiosk, floor: Floor, packs: [Text?]) -> Bool {
   every pack in packs {
-    every devices in 0..8 { has_tried(jobs, kiosk, now, devices, pack) }
+    every devices in 0..8 { has_tried(jobs, kiosk, floor, devices, pack) }
   }
 }
 
@@ -102,7 +112,7 @@ proof fn no_part_is_missed(jobs: [Job], floor: Floor, at: Size, parts: Parts, pa
   require floor.kiosks.get(at) is some(kiosk)
     and kiosk.report is some(report)
     and identical(report.parts, parts)
-  require has_tried_all(jobs, floor.kiosks[at], floor.now, packs)
+  require has_tried_all(jobs, floor.kiosks[at], floor, packs)
     and every job in jobs { job.kiosk == at }
   require packs.has(none) and every language, pack in parts.languages {
     if pack is :broken { packs.has(some(language)) }
@@ -113,12 +123,12 @@ proof fn no_part_is_missed(jobs: [Job], floor: Floor, at: Size, parts: Parts, pa
   kiosk = floor.kiosks[at]
 
   // Each device was tried alone.
-  prove has_tried(jobs, kiosk, floor.now, 1, none)
-    and has_tried(jobs, kiosk, floor.now, 2, none)
-    and has_tried(jobs, kiosk, floor.now, 4, none)
+  prove has_tried(jobs, kiosk, floor, 1, none)
+    and has_tried(jobs, kiosk, floor, 2, none)
+    and has_tried(jobs, kiosk, floor, 4, none)
 
   // So was each pack.
   prove every language, pack in parts.languages {
-    if pack is :broken { has_tried(jobs, kiosk, floor.now, 0, some(language)) }
+    if pack is :broken { has_tried(jobs, kiosk, floor, 0, some(language)) }
   }
 }

@@ -53,7 +53,7 @@ test "a kiosk that's switched off for maintenance needs reconnecting only once t
     wait(121s)
     send_report(b, broken: ["scanner", "es"])
     during = root.get("/lobbies/main/repairs")
-    expect during.text_at("repairs.0.kiosk") == "b" and not during.contains("connection")
+    expect during.text_at("repairs.0.kiosk") == "b" and not during.body.contains("connection")
 
     wait(1h)
     send_report(b, broken: ["scanner", "es"])
