@@ -54,6 +54,17 @@ test "the accessible kiosk's audio counts even if no task needs it" {
   expect summary(ranked(kiosks, [[]])) == ["b audio 0", "a audio 0"]
 }
 
+test "the accessible kiosk's audio is ranked together with the other part that it needs" {
+  kiosks = [
+    sample("a", accessible: false, broken: ["scanner"]),
+    sample("b", accessible: false),
+    sample("c", broken: ["scanner", "audio"]),
+  ]
+  repairs = ranked(kiosks, [[:scanner]])
+  expect summary(repairs) == ["c scanner+audio 0", "a scanner 0", "c scanner 0", "c audio 0"]
+  expect repairs[0].score == Score { accessible_services: 2, kiosk_services: 2 }
+}
+
 test "a kiosk that's down is judged by its last report, if it has one" {
   down = Kiosk {
     ..sample("b", broken: ["scanner"]),
