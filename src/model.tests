@@ -265,6 +265,20 @@ test "a limit cuts off the end of the list, and changes nothing else" {
   }
 }
 
+test "whatever a kiosk could do for a visitor if it were all mended, some repair brings back" {
+  accessibly = each(false, true)
+  for seed in 0..3_000 {
+    world = World(seed)
+    ranked = repairs.rank(world.floor(), 1_000).repairs
+    for kiosk in world.kiosks.map(kiosk => after_maintenance(world, kiosk)) {
+      own = ranked.filter(repair => repair.kiosk == kiosk.id)
+      for service in gained(world, kiosk, accessibly, downtime(kiosk) + named(kiosk, :broken)) {
+        expect own.any(repair => gained(world, kiosk, accessibly, repair.fix).has(service))
+      }
+    }
+  }
+}
+
 test "repairs are listed, scored and ordered as trying each one would have it" {
   for seed in 0..3_000 {
     world = World(seed)
