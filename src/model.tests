@@ -226,19 +226,20 @@ fn after_maintenance(world: World, take kiosk: Kiosk) -> Kiosk {
   Kiosk { ..kiosk, report: Report { sequence: 1, heard: noon(), parts } }
 }
 
-// Every set of broken parts that's one part, or that some service needs all of.
+// Every set of broken parts that's one part, or that some visitor needs all of for a service.
 fn worthwhile_fixes(world: World, kiosk: Kiosk) -> List<List<Text>> {
   var groups: List<List<Text>> = [[]]
   for part in named(kiosk, :broken) { groups = groups + groups.map(group => group + [part]) }
   groups
     .filter(
-      group => group.size <= 1
-        or abilities(world, kiosk, false, downtime(kiosk) + group).any(service => {
+      group => group.size <= 1 or [false, true].any(accessibly => {
+        abilities(world, kiosk, accessibly, downtime(kiosk) + group).any(service => {
           group.all(spare => {
             rest = downtime(kiosk) + group.filter(part => part != spare)
-            not abilities(world, kiosk, false, rest).has(service)
+            not abilities(world, kiosk, accessibly, rest).has(service)
           })
         })
+      })
     )
     .map(group => downtime(kiosk) + group)
     .filter(fix => fix.size > 0)

@@ -3,7 +3,7 @@ part repairs_proof
 
 import json { Json }
 import ./floor { Floor }
-import ./kiosk { Kiosk }
+import ./kiosk { Kiosk, Setup }
 import ./promises {
   brings_back, fixes_pack, is_broken, is_cut_off, is_listed_or_beaten, mends_just, names_pack,
   may_come_before, names_only_faults, tasks_brought_back, with_devices_fixed,
@@ -142,7 +142,9 @@ fn jobs_for(floor: Floor, at: Size, services: Services) -> List<Job> {
       }
 
       if job.fix.is_empty() { continue }
-      if mended.size <= 1 or job.is_needed_whole(report.parts, services) { jobs.push(job) }
+      if mended.size <= 1 or job.is_needed_whole(kiosk.setup, report.parts, services) {
+        jobs.push(job)
+      }
     }
   }
 
@@ -184,15 +186,19 @@ fn part_names(devices: Devices, pack: Text?) -> List<Text> {
   names
 }
 
-fn Job.is_needed_whole(self, parts: Parts, services: Services) -> Bool {
+fn Job.is_needed_whole(self, setup: Setup, parts: Parts, services: Services) -> Bool {
   after = devices_in(parts, :working) | @devices
+
+  // A visitor who needs an accessible kiosk needs its audio, whatever the task.
+  maybe_spare = Device.all.filter(device => {
+    includes(@devices, device) and not (setup.accessible and device is :audio)
+  })
+
   for language, _ in parts.languages {
     is_relevant = if @pack is some(pack) { language == pack } else { parts.speaks(language) }
     if not is_relevant { continue }
     for service in services.get(language) else continue {
-      has_spare = Device.all.any(
-        device => includes(@devices, device) and service.works_with[after ^ bit(device)]
-      )
+      has_spare = maybe_spare.any(device => service.works_with[after ^ bit(device)])
       if service.works_with[after] and not has_spare { return true }
     }
   }
