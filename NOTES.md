@@ -1,9 +1,13 @@
 # Notes
 
 ## Open questions
+- **How is an admin shut out?** Here they can't be. Another admin can't remove them, a new `ADMIN_NAME` leaves the old admin in place, and a new `ADMIN_PASSWORD` is ignored. So one who leaves, or whose password is stolen and changed, keeps every right. Each start could instead remove all admins but the one that it names, or admins could remove each other.
+- **May a silent kiosk start its sequence again?** Here it may, so that a reset counter or clock doesn't lock it out. But an old report that arrives over two minutes late looks the same, and can send visitors to a broken scanner until the next report, or for two minutes. Likewise a kiosk whose count has been reset isn't heard for two minutes, even to report a fault. Always requiring a higher sequence would stop the late report, but such a kiosk would then need a new key.
 - **What makes a kiosk accessible?** The spec doesn't say. Here a manager marks it so. It's then protected from routine maintenance, but it takes visitors who need it, or covers for another, only while its audio works.
-- **What happens to routine maintenance when the kiosk that covered for it fails?** Here it's suspended, and the kiosk goes back into service until there's cover again. Nobody is notified, though the lobby's list of kiosks shows it. A technician who can't allow that marks the kiosk out of order, which isn't routine and is allowed even for the last one.
-- **How much does the covering kiosk have to do?** Here, at least one task in one language. It needn't offer all that the closed one did.
+- **What happens to routine maintenance when the kiosk that covered for it fails?** Here it's suspended, and the kiosk goes back into service until there's cover again. Nobody is notified, though the lobby's list of kiosks shows it. If it's switched on, visitors are sent to it while it's being worked on, and if it's off, the lobby has no accessible kiosk. A technician who can't allow that marks the kiosk out of order, which isn't routine and is allowed even for the last one.
+- **How much does the covering kiosk have to do?** Here, at least one task in one language. It needn't offer all that the closed one did, so one that can only show a balance in Spanish covers for one that does everything, and other visitors go to the desk. Requiring all the same services would refuse more bookings.
+- **Should a kiosk stop taking visitors before its maintenance starts?** Here it takes them until the last moment, since tasks have no length. A technician can book from a little earlier.
+- **Should a kiosk's key end when the manager who made it is removed?** Here it keeps working, so that no kiosk goes dark. A former manager who kept one can report for that kiosk until it's given a new key.
 - **When is a kiosk silent?** Here, after two minutes without a report.
 - **Is a task "unavailable" at a kiosk or in a lobby?** Here it's unavailable if no kiosk in the lobby offers it in one of its languages. So a language pack that brings back ten tasks in one language outranks a scanner that brings back three in all of them.
 
@@ -37,10 +41,9 @@ Maintenance
 Repairs
 - They're ranked within a lobby. A service is one task in one language. The order is: most `tasks` brought back to the lobby, most `services`, most `accessible_services`, least to fix, and then most `kiosk_services`, which counts what other kiosks still offer.
 - Every broken part is a repair, and so is a group of them that some service needs all of. At an accessible kiosk that includes the audio, since some visitors need it for every service. Absent parts aren't.
-- A kiosk that is silent or out of order is judged by its last report, and each of its repairs includes `connection` or `out_of_order`. One in routine maintenance is judged as it will be afterward, and since it may be switched off, it needs no `connection` until then.
+- A kiosk that is silent or out of order is judged by its last report, and each of its repairs includes `connection` or `out_of_order`. One in routine maintenance is judged as it will be afterward, and since it may be switched off, it needs no `connection` until then, even if it was silent before.
 
 Accounts and limits
 - Admins come only from the environment, and can't be removed through the API.
-- A kiosk's key keeps working when the manager who made it is removed.
 - A lobby can't be removed while it has kiosks.
 - At most 200 tasks, 20 steps in a task, 5 methods in a step, 30 languages in a list, 500 bytes in a name or a phrase, 500 lobbies, 50 kiosks and 50 openings in a lobby, 20 bookings to come for a kiosk, 7 days in a booking, and 200 repairs in a reply.

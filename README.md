@@ -7,7 +7,9 @@ An HTTP service that builds each benefits kiosk's menu from the parts that still
     stet build
     ADMIN_NAME=root ADMIN_PASSWORD='a long password' tmp/main
 
-It listens on `HOST` (127.0.0.1) and `PORT` (8080), and keeps its data in `DATA` (data/). This sets up a lobby with one kiosk, whose printer has failed:
+It listens on `HOST` (127.0.0.1) and `PORT` (8080), and keeps its data in `DATA` (data/). The admin is added the first time that its name is given. Changing the two settings later neither changes its password nor removes it.
+
+This sets up a lobby with one kiosk, whose printer has failed:
 
 ```sh
 field() { sed "s/.*\"$1\":\"\([^\"]*\)\".*/\1/"; }
@@ -62,14 +64,17 @@ Send a login's token, or a kiosk's key, as a bearer token. An admin may do all t
 - However an open lobby's kiosks are booked, if an accessible one could offer some task, then an accessible one is in service and does.
 - When a booking is refused as `last_accessible_kiosk`, the lobby would be open without cover at the time that's given. No such gap is missed in a minute throughout which the lobby is open.
 - Repairs are in the order that NOTES.md gives, and each one's count of `tasks` is just how many its `fix` would bring back to the lobby, in any of their languages and leaving aside the kiosk's own maintenance. Every broken part has a repair in the list, unless the list is full of others that bring back at least as many.
+- A repair names only what's wrong with its kiosk: a broken part, being out of order, or being silent while it isn't in maintenance.
 - No route leaves a kiosk without a lobby, or leaves a removed kiosk's report, outage or bookings behind.
 
 **Where the proofs stop.** They cover the functions that routes call, and not reading the request, signing in, reading the clock, passing the right lobby and hours to a booking or a ranking, or writing the reply. They trust the store and the time zone database, and cover opening hours from 1970 until the last days of 9999. They say nothing of a request that panics or runs out of time.
 
 **Only tested:**
 - What the routes do around those functions, and what they save. The whole server is compared with a plain model as kiosks in two lobbies move, fail, fall silent and are booked.
-- A repair's other three scores and what it `restores`, which groups of parts are listed, the repair that only reconnects or reopens a kiosk, and the `status` at the top of a menu. These are compared with a plain model too.
-- That a late report can't replace a newer one, and that keys and passwords aren't shown again, saved or logged.
+- A repair's other three scores and what it `restores`, which groups of parts are listed, that a kiosk which only needs reconnecting or reopening is listed, the list's `total`, and the `status` at the top of a menu. These are compared with a plain model too.
+- That whatever mending a kiosk could bring back is in some repair, also for visitors who need an accessible kiosk.
+- That a late report can't replace a newer one for two minutes, though it can after that (see NOTES.md).
+- That keys and passwords aren't shown again, saved or logged.
 - Each role on each route, races, crashes, disk faults, and the largest lobby that the limits allow.
 
 **Checked at every save,** and not proved: only a kiosk reports its own condition, only managers describe the office, only staff close a kiosk, and the limits on how many tasks, lobbies, kiosks and bookings there are.
