@@ -74,12 +74,17 @@ fn County.new() -> County {
   county
 }
 
+// Where a time falls for the model, in which it's always noon now.
+fn at_noon(at: Moment) -> Moment { noon() + (at - Clock.now()) }
+
 // The lobby as it is now, in the model's terms.
 fn County.world(self, place: Place) -> World {
   now = Clock.now()
   var kiosks = @known.map(known => known.kiosk).filter(kiosk => kiosk.setup.lobby == place.name)
   for edit kiosk in kiosks {
-    kiosk.windows.retain(window => now < window.ends)
+    kiosk.windows = kiosk.windows
+      .filter(window => now < window.ends)
+      .map(window => Window { starts: at_noon(window.starts), ends: at_noon(window.ends) })
     if edit kiosk.report is some(report) {
       report.heard = if now - report.heard <= 2m { noon() } else { noon() - 1h }
     }
@@ -99,7 +104,7 @@ fn County.may_book(self, kiosk: Kiosk) -> Bool {
   not kiosk.setup.accessible or first >= place.opening().ends or world.kiosks.any(other => {
     other.id != kiosk.id
       and abilities(world, other, true).size > 0
-      and other.windows.all(window => window.ends <= first)
+      and other.windows.all(window => window.ends <= at_noon(first))
   })
 }
 
@@ -196,6 +201,10 @@ test "the server agrees with the model, whatever happens in the county" (events:
     with scenarios {
   set_time_limit(2m)
   play_all(events)
+}
+
+test "a kiosk can be booked before its first report" with scenarios {
+  play_all([:replace(:k1), :book(:k1), :cancel(:k1)])
 }
 
 test "a lobby's maintenance follows its own hours and its own kiosks" with scenarios {
