@@ -1,6 +1,8 @@
 // The people and things that scenes share.
 import json
 import server/scenarios { Reply, TestClient, anonymous, as_user, wait }
+import ./hours { Weekday, opening }
+import ./lobby { Lobby }
 
 pub fn signed_in(name: Str) -> TestClient {
   as_user(name)
@@ -33,6 +35,28 @@ pub fn open_office() -> TestClient {
   root = signed_in("root")
   expect root.put("/lobbies/main", main_lobby).status() == 201
   expect root.put("/tasks/upload", upload_task).status() == 201
+  root
+}
+
+// A task in English and Spanish, which has no substitutes.
+fn task_needing(devices: [Text]) -> Text {
+  `{"title":{"en":"A task","es":"Una tarea"},"steps":[{"name":"Step","methods":[`
+    + json.object().put("name", "Method").put("needs", devices).finish()
+    + `]}]}`
+}
+
+pub fn lobby_open_all_day(days: [Weekday]) -> Text {
+  hours = days.map(day => opening(day, "00:00", "24:00"))
+  json.encode(Lobby { ..json.decode<Lobby>(main_lobby), hours })
+}
+
+// Saves a main lobby that never closes and three tasks, and returns the admin.
+pub fn open_nonstop_office() -> TestClient {
+  root = signed_in("root")
+  expect root.put("/lobbies/main", lobby_open_all_day(Weekday.all)).status() == 201
+  expect root.put("/tasks/check-in", task_needing([])).status() == 201
+  expect root.put("/tasks/upload", task_needing(["scanner"])).status() == 201
+  expect root.put("/tasks/letter", task_needing(["printer"])).status() == 201
   root
 }
 

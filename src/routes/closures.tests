@@ -1,7 +1,10 @@
 import tasks
 import server/scenarios { TestClient, wait }
 import ../main { with_server }
-import ../office { book_for, hire, install, kiosk_setup, main_lobby, open_office, send_report }
+import ../office {
+  book_for, hire, install, kiosk_setup, lobby_open_all_day, main_lobby, open_nonstop_office,
+  open_office, send_report,
+}
 import ./menus { sent_to }
 
 with scenarios
@@ -92,6 +95,85 @@ test "maintenance is suspended while its cover is silent, and resumes afterward"
 
     send_report(b)
     expect statuses(root) == ["maintenance", "in_service"]
+  })
+}
+
+test "a kiosk that only does check-in in English doesn't cover for one that does everything" {
+  with_server(() => {
+    root = open_nonstop_office()
+    _ = install(root, "a", accessible: true)
+    b = install(root, "b", accessible: true, broken: ["scanner", "printer", "es"])
+    refused = book_for(root, "a", 1h)
+    expect refused.status() == 409 and refused.text_at("error") == "last_accessible_kiosk"
+    shown = b.get("/kiosk/menu?language=es&accessible=true")
+    for at in 0..3 { expect shown.text_at("elsewhere.{at}.go_to.id") == "a" }
+    expect book_for(root, "b", 1h).status() == 201
+
+    expect root.put("/lobbies/main", lobby_open_all_day([])).status() == 200
+    expect book_for(root, "a", 1h).status() == 201
+  })
+}
+
+test "two kiosks cover for a third between them, but only while neither is booked" {
+  with_server(() => {
+    root = open_nonstop_office()
+    _ = install(root, "a", accessible: true)
+    _ = install(root, "b", accessible: true, broken: ["scanner"])
+    _ = install(root, "c", accessible: true, broken: ["printer"])
+    expect book_for(root, "a", 1h).status() == 201
+    expect book_for(root, "b", 1h).status() == 409
+
+    hour = `{"starts":"2027-03-02T10:00:00Z","ends":"2027-03-02T11:00:00Z"}`
+    morning = `{"starts":"2027-03-02T09:00:00Z","ends":"2027-03-02T12:00:00Z"}`
+    expect root.post("/kiosks/c/maintenance", hour).status() == 201
+    refused = root.post("/kiosks/a/maintenance", morning)
+    expect refused.status() == 409 and refused.text_at("at") == "2027-03-02T10:00:00.000Z"
+  })
+}
+
+fn is_first_booking_suspended(staff: TestClient) -> Bool {
+  staff.get("/lobbies/main/kiosks").json_at("kiosks.0.maintenance.0.suspended") == "true"
+}
+
+test "maintenance is suspended while its cover lacks one task, and resumes afterward" {
+  with_server(() => {
+    root = open_nonstop_office()
+    (_, b) = (install(root, "a", accessible: true), install(root, "b", accessible: true))
+    expect book_for(root, "a", 1h).status() == 201
+    expect statuses(root) == ["maintenance", "in_service"]
+
+    send_report(b, broken: ["scanner"])
+    expect statuses(root) == ["in_service", "in_service"] and is_first_booking_suspended(root)
+    expect sent_to(b, "language=en&accessible=true") == "a"
+
+    send_report(b)
+    expect statuses(root) == ["maintenance", "in_service"] and not is_first_booking_suspended(root)
+  })
+}
+
+test "a kiosk that's switched off for maintenance is wanted back when its cover loses a task" {
+  with_server(() => {
+    root = open_nonstop_office()
+    (_, b) = (install(root, "a", accessible: true), install(root, "b", accessible: true))
+    expect book_for(root, "a", 1h).status() == 201
+    wait(3m)
+    send_report(b)
+    expect statuses(root) == ["maintenance", "in_service"]
+
+    send_report(b, broken: ["scanner"])
+    expect statuses(root) == ["silent", "in_service"] and is_first_booking_suspended(root)
+    expect sent_to(b, "language=en&accessible=true") == "desk"
+    expect root.get("/lobbies/main/repairs").body.contains(`"kiosk":"a","fix":["connection"]`)
+  })
+}
+
+test "an accessible kiosk without its audio still needs another that offers something" {
+  with_server(() => {
+    root = open_nonstop_office()
+    _ = install(root, "a", accessible: true, broken: ["audio"])
+    expect book_for(root, "a", 1h).status() == 409
+    _ = install(root, "b", accessible: true, broken: ["scanner", "printer", "es"])
+    expect book_for(root, "a", 1h).status() == 201
   })
 }
 
