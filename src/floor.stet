@@ -2,8 +2,8 @@
 import ./cover
 import ./kiosk { Kiosk }
 import ./promises {
-  is_best_kiosk, is_covered, is_in_maintenance, is_in_service, is_ready_for, serves_accessibly,
-  substitutes_at,
+  does_accessibly, is_best_kiosk, is_covered, is_in_maintenance, is_in_service, is_ready_for,
+  is_reporting, serves_accessibly, substitutes_at,
 }
 import ./task { Catalog, Plan, Task }
 
@@ -81,6 +81,17 @@ pub proof fn bookings_never_end_accessible_service(floor: Floor, able: Kiosk) {
     and serves_accessibly(able, floor.tasks, floor.now)
   claim any kiosk in floor.kiosks {
     floor.status(kiosk) is :in_service and serves_accessibly(kiosk, floor.tasks, floor.now)
+  }
+}
+
+// However an open lobby's kiosks are booked, a visitor who needs an accessible one is offered every
+// task in their language that they would be if none were.
+pub proof fn bookings_take_no_accessible_task(floor: Floor, able: Kiosk, id: Text, language: Text) {
+  require floor.is_open and floor.kiosks.has(able) and floor.tasks.has(id)
+  require able.outage is none and is_reporting(able, floor.now)
+  require does_accessibly(able, floor.tasks[id], language)
+  claim any kiosk in floor.kiosks {
+    is_ready_for(floor, kiosk, floor.tasks[id], Visitor { language, needs_accessible: true })
   }
 }
 

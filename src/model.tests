@@ -217,6 +217,18 @@ test "maintenance never takes away all that an open lobby offers accessibly" {
   }
 }
 
+test "bookings change none of the tasks that an open lobby offers accessibly" {
+  visitor = Visitor { language: each("en", "es"), needs_accessible: true }
+  for seed in 0..3_000 {
+    world = World { ..World(seed), is_open: true }
+    unbooked = World { ..world, kiosks: world.kiosks.map(kiosk => Kiosk { ..kiosk, windows: [] }) }
+    for _, task in world.tasks {
+      expect (world.floor().best_kiosk(task, visitor) is none)
+        == (unbooked.floor().best_kiosk(task, visitor) is none)
+    }
+  }
+}
+
 // Whoever finishes a kiosk's maintenance switches it back on.
 fn after_maintenance(world: World, take kiosk: Kiosk) -> Kiosk {
   is_in_hand = status_in(world, Kiosk { ..kiosk, outage: none }) is :maintenance

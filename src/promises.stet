@@ -107,6 +107,15 @@ pub spec fn serves_accessibly(kiosk: Kiosk, tasks: Catalog, now: Moment) -> Bool
     }
 }
 
+// Going by its last report, a visitor who needs an accessible kiosk could finish the task at this
+// one.
+pub spec fn does_accessibly(kiosk: Kiosk, task: Task, language: Str) -> Bool {
+  kiosk.setup.accessible
+    and kiosk.report is some(report)
+    and report.parts.audio is :working
+    and can_finish(task, report.parts, language)
+}
+
 pub spec fn is_covered(kiosks: [Kiosk], tasks: Catalog, now: Moment) -> Bool {
   any kiosk in kiosks {
     serves_accessibly(kiosk, tasks, now) and not has_booking(kiosk, now)
