@@ -5,7 +5,6 @@
 - **May a silent kiosk start its sequence again?** Here it may, so that a reset counter or clock doesn't lock it out. But an old report that arrives over two minutes late looks the same, and can send visitors to a broken scanner until the next report, or for two minutes. Likewise a kiosk whose count has been reset isn't heard for two minutes, even to report a fault. Always requiring a higher sequence would stop the late report, but such a kiosk would then need a new key.
 - **What makes a kiosk accessible?** The spec doesn't say. Here a manager marks it so. It's then protected from routine maintenance, but it takes visitors who need it, or covers for another, only while its audio works.
 - **What happens to routine maintenance when the kiosk that covered for it fails?** Here it's suspended, and the kiosk goes back into service until there's cover again. Nobody is notified, though the lobby's list of kiosks shows it. If it's switched on, visitors are sent to it while it's being worked on, and if it's off, the lobby has no accessible kiosk. A technician who can't allow that marks the kiosk out of order, which isn't routine and is allowed even for the last one.
-- **How much does the covering kiosk have to do?** Here, at least one task in one language. It needn't offer all that the closed one did, so one that can only show a balance in Spanish covers for one that does everything, and other visitors go to the desk. Requiring all the same services would refuse more bookings.
 - **Should a kiosk stop taking visitors before its maintenance starts?** Here it takes them until the last moment, since tasks have no length. A technician can book from a little earlier.
 - **Should a kiosk's key end when the manager who made it is removed?** Here it keeps working, so that no kiosk goes dark. A former manager who kept one can report for that kiosk until it's given a new key.
 - **When is a kiosk silent?** Here, after two minutes without a report.
@@ -15,7 +14,7 @@
 1. A kiosk offers me a task only if every step has a working method in my language.
 2. I'm never sent to a kiosk that is silent, closed or can't do my task, or to one that isn't accessible if I need that.
 3. I'm never left with nowhere to go: each task is offered here, or at another kiosk, or else at the desk.
-4. Routine maintenance never closes my lobby's last accessible kiosk during opening hours.
+4. Routine maintenance never closes my lobby's last accessible kiosk during opening hours. While the lobby is open, it never takes away a task that I, needing an accessible kiosk, could otherwise do at one in my language.
 5. No repair in my list brings back more of the tasks that are unavailable now than the one above it.
 6. Only a kiosk reports its own condition, only managers describe tasks, lobbies and kiosks, and only staff close a kiosk.
 
@@ -35,7 +34,10 @@ Reports
 - A kiosk is silent until its first report, and again after it's given a new key.
 
 Maintenance
-- A booking counts only on kiosks that could cover when it's made, less the times that they're booked themselves.
+- A kiosk can cover if it's accessible, is reporting, isn't out of order, has working audio and can do some task.
+- An accessible kiosk has cover only if the lobby's others that can cover, and aren't booked at that time, between them offer visitors who need an accessible kiosk every task that it could, in every language that it could. Substitutes count. It's judged by its last report, even if it's silent or out of order. If it could offer those visitors nothing, the others must still offer something.
+- That one test decides whether a booking is refused, going by the kiosks as they are when it's made, and whether maintenance is suspended on the day. Closed hours, and kiosks that aren't accessible, need no cover.
+- A kiosk that's booked covers for no other, even while its own maintenance is suspended.
 - A booking that starts in the past starts now. It ends by itself, but a kiosk stays out of order until it's reopened.
 
 Repairs

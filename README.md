@@ -44,7 +44,7 @@ Send a login's token, or a kiosk's key, as a bearer token. An admin may do all t
 | Kiosk | `GET /kiosk/menu?language=es` | The `tasks` that it offers, with a method for each step, and where to go for those that are `elsewhere`. Add `&accessible=true` for a visitor who needs an accessible kiosk |
 | Technician | `GET /lobbies/:id/repairs?limit=50` | Repairs, best first, each with what to `fix`, its `score`, and what it `restores` |
 | Technician | `GET /lobbies/:id/kiosks` | Each kiosk's status (`in_service`, `silent`, `out_of_order` or `maintenance`), report and bookings |
-| Technician | `POST /kiosks/:id/maintenance` | Books routine maintenance until `ends`, from `starts` or from now, in RFC 3339. A 409 `last_accessible_kiosk` says `at` what time there would be no cover |
+| Technician | `POST /kiosks/:id/maintenance` | Books routine maintenance until `ends`, from `starts` or from now, in RFC 3339. While the lobby is open, other accessible kiosks have to cover every task that an accessible one does, in every language. A 409 `last_accessible_kiosk` gives the first time `at` which they wouldn't |
 | Technician | `DELETE /kiosks/:id/maintenance/:window` | Cancels it, or ends it early |
 | Technician | `PUT`, `DELETE /kiosks/:id/out-of-order` | Closes a kiosk at once, with a `reason`, or reopens it |
 | Technician | `GET /tasks`, `/tasks/:id`, `/lobbies`, `/lobbies/:id`, `/kiosks/:id`, `/kiosks/:id/report`, `/kiosks/:id/menu?language=es` | Shows what's saved, and what a kiosk shows |
@@ -61,7 +61,8 @@ Send a login's token, or a kiosk's key, as a bearer token. An admin may do all t
 - For any other task, it gives the id, name and directions of one other kiosk in the same lobby that would offer it. That's the one that needs the fewest substitutes, and then the one with the lowest id. If there's none, it gives the lobby's own desk.
 - Titles and directions are in the visitor's language if they come in it, and otherwise in the first one listed.
 - A lobby is judged by all of its own kiosks and no others, each with its own report, outage and bookings. It counts as open just when the clock in its time zone is within one of its openings.
-- However an open lobby's kiosks are booked, if an accessible one could offer some task, then an accessible one is in service and does.
+- However an open lobby's kiosks are booked, a visitor who needs an accessible kiosk is offered, at some kiosk there, every task in their language that they would be if none were booked.
+- Maintenance is suspended just when the kiosk is accessible, the lobby is open, and there's no cover as NOTES.md defines it.
 - When a booking is refused as `last_accessible_kiosk`, the lobby would be open without cover at the time that's given. No such gap is missed in a minute throughout which the lobby is open.
 - Repairs are in the order that NOTES.md gives, and each one's count of `tasks` is just how many its `fix` would bring back to the lobby, in any of their languages and leaving aside the kiosk's own maintenance. Every broken part has a repair in the list, unless the list is full of others that bring back at least as many.
 - A repair names only what's wrong with its kiosk: a broken part, being out of order, or being silent while it isn't in maintenance.

@@ -41,7 +41,15 @@ test "an opening time that the clocks skip still begins a gap" {
 type Tick = Int where 0 <= it <= 30
 data Span { from: Tick, length: Tick }
 type Spans = List<Span> where it.size <= 3
-data Other { accessible: Bool, has_audio: Bool, booked: Spans }
+
+data Other {
+  accessible: Bool,
+  has_audio: Bool,
+  has_english: Bool,
+  has_spanish: Bool,
+  booked: Spans,
+}
+
 type Others = List<Other> where it.size <= 3
 
 fn Span.window(self) -> Window { after_noon(20s * @from, 20s * (@from + @length)) }
@@ -49,7 +57,10 @@ fn Span.window(self) -> Window { after_noon(20s * @from, 20s * (@from + @length)
 test "a booking is judged as if each moment were tried" (wanted: Span, others: Others) {
   var kiosks: List<Kiosk> = [sample("a")]
   for at, other in others {
-    broken: List<Str> = if other.has_audio { [] } else { ["audio"] }
+    var broken = List<Str>()
+    if not other.has_audio { broken.push("audio") }
+    if not other.has_english { broken.push("en") }
+    if not other.has_spanish { broken.push("es") }
     kiosks.push(
       sample("other-{at}", other.accessible, broken, other.booked.map(span => span.window()))
     )
@@ -58,12 +69,13 @@ test "a booking is judged as if each moment were tried" (wanted: Span, others: O
   var expected: Moment? = none
   for tick in reverse wanted.from..wanted.from + wanted.length {
     is_open = 6 <= tick < 15 or 21 <= tick < 36
-    is_covered = others.any(other => {
+    free = others.filter(other => {
       other.accessible
         and other.has_audio
         and not other.booked.any(span => span.from <= tick < span.from + span.length)
     })
 
+    is_covered = free.any(other => other.has_english) and free.any(other => other.has_spanish)
     if is_open and not is_covered { expected = noon() + 20s * tick }
   }
 

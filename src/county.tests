@@ -7,7 +7,7 @@ import ./hours { moment }
 import ./kiosk { Kiosk, Outage, Setup, Window }
 import ./lobby { Lobby }
 import ./main { with_server }
-import ./model { World, abilities, menu_in, status_in }
+import ./model { World, is_covered_by, menu_in, status_in }
 import ./office { book_for, kiosk_setup, main_lobby, open_office, send_report, with_new_key }
 import ./repairs
 import ./report { Report }
@@ -101,11 +101,11 @@ fn County.world(self, place: Place) -> World {
 fn County.may_book(self, kiosk: Kiosk) -> Bool {
   place = Place.from_name(kiosk.setup.lobby) else panic("that's a lobby")
   (world, first) = (@world(place), max(Clock.now(), place.opening().starts))
-  not kiosk.setup.accessible or first >= place.opening().ends or world.kiosks.any(other => {
-    other.id != kiosk.id
-      and abilities(world, other, true).size > 0
-      and other.windows.all(window => window.ends <= at_noon(first))
+  others = world.kiosks.filter(other => {
+    other.id != kiosk.id and other.windows.all(window => window.ends <= at_noon(first))
   })
+
+  not kiosk.setup.accessible or first >= place.opening().ends or is_covered_by(world, kiosk, others)
 }
 
 fn County.play(edit self, event: Event) {

@@ -1,8 +1,12 @@
-// Which kiosks could stand in for an accessible one that's closed.
+// Which kiosks could stand in for an accessible one that's closed, and whether they're enough.
+part cover_proof
+
 import ./kiosk { Kiosk }
-import ./promises { can_finish, serves_accessibly }
+import ./promises {
+  can_finish, does_accessibly, has_booking, is_covered, is_on_hand, serves_accessibly,
+}
 import ./report { LanguagePacks, Parts }
-import ./task { Catalog }
+import ./task { Catalog, Task }
 import ./words { Language }
 
 // For each kiosk, whether it's serving visitors who need an accessible one, leaving aside its own
@@ -32,6 +36,14 @@ pub fn standbys(kiosks: [Kiosk], tasks: Catalog, now: Moment) -> List<Bool> {
 data Outfit { has_scanner: Bool, has_printer: Bool, language: Language }
 
 type Known = Map<Outfit, Bool>
+
+fn Outfit.new(parts: Parts, language: Language) -> Outfit {
+  Outfit {
+    has_scanner: parts.scanner is :working,
+    has_printer: parts.printer is :working,
+    language,
+  }
+}
 
 fn Outfit.parts(self) -> Parts {
   var languages: LanguagePacks = Map()
@@ -64,12 +76,7 @@ fn offers_a_task(parts: Parts, tasks: Catalog, edit known: Known) -> Bool {
     }
 
     if condition is not :working { continue }
-    outfit = Outfit {
-      has_scanner: parts.scanner is :working,
-      has_printer: parts.printer is :working,
-      language,
-    }
-
+    outfit = Outfit(parts, language)
     if not known.has(outfit) { known[outfit] = has_a_task(outfit, tasks) }
     if known.get(outfit) == true { return true }
   }
@@ -80,4 +87,101 @@ fn offers_a_task(parts: Parts, tasks: Catalog, edit known: Known) -> Bool {
 fn has_a_task(outfit: Outfit, tasks: Catalog) -> Bool {
   parts = outfit.parts()
   tasks.any((_, task) => task.plan(parts, outfit.language) is not none)
+}
+
+// The positions of the other standbys that aren't booked at that time.
+pub fn on_hand(kiosk: Kiosk, kiosks: [Kiosk], is_standby: [Bool], at: Moment) -> List<Size> {
+  proved require is_standby.size == kiosks.size
+  claim every position in result { position < kiosks.size }
+  claim every position, other in kiosks {
+    result.has(position)
+      == (is_standby[position] and not has_booking(other, at) and other.id != kiosk.id)
+  }
+
+  var found = List<Size>()
+  for position, other in kiosks {
+    if is_standby[position] and not other.is_booked(at) and other.id != kiosk.id {
+      found.push(position)
+    }
+  }
+
+  found
+}
+
+// One language's tasks, passing from a kiosk that closes to those that stay open.
+pub type Handover { from: Outfit, to: List<Outfit> }
+
+// Whether each handover that's been tried keeps every task.
+pub type Verdicts = Map<Handover, Bool>
+
+// Whether the standbys at these positions, between them, offer all that the kiosk could to visitors
+// who need an accessible one. There has to be one even if it could offer nothing.
+pub fn is_enough(
+  others: [Size],
+  kiosk: Kiosk,
+  kiosks: [Kiosk],
+  tasks: Catalog,
+  edit verdicts: Verdicts,
+) -> Bool {
+  proved require are_accessible(others, kiosks) and are_right(verdicts, tasks)
+  claim are_right(verdicts, tasks)
+  claim result == cover_it_all(others, kiosk, kiosks, tasks)
+
+  if others.is_empty() { return false }
+  if not kiosk.is_accessible() { return true }
+  report = kiosk.report else return true
+  for language, condition in report.parts.languages {
+    invariant are_right(verdicts, tasks)
+    invariant every done, _ in report.parts.languages {
+      _rest.has(done) or cover_language(others, kiosk, kiosks, tasks, done)
+    }
+
+    if condition is not :working { continue }
+    handover = Handover {
+      from: Outfit(report.parts, language),
+      to: outfits_among(others, kiosks, language),
+    }
+
+    prove loses_no_task(handover, tasks) == cover_language(others, kiosk, kiosks, tasks, language)
+    if not verdicts.has(handover) { verdicts[handover] = handover.keeps_every_task(tasks) }
+    if verdicts.get(handover) == false { return false }
+  }
+
+  true
+}
+
+// Each outfit that one of these standbys has all of, with the fullest first.
+fn outfits_among(others: [Size], kiosks: [Kiosk], language: Language) -> List<Outfit> {
+  proved require are_accessible(others, kiosks)
+  claim every task: Task {
+    one_does(others, kiosks, task, language)
+      == any outfit in result { can_finish(task, outfit.parts(), language) }
+  }
+
+  outfits = [
+    Outfit { has_scanner: true, has_printer: true, language },
+    Outfit { has_scanner: true, has_printer: false, language },
+    Outfit { has_scanner: false, has_printer: true, language },
+    Outfit { has_scanner: false, has_printer: false, language },
+  ]
+  outfits.filter(outfit => others.any(at => outfit.is_in(kiosks[at])))
+}
+
+fn Outfit.is_in(self, kiosk: Kiosk) -> Bool {
+  kiosk.report is some(report)
+    and (not @has_scanner or report.parts.scanner is :working)
+    and (not @has_printer or report.parts.printer is :working)
+    and report.parts.speaks(@language)
+}
+
+// The tasks only have to be read if no one kiosk has all that the closed one does.
+fn Handover.keeps_every_task(self, tasks: Catalog) -> Bool {
+  claim result == loses_no_task(self, tasks)
+
+  if @to.has(@from) { return true }
+  (closed, open) = (@from.parts(), @to.map(outfit => outfit.parts()))
+  tasks.all((_, task) => {
+    open.any(parts => task.plan(parts, @from.language) is not none)
+      or task.plan(closed, @from.language) is none
+  })
 }

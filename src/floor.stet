@@ -2,8 +2,8 @@
 import ./cover
 import ./kiosk { Kiosk }
 import ./promises {
-  does_accessibly, is_best_kiosk, is_covered, is_in_maintenance, is_in_service, is_ready_for,
-  is_reporting, serves_accessibly, substitutes_at,
+  does_accessibly, has_booking, is_best_kiosk, is_covered, is_in_maintenance, is_in_service,
+  is_on_floor, is_ready_for, is_reporting, serves_accessibly, substitutes_at,
 }
 import ./task { Catalog, Plan, Task }
 
@@ -13,11 +13,19 @@ pub type Floor {
   pub readonly now: Moment,
   pub readonly is_open: Bool,
   pub readonly is_standby: List<Bool>,  // For each kiosk, whether it could cover for another.
-  pub readonly has_cover: Bool,         // One of those isn't booked now.
+  pub readonly needed: Set<Text>,       // The ids of those whose maintenance is suspended.
 }
-  claim @has_cover == is_covered(@kiosks, @tasks, @now)
+  claim every kiosk in @kiosks {
+    @needed.has(kiosk.id) == (@is_open and lacks_cover(kiosk, @kiosks, @tasks, @now))
+  }
   claim @is_standby.size == @kiosks.size
     and every at, kiosk in @kiosks { @is_standby[at] == serves_accessibly(kiosk, @tasks, @now) }
+
+spec fn lacks_cover(kiosk: Kiosk, kiosks: [Kiosk], tasks: Catalog, now: Moment) -> Bool {
+  kiosk.setup.accessible
+    and has_booking(kiosk, now)
+    and not is_covered(kiosk, kiosks, tasks, now, now)
+}
 
 pub fn Floor.new(
   take kiosks: List<Kiosk>,
@@ -25,32 +33,50 @@ pub fn Floor.new(
   now: Moment,
   is_open: Bool,
 ) -> Floor {
+  proved require every later, kiosk in kiosks {
+    every at in 0..later { kiosks[at].id != kiosk.id }
+  }
+
   claim identical(result.kiosks, old kiosks) and identical(result.tasks, old tasks)
   claim result.now == now and result.is_open == is_open
 
   is_standby = cover.standbys(kiosks, tasks, now)
-  var has_cover = false
-  for at, kiosk in kiosks {
-    if is_standby[at] and not kiosk.is_booked(now) { has_cover = true }
+  var needed = Set<Text>(), verdicts = cover.Verdicts()
+  for done, kiosk in kiosks {
+    invariant cover.are_right(verdicts, tasks)
+    invariant every at, listed in kiosks {
+      needed.has(listed.id) == (at < done and is_open and lacks_cover(listed, kiosks, tasks, now))
+    }
+
+    if not (is_open and kiosk.setup.accessible and kiosk.is_booked(now)) { continue }
+    others = cover.on_hand(kiosk, kiosks, is_standby, now)
+    proof cover.those_on_hand_decide(others, kiosk, kiosks, tasks, now, now)
+    if not cover.is_enough(others, kiosk, kiosks, tasks, edit verdicts) { needed.add(kiosk.id) }
   }
 
-  Floor { kiosks, tasks, now, is_open, is_standby, has_cover }
+  Floor { kiosks, tasks, now, is_open, is_standby, needed }
 }
 
-// Whether this kiosk has to stay in service now, even if it's booked for maintenance. That's asked
+// Whether this kiosk has to stay in service now, though it's booked for maintenance. That's asked
 // afresh at each moment, since after a booking its cover may fail, or the opening hours may change.
 pub fn Floor.needs(self, kiosk: Kiosk) -> Bool {
-  kiosk.setup.accessible and @is_open and not @has_cover
+  proved require is_on_floor(self, kiosk)
+
+  @needed.has(kiosk.id)
 }
 
 // Its booking has begun, and isn't suspended.
 pub fn Floor.has_maintenance_on(self, kiosk: Kiosk) -> Bool {
+  proved require is_on_floor(self, kiosk)
+  claim result == is_in_maintenance(self, kiosk)
+
   kiosk.is_booked(@now) and not @needs(kiosk)
 }
 
 pub type Status = in_service | silent | out_of_order | maintenance
 
 pub fn Floor.status(self, kiosk: Kiosk) -> Status {
+  proved require is_on_floor(self, kiosk)
   claim (result is :in_service) == is_in_service(self, kiosk)
   claim (result is :out_of_order) == (kiosk.outage is not none)
   claim (result is :maintenance) == (kiosk.outage is none and is_in_maintenance(self, kiosk))
@@ -63,6 +89,7 @@ pub fn Floor.status(self, kiosk: Kiosk) -> Status {
 // While routine maintenance has an accessible kiosk closed in an open lobby, a visitor who needs
 // one is offered a task at another.
 pub proof fn an_accessible_kiosk_stays_open(floor: Floor, closed: Kiosk) {
+  require is_on_floor(floor, closed)
   require floor.is_open and closed.setup.accessible and floor.status(closed) is :maintenance
   claim any other in floor.kiosks {
     any _, task in floor.tasks {
@@ -99,6 +126,7 @@ pub data Visitor { language: Text, needs_accessible: Bool = false }
 
 // Returns how the kiosk does the task, or none if it doesn't offer it to this visitor now.
 pub fn Floor.offer(self, kiosk: Kiosk, task: Task, visitor: Visitor) -> Plan? {
+  proved require is_on_floor(self, kiosk)
   claim (result is not none) == is_ready_for(self, kiosk, task, visitor)
 
   if @status(kiosk) is not :in_service { return none }

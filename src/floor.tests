@@ -42,11 +42,16 @@ test "maintenance closes a kiosk that is covered, isn't accessible, or is in a c
   expect statuses([booked("a")], is_open: false) == [:maintenance]
 }
 
+test "a kiosk that has to use a substitute still covers" {
+  expect statuses([booked("a"), sample("b", broken: ["printer"])]) == [:maintenance, :in_service]
+}
+
 test "the last accessible kiosk stays in service beside one that can't stand in for it" {
   for other in [
     sample("b", accessible: false),
     sample("b", broken: ["audio"]),
     sample("b", broken: ["scanner"]),
+    sample("b", broken: ["es"]),
     sample("b", broken: ["en", "es"]),
     Kiosk { ..sample("b"), report: none },
     Kiosk { ..sample("b"), outage: Outage { reason: "Flooded", since: noon() } },

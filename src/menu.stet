@@ -3,7 +3,7 @@ import json { Json }
 import ./floor { Floor, Status, Visitor }
 import ./kiosk { Kiosk }
 import ./lobby { Desk }
-import ./promises { is_right_offer, is_right_place, is_right_referral, times_listed }
+import ./promises { is_on_floor, is_right_offer, is_right_place, is_right_referral, times_listed }
 import ./task { Plan, Task }
 import ./words { Translated, translate }
 
@@ -22,6 +22,7 @@ pub data ToKiosk { id: Text, name: Text, directions: Translated }
 pub data ToDesk { name: Text, directions: Translated, open: Bool }
 
 pub fn Menu.new(floor: Floor, desk: Desk, kiosk: Kiosk, visitor: Visitor) -> Menu {
+  proved require is_on_floor(floor, kiosk)
   claim result.tasks.size + result.elsewhere.size == floor.tasks.size
   claim every id, _ in floor.tasks { times_listed(result, id) == 1 }
   claim every offer in result.tasks { is_right_offer(offer, floor, kiosk, visitor) }

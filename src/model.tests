@@ -1,7 +1,9 @@
 // Compares menus and repairs with a slow, plain model, in thousands of small lobbies. The model
 // shares the program's data types, and none of its functions.
 import random { Rng }
+import ./booking
 import ./floor { Floor, Status, Visitor, noon, sample }
+import ./hours { Hours, opening }
 import ./kiosk { Kiosk, Outage, Window }
 import ./lobby { Desk }
 import ./menu { Destination, Menu, Offer, OfferedStep, Referral, ToDesk, ToKiosk }
@@ -133,12 +135,15 @@ pub fn abilities(
   found
 }
 
+pub fn is_covered_by(world: World, kiosk: Kiosk, others: [Kiosk]) -> Bool {
+  offered = Set.of(others.flat_map(other => abilities(world, other, true).keys()))
+  offered.size > 0 and offered.has_all(abilities(world, kiosk, true, fix: downtime(kiosk)))
+}
+
 pub fn status_in(world: World, kiosk: Kiosk) -> Status {
   can_be_spared = not world.is_open
     or not kiosk.setup.accessible
-    or world.kiosks.any(
-      other => other.windows.is_empty() and abilities(world, other, true).size > 0
-    )
+    or is_covered_by(world, kiosk, world.kiosks.filter(other => other.windows.is_empty()))
   if kiosk.outage is not none { return :out_of_order }
   if kiosk.windows.size > 0 and can_be_spared { return :maintenance }
   if downtime(kiosk).is_empty() { :in_service } else { :silent }
@@ -225,6 +230,35 @@ test "bookings change none of the tasks that an open lobby offers accessibly" {
     for _, task in world.tasks {
       expect (world.floor().best_kiosk(task, visitor) is none)
         == (unbooked.floor().best_kiosk(task, visitor) is none)
+    }
+  }
+}
+
+// Few of the other tests' lobbies have several kiosks that could cover, each with faults of its
+// own.
+fn all_accessible(seed: Int) -> World {
+  var world = World { ..World(seed), kiosks: [], is_open: true }, rng = random.new(seed + 1)
+  for at in 0..5 {
+    var kiosk = some_kiosk(edit rng, "k{at}")
+    kiosk.setup.accessible = true
+    if at > 0 and edit kiosk.report is some(report) { report.parts.audio = :working }
+    world.kiosks.push(kiosk)
+  }
+
+  world
+}
+
+test "a booking is refused, and maintenance is suspended, just when the others don't cover it all" {
+  hours = Hours("UTC", [opening(:monday, "08:00", "17:00")])
+  window = Window { starts: noon(), ends: noon() + 2m }
+  for seed in 0..3_000 {
+    world = all_accessible(seed)
+    floor = world.floor()
+    for kiosk in world.kiosks {
+      others = world.kiosks.filter(other => other.id != kiosk.id and other.windows.is_empty())
+      is_allowed = booking.first_uncovered(floor, hours, kiosk, window) is none
+      expect is_allowed == is_covered_by(world, kiosk, others)
+      expect floor.status(kiosk) == status_in(world, kiosk)
     }
   }
 }

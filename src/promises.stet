@@ -116,19 +116,39 @@ pub spec fn does_accessibly(kiosk: Kiosk, task: Task, language: Str) -> Bool {
     and can_finish(task, report.parts, language)
 }
 
-pub spec fn is_covered(kiosks: [Kiosk], tasks: Catalog, now: Moment) -> Bool {
-  any kiosk in kiosks {
-    serves_accessibly(kiosk, tasks, now) and not has_booking(kiosk, now)
+// It's another kiosk, which could cover now, and isn't booked at that time.
+pub spec fn is_on_hand(
+  other: Kiosk,
+  kiosk: Kiosk,
+  tasks: Catalog,
+  now: Moment,
+  at: Moment,
+) -> Bool {
+  other.id != kiosk.id and serves_accessibly(other, tasks, now) and not has_booking(other, at)
+}
+
+// Some kiosks are on hand, and between them they do every task that this one does for visitors who
+// need an accessible kiosk, in every language that it does.
+pub spec fn is_covered(
+  kiosk: Kiosk,
+  kiosks: [Kiosk],
+  tasks: Catalog,
+  now: Moment,
+  at: Moment,
+) -> Bool {
+  (any other in kiosks { is_on_hand(other, kiosk, tasks, now, at) }) and every _, task in tasks {
+    every language, _ in task.title {
+      if does_accessibly(kiosk, task, language) {
+        any other in kiosks {
+          is_on_hand(other, kiosk, tasks, now, at) and does_accessibly(other, task, language)
+        }
+      }
+    }
   }
 }
 
-// Some other kiosk that could cover now isn't booked at that time.
 pub spec fn would_be_covered(floor: Floor, kiosk: Kiosk, at: Moment) -> Bool {
-  any other in floor.kiosks {
-    other.id != kiosk.id
-      and serves_accessibly(other, floor.tasks, floor.now)
-      and not has_booking(other, at)
-  }
+  is_covered(kiosk, floor.kiosks, floor.tasks, floor.now, at)
 }
 
 pub spec fn is_open_all_minute(hours: Hours, at: Moment) -> Bool {
@@ -137,11 +157,13 @@ pub spec fn is_open_all_minute(hours: Hours, at: Moment) -> Bool {
   }
 }
 
+pub spec fn is_on_floor(floor: Floor, kiosk: Kiosk) -> Bool {
+  any listed in floor.kiosks { identical(listed, kiosk) }
+}
+
 pub spec fn is_in_maintenance(floor: Floor, kiosk: Kiosk) -> Bool {
   has_booking(kiosk, floor.now)
-    and (if kiosk.setup.accessible and floor.is_open {
-      is_covered(floor.kiosks, floor.tasks, floor.now)
-    })
+    and (if kiosk.setup.accessible and floor.is_open { would_be_covered(floor, kiosk, floor.now) })
 }
 
 pub spec fn is_in_service(floor: Floor, kiosk: Kiosk) -> Bool {

@@ -5,8 +5,8 @@ import json { Json }
 import ./floor { Floor }
 import ./kiosk { Kiosk, Setup }
 import ./promises {
-  brings_back, fixes_pack, is_broken, is_cut_off, is_listed_or_beaten, mends_just, names_pack,
-  may_come_before, names_only_faults, tasks_brought_back, with_devices_fixed,
+  brings_back, fixes_pack, is_broken, is_cut_off, is_listed_or_beaten, is_on_floor, mends_just,
+  names_pack, may_come_before, names_only_faults, tasks_brought_back, with_devices_fixed,
 }
 import ./report { Device, Parts }
 import ./services {
@@ -91,6 +91,7 @@ data Job { kiosk: Size, devices: Devices = 0, pack: Text? = none, fix: List<Text
 
 // A kiosk may be switched off for its maintenance, so silence is no fault then.
 fn blockers(floor: Floor, kiosk: Kiosk) -> List<Text> {
+  proved require is_on_floor(floor, kiosk)
   claim are_blockers_of(result, kiosk, floor)
 
   var found = List<Text>()

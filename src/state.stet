@@ -57,7 +57,9 @@ fn State.kiosk_ids(self, lobby_id: Str) -> List<Text> {
     if @kiosks.row(id) is some(setup) and setup.lobby == lobby_id { result.has(id) }
   }
 
-  claim every at in 1..result.size { result[at - 1] < result[at] }
+  claim every later, id in result {
+    every at in 0..later { result[at] < id }
+  }
 
   @kiosks.all_with_key(it => it.lobby, lobby_id).keys()
 }
@@ -68,6 +70,10 @@ pub fn State.floor(self, lobby_id: Str, now: Moment) -> Floor? {
   claim if result is some(floor) { is_floor_of(floor, self, lobby_id, now) }
   claim if result is some(floor) {
     every at in 1..floor.kiosks.size { floor.kiosks[at - 1].id < floor.kiosks[at].id }
+  }
+
+  claim if result is some(floor) {
+    every kiosk in floor.kiosks { identical(@kiosk(kiosk.id), some(kiosk)) }
   }
 
   lobby = try @lobbies.get(lobby_id)

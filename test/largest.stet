@@ -166,5 +166,17 @@ fn main() {
   server = start()
   report(kiosks, 4, devices: "working", odd_packs: "working")
   timed("a menu of referrals", () => check_menu(kiosks[1], "elsewhere"))
+
+  // Now the only cover has fewer parts than the rest, so every task is read to see that it's
+  // enough.
+  for number in 0..task_count {
+    var task = largest_task(number)
+    task.steps[19].methods[4].needs = []
+    _ = send(staff, "PUT", "/tasks/t{number}", json.encode(task))
+  }
+
+  report(kiosks[..1], 5, devices: "broken", odd_packs: "working")
+  timed("a menu with lesser cover", () => check_menu(kiosks[1], "elsewhere"))
+  timed("a booking with lesser cover", () => check(book_a_week(staff, 1) == 201, "it was refused"))
   check(exec.stop(server, :term, 10s) is :exited(0), "the server didn't stop cleanly")
 }

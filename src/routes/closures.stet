@@ -7,6 +7,7 @@ import server/verbs { Verbs }
 import ../booking
 import ../floor { Floor, Status }
 import ../kiosk { Kiosk, Outage, Window }
+import ../promises { is_on_floor }
 import ../report { Report }
 import ../roles { Technician }
 import ../state { State, database }
@@ -54,6 +55,8 @@ fn list_kiosks(_: Technician, request: Request, id: Id) -> Listing {
 }
 
 fn bookings(state: State, floor: Floor, kiosk: Kiosk) -> List<Booked> {
+  proved require is_on_floor(floor, kiosk)
+
   var found = List<Booked>()
   for ((_, id), window) in state.windows.all().under(kiosk.id).to_list() {
     if window.ends <= floor.now { continue }
@@ -118,7 +121,7 @@ fn book(technician: Technician, request: Request, id: Id, new: NewWindow) -> Res
     window = new.from(tx.now)
     hours = state.lobby_of(kiosk).opening_hours()
     if booking.first_uncovered(state.floor_of(kiosk, tx.now), hours, kiosk, window) is some(at) {
-      message = "The lobby would be open without an accessible kiosk."
+      message = "The lobby would be open without full cover for this accessible kiosk."
       return http.json(409, json.encode(Uncovered { error: "last_accessible_kiosk", message, at }))
     }
 
