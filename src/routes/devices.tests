@@ -3,7 +3,11 @@ import server/scenarios {
   TestClient, as_user, checkpoint, count_writes_containing, fill_in_path, served_routes, wait,
 }
 import ../main { with_server }
-import ../office { hire, install, kiosk_setup, open_office, report_body, send_report, with_new_key }
+import ../office {
+  hire, install, kiosk_setup, open_nonstop_office, open_office, report_body, send_report,
+  with_new_key,
+}
+import ./menus { sent_to }
 
 with scenarios
 
@@ -22,14 +26,34 @@ test "a kiosk reports for itself alone, and staff can't report for it" {
   })
 }
 
-test "a late report can't hide a fault, but a silent kiosk may count from the start" {
+test "a late report can't hide a fault" {
   with_server(() => {
     root = open_office()
     a = install(root, "a", broken: ["scanner"])
     expect a.put("/kiosk/report", report_body(1)).text_at("error") == "stale_report"
     expect scanner_of(root, "a") == "broken"
-    wait(121s)
-    expect a.put("/kiosk/report", report_body(1)).status() == 204
+  })
+}
+
+test "a silent kiosk stays silent until it passes the saved sequence, or gets a new key" {
+  with_server(() => {
+    root = open_nonstop_office()
+    _ = root.put("/kiosks/a", kiosk_setup("a", accessible: true))
+    (a, b) = (with_new_key(root, "a"), install(root, "b", accessible: true, broken: ["scanner"]))
+    expect a.put("/kiosk/report", report_body(10, broken: ["scanner"])).status() == 204
+    wait(3m)
+    send_report(b, broken: ["scanner"])
+    for sequence in [9, 10, 1] {
+      refused = a.put("/kiosk/report", report_body(sequence))
+      expect refused.status() == 409 and refused.text_at("error") == "stale_report"
+      expect refused.int_at("sequence") == 10
+    }
+
+    expect root.get("/lobbies/main/kiosks").text_at("kiosks.0.status") == "silent"
+    expect sent_to(b, "language=en&accessible=true") == "desk"
+    expect a.put("/kiosk/report", report_body(11)).status() == 204
+    expect sent_to(b, "language=en&accessible=true") == "a"
+    expect with_new_key(root, "a").put("/kiosk/report", report_body(1)).status() == 204
   })
 }
 
