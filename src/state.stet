@@ -113,6 +113,14 @@ pub State is saved_state.Stored {
     kept_has_lobby = tx.keeps_rule("every kiosk has a lobby, and so a desk", has_lobby)
     proved require kept_has_lobby
 
+    in_order = reports.all_changes(before.reports, (_, earlier, later) => match (earlier, later) {
+      (some(saved), some(report)) => report.sequence > saved.sequence
+      else => true
+    })
+
+    kept_in_order = tx.keeps_rule("only a newer report replaces one that's saved", in_order)
+    proved require kept_in_order
+
     own_report = reports.all_changes(before.reports, (id, _, report) => {
       if report is none { is_manager } else { is_by_kiosk(tx, id) }
     })

@@ -3,7 +3,7 @@
 import json
 import ./floor { noon, sample }
 import ./office { main_lobby }
-import ./task { upload }
+import ./task { parts_with, upload }
 
 // One lobby and one task, and kiosk "a" with a row in every table.
 fn furnished() -> State {
@@ -49,8 +49,17 @@ test "only staff close or reopen a kiosk" {
 }
 
 test "not even an admin reports for a kiosk" {
-  expect broken_rule(:admin, state => _ = state.reports.update("a", report => report.heard += 1m))
+  expect broken_rule(:admin, state => _ = state.reports.update("a", report => report.sequence += 1))
     == "only a kiosk reports its own condition"
+}
+
+test "a report isn't replaced by an older one, or freshened by a repeat" {
+  sequence: Size = each(0, 1)
+  broken = broken_rule(none, state => {
+    state.reports.put("a", Report { sequence, heard: noon() + 1h, parts: parts_with([]) })
+  })
+
+  expect broken == "only a newer report replaces one that's saved"
 }
 
 test "only a manager discards a kiosk's report" {
