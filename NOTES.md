@@ -2,7 +2,6 @@
 
 ## Open questions
 - **How is an admin shut out?** Here they can't be. Another admin can't remove them, a new `ADMIN_NAME` leaves the old admin in place, and a new `ADMIN_PASSWORD` is ignored. So one who leaves, or whose password is stolen and changed, keeps every right. Each start could instead remove all admins but the one that it names, or admins could remove each other.
-- **May a silent kiosk start its sequence again?** Here it may, so that a reset counter or clock doesn't lock it out. But an old report that arrives over two minutes late looks the same, and can send visitors to a broken scanner until the next report, or for two minutes. Likewise a kiosk whose count has been reset isn't heard for two minutes, even to report a fault. Always requiring a higher sequence would stop the late report, but such a kiosk would then need a new key.
 - **What makes a kiosk accessible?** The spec doesn't say. Here a manager marks it so. It's then protected from routine maintenance, but it takes visitors who need it, or covers for another, only while its audio works.
 - **What happens to routine maintenance when the kiosk that covered for it fails?** Here it's suspended, and the kiosk goes back into service until there's cover again. Nobody is notified, though the lobby's list of kiosks shows it. If it's switched on, visitors are sent to it while it's being worked on, and if it's off, the lobby has no accessible kiosk. A technician who can't allow that marks the kiosk out of order, which isn't routine and is allowed even for the last one.
 - **Should a kiosk stop taking visitors before its maintenance starts?** Here it takes them until the last moment, since tasks have no length. A technician can book from a little earlier.
@@ -17,6 +16,7 @@
 4. Routine maintenance never closes my lobby's last accessible kiosk during opening hours. While the lobby is open, it never takes away a task that I, needing an accessible kiosk, could otherwise do at one in my language.
 5. No repair in my list brings back more of the tasks that are unavailable now than the one above it.
 6. Only a kiosk reports its own condition, only managers describe tasks, lobbies and kiosks, and only staff close a kiosk.
+7. An older report never replaces a newer one under the same key, however late it comes.
 
 ## Other rules
 Menus
@@ -30,7 +30,7 @@ Menus
 
 Reports
 - A report replaces the last one whole, and a language pack that it leaves out is absent.
-- A report whose sequence isn't higher than the last gets 409 `stale_report`, unless the kiosk has gone silent.
+- A report whose sequence isn't higher than the saved one changes nothing, so a silent kiosk stays silent.
 - A kiosk is silent until its first report, and again after it's given a new key.
 
 Maintenance

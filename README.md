@@ -54,6 +54,10 @@ Send a login's token, or a kiosk's key, as a bearer token. An admin may do all t
 | Staff | `POST /login`, `/logout`, `/password` | The last takes `password` and `new_password` |
 | Anyone | `GET /healthz` | Says whether the server is ready |
 
+### For kiosk makers
+
+A report whose `sequence` isn't higher than the saved one gets 409 `stale_report`, however long the kiosk has been silent. The reply gives the saved `sequence`, so a kiosk whose count was reset can go on from there at once. Answer the refusal with a fresh reading of the parts, under a higher number. **Never renumber the refused report,** since it may be older than a fault that's been reported. A new key clears the count.
+
 ## How it's checked
 
 **Proved,** for whatever is saved, in the terms of src/promises.stet:
@@ -66,6 +70,7 @@ Send a login's token, or a kiosk's key, as a bearer token. An admin may do all t
 - When a booking is refused as `last_accessible_kiosk`, the lobby would be open without cover at the time that's given. No such gap is missed in a minute throughout which the lobby is open.
 - Repairs are in the order that NOTES.md gives, and each one's count of `tasks` is just how many its `fix` would bring back to the lobby, in any of their languages and leaving aside the kiosk's own maintenance. Every broken part has a repair in the list, unless the list is full of others that bring back at least as many.
 - A repair names only what's wrong with its kiosk: a broken part, being out of order, or being silent while it isn't in maintenance.
+- No route replaces a saved report except with one whose sequence is higher.
 - No route leaves a kiosk without a lobby, or leaves a removed kiosk's report, outage or bookings behind.
 
 **Where the proofs stop.** They cover the functions that routes call, and not reading the request, signing in, reading the clock, passing the right lobby and hours to a booking or a ranking, or writing the reply. They trust the store and the time zone database, and cover opening hours from 1970 until the last days of 9999. They say nothing of a request that panics or runs out of time.
@@ -74,7 +79,7 @@ Send a login's token, or a kiosk's key, as a bearer token. An admin may do all t
 - What the routes do around those functions, and what they save. The whole server is compared with a plain model as kiosks in two lobbies move, fail, fall silent and are booked.
 - A repair's other three scores and what it `restores`, which groups of parts are listed, that a kiosk which only needs reconnecting or reopening is listed, the list's `total`, and the `status` at the top of a menu. These are compared with a plain model too.
 - That whatever mending a kiosk could bring back is in some repair, also for visitors who need an accessible kiosk.
-- That a late report can't replace a newer one for two minutes, though it can after that (see NOTES.md).
+- The reply to a stale report, and that a kiosk's count is cleared only along with its key.
 - That keys and passwords aren't shown again, saved or logged.
 - Each role on each route, races, crashes, disk faults, and the largest lobby that the limits allow.
 

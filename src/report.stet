@@ -38,9 +38,3 @@ const silent_after = 2m
 pub fn Report.is_fresh(self, now: Moment) -> Bool {
   now - @heard <= silent_after and @heard - now <= silent_after
 }
-
-// A report that was overtaken on the network mustn't hide the fault in a later one. But a silent
-// kiosk may start its count again, as it would after losing its disk.
-pub fn Report.gives_way_to(self, sequence: Size, now: Moment) -> Bool {
-  sequence > @sequence or not @is_fresh(now)
-}

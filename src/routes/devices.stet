@@ -25,15 +25,22 @@ pub fn kiosk_of(accounts: Members, caller: SignedIn<Text>) -> Text {
 
 data NewReport is Json { sequence: Size, parts: Parts }
 
+// `sequence` is the saved one, so that a kiosk whose count was reset can go on from there.
+data Stale is Json { error: Text, message: Text, sequence: Size }
+
 fn save_report(caller: SignedIn<Text>, request: Request, new: NewReport) -> Response {
   // The sequence already guards against repeats, and a day of keys for reports would fill memory.
   database.write(request, rules.caller(caller).ignore_idempotency_key(), (state, tx) => {
     id = kiosk_of(tx.members, caller)
-    if state.reports.get(id) is some(last) and not last.gives_way_to(new.sequence, tx.now) {
-      fail error.conflict(
-        "A report with this sequence or a later one is saved.",
-        code: "stale_report",
-      )
+
+    // A report that was overtaken on the network mustn't hide the fault in a later one.
+    if state.reports.get(id) is some(last) and new.sequence <= last.sequence {
+      message = "A report with this sequence or a later one is saved."
+      return http.json(409, json.encode(Stale {
+        error: "stale_report",
+        message,
+        sequence: last.sequence,
+      }))
     }
 
     state.reports.put(id, Report { sequence: new.sequence, heard: tx.now, parts: new.parts })
