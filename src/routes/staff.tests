@@ -1,6 +1,6 @@
-import server/scenarios { anonymous, checkpoint, count_writes_containing }
+import server/scenarios { Reply, TestClient, anonymous, checkpoint, count_writes_containing, start }
 import ../main { with_server }
-import ../office { hire, signed_in, new_member, upload_task }
+import ../office { hire, install, new_member, open_office, send_report, signed_in, upload_task }
 
 with scenarios
 
@@ -58,5 +58,45 @@ test "a password is never on the disk or in the log" {
       expect not added.contains(password) and not changed.contains(password)
       expect count_writes_containing(password) == 0 and since.places_reached(password).is_empty()
     }
+  })
+}
+
+fn start_with_admin(name: Str) {
+  start(["ADMIN_NAME={name}", "ADMIN_PASSWORD={name} password"])
+}
+
+fn try_login(name: Str) -> Reply {
+  anonymous().post("/login", "name={name}&password={name}+password", :form)
+}
+
+fn staff_names(admin: TestClient) -> List<Text> {
+  json.decode<Listing>(admin.get("/staff").body).staff.map(member => member.name)
+}
+
+test "a start that adds an admin shuts out the old one, and any other start removes nobody" {
+  with_server(() => {
+    (root, mia) = (open_office(), hire("mia", "manager"))
+    kiosk = install(root, "a")
+    adding_nobody: List<List<Text>> = [
+      ["ADMIN_PASSWORD=root password"],
+      ["ADMIN_NAME=root", "ADMIN_PASSWORD=another password"],
+      ["ADMIN_NAME=mia", "ADMIN_PASSWORD=another password"],
+      ["ADMIN_NAME=root2", "ADMIN_PASSWORD=x"],
+    ]
+    for settings in adding_nobody {
+      start(settings)
+      expect staff_names(root) == ["root", "mia"]
+    }
+
+    start_with_admin("root2")
+    root2 = signed_in("root2")
+    expect root.get("/staff").status() == 401 and try_login("root").status() == 401
+    expect staff_names(root2) == ["mia", "root2"]
+    expect mia.get("/tasks/upload").status() == 200
+    send_report(kiosk)
+
+    start_with_admin("root")
+    expect root.get("/staff").status() == 401 and try_login("root").status() == 401
+    expect staff_names(root2) == ["mia", "root2"]
   })
 }
