@@ -27,6 +27,28 @@ test "keys, reports and closures outlast a crash" with scenarios {
   })
 }
 
+// Saved data can have several admins, since earlier versions removed none.
+fn add_two_admins() {
+  with saved_state.Store = database.open() {
+    members.add_admin_from_env("FIRST", "ADMIN_PASSWORD", database, role: Role.admin.rank)
+    members.add_admin_from_env("SECOND", "ADMIN_PASSWORD", database, role: Role.admin.rank)
+  }
+}
+
+fn main_after_two_admins() -> u8 {
+  add_two_admins() catch _ { return 1 }
+  main()
+}
+
+test "several earlier admins all stay until a new one is added, and then all go" with scenarios {
+  earlier: List<Str> = ["FIRST=ann", "SECOND=bob", "ADMIN_NAME=bob", "ADMIN_PASSWORD=bob password"]
+  scenarios.run(main_after_two_admins, settings: earlier, () => {
+    expect signed_in("bob").get("/staff").int_at("staff.size") == 2
+    start(["ADMIN_NAME=root", "ADMIN_PASSWORD=root password"])
+    expect signed_in("root").get("/staff").int_at("staff.size") == 1
+  })
+}
+
 fn book_once(staff: TestClient, id: Str) -> Reply {
   staff.with_header("idempotency-key", id)
     .post("/kiosks/{id}/maintenance", `{"ends":"2027-03-01T16:00:00Z"}`)

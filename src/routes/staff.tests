@@ -100,3 +100,44 @@ test "a start that adds an admin shuts out the old one, and any other start remo
     expect staff_names(root2) == ["mia", "root2"]
   })
 }
+
+// The first admin is root, and mia is a manager.
+type Name = root | mia | ann | bob
+type Start = unnamed | named(Name) | with_weak_password(Name) | with_no_password(Name)
+type Starts = List<Start> where it.size <= 6
+
+test "after any starts, the last admin to be added is the only one" (starts: Starts) {
+  with_server(() => {
+    mia = hire("mia", "manager")
+    var admins: List<(Name, TestClient)> = [(:root, signed_in("root"))]
+    for next in starts {
+      match next {
+        :unnamed => start(["ADMIN_PASSWORD=a long password"])
+        :with_weak_password(name) => start(["ADMIN_NAME={name}", "ADMIN_PASSWORD=x"])
+        :with_no_password(name) => start(["ADMIN_NAME={name}"])
+        :named(name) => {
+          start_with_admin(name.name)
+          is_new = name is not :mia and admins.all(admin => admin.0 != name)
+          if is_new { admins.push((name, signed_in(name.name))) }
+        }
+      }
+
+      (latest, admin) = admins[admins.size - 1]
+      expect staff_names(admin).filter(name => name != "mia") == [latest.name]
+      expect mia.get("/tasks").status() == 200 and mia.get("/staff").status() == 403
+      for (_, former) in admins[..admins.size - 1] { expect former.get("/tasks").status() == 401 }
+    }
+  })
+}
+
+test "whatever fails as an admin is replaced, there's just one afterward" {
+  with_server(() => {
+    root = signed_in("root")
+    simulate(() => start_with_admin("root2"))
+    if try_login("root2").status() == 200 {
+      expect staff_names(signed_in("root2")) == ["root2"] and root.get("/staff").status() == 401
+    } else {
+      expect staff_names(root) == ["root"]
+    }
+  })
+}
