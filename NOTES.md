@@ -1,7 +1,6 @@
 # Notes
 
 ## Open questions
-- **How is an admin shut out?** Here they can't be. Another admin can't remove them, a new `ADMIN_NAME` leaves the old admin in place, and a new `ADMIN_PASSWORD` is ignored. So one who leaves, or whose password is stolen and changed, keeps every right. Each start could instead remove all admins but the one that it names, or admins could remove each other.
 - **What makes a kiosk accessible?** The spec doesn't say. Here a manager marks it so. It's then protected from routine maintenance, but it takes visitors who need it, or covers for another, only while its audio works.
 - **What happens to routine maintenance when the kiosk that covered for it fails?** Here it's suspended, and the kiosk goes back into service until there's cover again. Nobody is notified, though the lobby's list of kiosks shows it. If it's switched on, visitors are sent to it while it's being worked on, and if it's off, the lobby has no accessible kiosk. A technician who can't allow that marks the kiosk out of order, which isn't routine and is allowed even for the last one.
 - **Should a kiosk stop taking visitors before its maintenance starts?** Here it takes them until the last moment, since tasks have no length. A technician can book from a little earlier.
@@ -17,6 +16,7 @@
 5. No repair in my list brings back more of the tasks that are unavailable now than the one above it.
 6. Only a kiosk reports its own condition, only managers describe tasks, lobbies and kiosks, and only staff close a kiosk.
 7. An older report never replaces a newer one under the same key, however late it comes.
+8. Once I've replaced an admin, they can do nothing, and no start takes away our only admin without adding another.
 
 ## Other rules
 Menus

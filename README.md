@@ -7,7 +7,9 @@ An HTTP service that builds each benefits kiosk's menu from the parts that still
     stet build
     ADMIN_NAME=root ADMIN_PASSWORD='a long password' tmp/main
 
-It listens on `HOST` (127.0.0.1) and `PORT` (8080), and keeps its data in `DATA` (data/). The admin is added the first time that its name is given. Changing the two settings later neither changes its password nor removes it.
+It listens on `HOST` (127.0.0.1) and `PORT` (8080), and keeps its data in `DATA` (data/). The admin is added the first time that its name is given, and a different `ADMIN_PASSWORD` later doesn't change its password.
+
+**To replace an admin,** restart the server with a new `ADMIN_PASSWORD`, and an `ADMIN_NAME` that no admin has ever had and no member of staff has now. That start removes every earlier admin and ends their tokens. Other staff, kiosk keys and all other data stay. A start that adds no admin, as when the name is taken or the password is too short, removes nobody and still serves. So log in as the new admin and check `GET /staff`. Remove any account there whose password the old admin may know.
 
 This sets up a lobby with one kiosk, whose printer has failed:
 
@@ -80,6 +82,7 @@ A report whose `sequence` isn't higher than the saved one gets 409 `stale_report
 - A repair's other three scores and what it `restores`, which groups of parts are listed, that a kiosk which only needs reconnecting or reopening is listed, the list's `total`, and the `status` at the top of a menu. These are compared with a plain model too.
 - That whatever mending a kiosk could bring back is in some repair, also for visitors who need an accessible kiosk.
 - The reply to a stale report, and that a kiosk's count is cleared only along with its key.
+- That a start which adds an admin shuts out all earlier ones, and that no start, even one that crashes, takes away the only admin without adding another.
 - That keys and passwords aren't shown again, saved or logged.
 - Each role on each route, races, crashes, disk faults, and the largest lobby that the limits allow.
 

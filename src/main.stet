@@ -33,6 +33,25 @@ fn sign_in(request: http.SignInRequest) -> auth.SignIn<Text> {
   members.identify_caller(request, database.members())
 }
 
+// Earlier admins go in the change that adds the new one, so a start that adds nobody removes
+// nobody. No admin may remove a peer, but whoever sets the environment outranks them all.
+fn replace_admin_from_env() {
+  role = Role.admin.rank
+  members.add_admin_from_env_with(
+    "ADMIN_NAME",
+    "ADMIN_PASSWORD",
+    database,
+    role,
+    (draft, added) => {
+      for member in draft.tx.members.list().items {
+        if member.role == role and member.id != added.id {
+          members.remove_account(edit draft.tx, member.id, members.allowed_by_app(), database)
+        }
+      }
+    },
+  )
+}
+
 fn main() {
   system.private_file_modes()  // so that this machine's other users can't read what it saves
   host = settings.host("HOST") else "127.0.0.1"
@@ -46,7 +65,7 @@ fn main() {
   // Check the settings first, since opening the data may upgrade it, and that can't be undone.
   http_config.validate(host)
   with saved_state.Store = database.open() {
-    members.add_admin_from_env("ADMIN_NAME", "ADMIN_PASSWORD", database, role: Role.admin.rank)
+    replace_admin_from_env()
     cores.each(config.core_count(port), _ => {
       http.serve(
         host,

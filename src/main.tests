@@ -41,8 +41,10 @@ fn main_after_two_admins() -> u8 {
 }
 
 test "several earlier admins all stay until a new one is added, and then all go" with scenarios {
-  earlier: List<Str> = ["FIRST=ann", "SECOND=bob", "ADMIN_NAME=bob", "ADMIN_PASSWORD=bob password"]
+  earlier: List<Str> = ["FIRST=ann", "SECOND=bob", "ADMIN_PASSWORD=bob password"]
   scenarios.run(main_after_two_admins, settings: earlier, () => {
+    expect signed_in("bob").get("/staff").int_at("staff.size") == 2
+    start(["ADMIN_NAME=bob"])
     expect signed_in("bob").get("/staff").int_at("staff.size") == 2
     start(["ADMIN_NAME=root", "ADMIN_PASSWORD=root password"])
     expect signed_in("root").get("/staff").int_at("staff.size") == 1

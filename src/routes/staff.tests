@@ -77,11 +77,14 @@ test "a start that adds an admin shuts out the old one, and any other start remo
   with_server(() => {
     (root, mia) = (open_office(), hire("mia", "manager"))
     kiosk = install(root, "a")
+
+    // A scene keeps each variable from one start to the next, so an empty one stands for unset.
     adding_nobody: List<List<Text>> = [
-      ["ADMIN_PASSWORD=root password"],
+      ["ADMIN_NAME=", "ADMIN_PASSWORD=root password"],
       ["ADMIN_NAME=root", "ADMIN_PASSWORD=another password"],
       ["ADMIN_NAME=mia", "ADMIN_PASSWORD=another password"],
       ["ADMIN_NAME=root2", "ADMIN_PASSWORD=x"],
+      ["ADMIN_NAME=root2", "ADMIN_PASSWORD="],
     ]
     for settings in adding_nobody {
       start(settings)
@@ -95,7 +98,7 @@ test "a start that adds an admin shuts out the old one, and any other start remo
     expect mia.get("/tasks/upload").status() == 200
     send_report(kiosk)
 
-    start_with_admin("root")
+    start_with_admin(each("root", "Root"))
     expect root.get("/staff").status() == 401 and try_login("root").status() == 401
     expect staff_names(root2) == ["mia", "root2"]
   })
@@ -112,9 +115,9 @@ test "after any starts, the last admin to be added is the only one" (starts: Sta
     var admins: List<(Name, TestClient)> = [(:root, signed_in("root"))]
     for next in starts {
       match next {
-        :unnamed => start(["ADMIN_PASSWORD=a long password"])
+        :unnamed => start(["ADMIN_NAME=", "ADMIN_PASSWORD=a long password"])
         :with_weak_password(name) => start(["ADMIN_NAME={name}", "ADMIN_PASSWORD=x"])
-        :with_no_password(name) => start(["ADMIN_NAME={name}"])
+        :with_no_password(name) => start(["ADMIN_NAME={name}", "ADMIN_PASSWORD="])
         :named(name) => {
           start_with_admin(name.name)
           is_new = name is not :mia and admins.all(admin => admin.0 != name)
