@@ -145,3 +145,16 @@ test "a visitor who needs an accessible kiosk is sent only to one whose audio wo
     expect sent_to(a, "language=en&accessible=true") == "desk"
   })
 }
+
+test "a misspelt need for an accessible kiosk is refused, and not ignored" {
+  with_server(() => {
+    root = open_office()
+    a = install(root, "a", accessible: true)
+    for (client, path) in [(a, "/kiosk/menu"), (root, "/kiosks/a/menu")] {
+      refused = client.get("{path}?language=en&accesible=true")
+      expect refused.status() == 400 and refused.text_at("message").contains("accesible")
+      expect client.get("{path}?language=en&accessible=true").status() == 200
+      expect client.get("{path}?language=en").status() == 200
+    }
+  })
+}
