@@ -158,3 +158,37 @@ test "a misspelt need for an accessible kiosk is refused, and not ignored" {
     }
   })
 }
+
+// Each way to drop, double or capitalize one letter.
+fn misspellings(name: Str) -> List<Text> {
+  var found = List<Text>()
+  for at in 0..name.size {
+    (before, letter, after) = (name[..at], name[at..at + 1], name[at + 1..])
+    found.push("{before}{after}")
+    found.push("{before}{letter}{letter}{after}")
+    found.push("{before}{letter.upper_ascii()}{after}")
+  }
+
+  found
+}
+
+test "a menu refuses and names any query name that it doesn't know, wherever it comes" {
+  with_server(() => {
+    root = open_office()
+    a = install(root, "a")
+    (client, path) = [(a, "/kiosk/menu"), (root, "/kiosks/a/menu")][each(0, 1)]
+    others: List<Text> = [
+      "id", "limit", "accessible[]", "accessible ", "accessible=true", "español",
+    ]
+    for name in misspellings("accessible") + misspellings("language") + others {
+      sent = name.percent_encode()
+      for query in ["{sent}=en", "{sent}=&language=en", "language=en&accessible=true&{sent}"] {
+        refused = client.get("{path}?{query}")
+        expect refused.status() == 400 and refused.text_at("message").contains(name)
+      }
+    }
+
+    // Neither an escape nor a spare & makes a name unknown.
+    expect client.get("{path}?%61ccessible=true&&language=en&").int_at("elsewhere.size") == 1
+  })
+}
