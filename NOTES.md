@@ -22,6 +22,7 @@
 Menus
 - All lobbies share the tasks. A task comes in the languages of its title, and needs the kiosk's pack for that language. A method comes in all of them unless it lists its own.
 - Ids and language tags are lower-case, and match exactly: `es-mx` isn't `es`.
+- If a menu's query has several unknown names, the 400 names the first. Other routes ignore unknown query names.
 - A title or directions that lack the visitor's language come in the first one listed, and say which that is.
 - A kiosk that is silent or closed offers nothing, but still gets directions for every task.
 - A referral stays within the lobby, and goes to the kiosk that needs the fewest substitutes, and then to the lowest id.

@@ -43,7 +43,7 @@ Send a login's token, or a kiosk's key, as a bearer token. An admin may do all t
 | Who | Request | What it does |
 |-|-|-|
 | Kiosk | `PUT /kiosk/report` | Reports each part as `working`, `broken` or `absent`. Send one every 30 seconds, and when a part changes, each with a higher `sequence`, such as the time in milliseconds |
-| Kiosk | `GET /kiosk/menu?language=es` | The `tasks` that it offers, with a method for each step, and where to go for those that are `elsewhere`. Add `&accessible=true` for a visitor who needs an accessible kiosk |
+| Kiosk | `GET /kiosk/menu?language=es` | The `tasks` that it offers, with a method for each step, and where to go for those that are `elsewhere`. Add `&accessible=true` for a visitor who needs an accessible kiosk. Here and at `/kiosks/:id/menu`, any other query name gets a 400 whose message names it |
 | Technician | `GET /lobbies/:id/repairs?limit=50` | Repairs, best first, each with what to `fix`, its `score`, and what it `restores` |
 | Technician | `GET /lobbies/:id/kiosks` | Each kiosk's status (`in_service`, `silent`, `out_of_order` or `maintenance`), report and bookings |
 | Technician | `POST /kiosks/:id/maintenance` | Books routine maintenance until `ends`, from `starts` or from now, in RFC 3339. While the lobby is open, other accessible kiosks have to cover every task that an accessible one does, in every language. A 409 `last_accessible_kiosk` gives the first time `at` which they wouldn't |
@@ -83,6 +83,7 @@ A report whose `sequence` isn't higher than the saved one gets 409 `stale_report
 - That whatever mending a kiosk could bring back is in some repair, also for visitors who need an accessible kiosk.
 - The reply to a stale report, and that a kiosk's count is cleared only along with its key.
 - That a start which adds an admin shuts out all earlier ones, and that no start, even one that crashes, takes away the only admin without adding another.
+- That a menu refuses a query name that it doesn't know.
 - That keys and passwords aren't shown again, saved or logged.
 - Each role on each route, races, crashes, disk faults, and the largest lobby that the limits allow.
 

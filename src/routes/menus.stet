@@ -1,5 +1,6 @@
 // The routes for menus: a kiosk's own, and the same for staff who want to see what it shows.
 import error
+import url
 import server/http { Request }
 import server/verbs { Verbs }
 import ../floor { Floor, Visitor }
@@ -21,16 +22,29 @@ pub fn add_routes(edit router: http.Router<Text>) {
 
 data Wanted is http.Query { language: Language, accessible: Bool = false }
 
-fn own_menu(caller: http.SignedIn<Text>, request: Request, wanted: Wanted) -> Menu {
-  menu_at(request, devices.kiosk_of(database.members(), caller), wanted)
+// The library skips unknown names, so a misspelt `accessible` would drop the visitor's need.
+// They're checked first so that a misspelt `language` is named too.
+fn visitor_in(request: Request, query: http.Later<Wanted>) -> Visitor {
+  (_, sent) = request.target().cut('?')
+  for param in url.parse_query(sent else "") {
+    if param.name is not "language" | "accessible" {
+      fail error.with_field(error.bad_request("a menu has no such query name"), param.name)
+    }
+  }
+
+  wanted = query.read()
+  Visitor { language: wanted.language, needs_accessible: wanted.accessible }
 }
 
-fn preview(_: Technician, request: Request, id: Id, wanted: Wanted) -> Menu {
-  menu_at(request, id, wanted)
+fn own_menu(caller: http.SignedIn<Text>, request: Request, query: http.Later<Wanted>) -> Menu {
+  menu_at(request, devices.kiosk_of(database.members(), caller), visitor_in(request, query))
 }
 
-fn menu_at(request: Request, id: Str, wanted: Wanted) -> Menu {
-  visitor = Visitor { language: wanted.language, needs_accessible: wanted.accessible }
+fn preview(_: Technician, request: Request, id: Id, query: http.Later<Wanted>) -> Menu {
+  menu_at(request, id, visitor_in(request, query))
+}
+
+fn menu_at(request: Request, id: Str, visitor: Visitor) -> Menu {
   now = Clock.now()
   database.read(request, state => error.found(saved_menu(state, id, visitor, now)))
 }
