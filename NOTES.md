@@ -1,12 +1,7 @@
 # Notes
 
 ## Open questions
-- **What makes a kiosk accessible?** The spec doesn't say. Here a manager marks it so. It's then protected from routine maintenance, but it takes visitors who need it, or covers for another, only while its audio works.
-- **What happens to routine maintenance when the kiosk that covered for it fails?** Here it's suspended, and the kiosk goes back into service until there's cover again. Nobody is notified, though the lobby's list of kiosks shows it. If it's switched on, visitors are sent to it while it's being worked on, and if it's off, the lobby has no accessible kiosk. A technician who can't allow that marks the kiosk out of order, which isn't routine and is allowed even for the last one.
-- **Should a kiosk stop taking visitors before its maintenance starts?** Here it takes them until the last moment, since tasks have no length. A technician can book from a little earlier.
-- **Should a kiosk's key end when the manager who made it is removed?** Here it keeps working, so that no kiosk goes dark. A former manager who kept one can report for that kiosk until it's given a new key.
-- **When is a kiosk silent?** Here, after two minutes without a report.
-- **Is a task "unavailable" at a kiosk or in a lobby?** Here it's unavailable if no kiosk in the lobby offers it in one of its languages. So a language pack that brings back ten tasks in one language outranks a scanner that brings back three in all of them.
+- **Does rule 4 protect only visitors who need an accessible kiosk?** Here it does. An accessible kiosk whose audio is broken offers them nothing, so any cover will do for it, even if it has the lobby's only working scanner and other visitors lose a task.
 
 ## What must always hold
 1. A kiosk offers me a task only if every step has a working method in my language.
@@ -25,6 +20,7 @@ Menus
 - If a menu's query has several unknown names, the 400 names the first. Other routes ignore unknown query names.
 - A title or directions that lack the visitor's language come in the first one listed, and say which that is.
 - A kiosk that is silent or closed offers nothing, but still gets directions for every task.
+- A kiosk is accessible if a manager marks it so. It's then protected from routine maintenance, but it takes visitors who need it only while its audio works.
 - A referral stays within the lobby, and goes to the kiosk that needs the fewest substitutes, and then to the lowest id.
 - A lobby has one desk, which takes every task. Menus work outside opening hours, and then say that the desk isn't open.
 - Opening hours are weekly, on the lobby's own clock, with no holidays. Hours that pass midnight are two entries, the first closing at `24:00`.
@@ -32,21 +28,25 @@ Menus
 Reports
 - A report replaces the last one whole, and a language pack that it leaves out is absent.
 - A report whose sequence isn't higher than the saved one changes nothing, so a silent kiosk stays silent.
-- A kiosk is silent until its first report, and again after it's given a new key.
+- A kiosk is silent until its first report, and after two minutes without one. A new key discards its report.
 
 Maintenance
 - A kiosk can cover if it's accessible, is reporting, isn't out of order, has working audio and can do some task.
 - An accessible kiosk has cover only if the lobby's others that can cover, and aren't booked at that time, between them offer visitors who need an accessible kiosk every task that it could, in every language that it could. Substitutes count. It's judged by its last report, even if it's silent or out of order. If it could offer those visitors nothing, the others must still offer something.
 - That one test decides whether a booking is refused, going by the kiosks as they are when it's made, and whether maintenance is suspended on the day. Closed hours, and kiosks that aren't accessible, need no cover.
 - A kiosk that's booked covers for no other, even while its own maintenance is suspended.
+- A kiosk whose maintenance is suspended takes visitors if it's reporting, until there's cover again. Nobody is notified, though the lobby's list of kiosks shows it.
+- A kiosk takes visitors until the moment that its maintenance starts.
 - A booking that starts in the past starts now. It ends by itself, but a kiosk stays out of order until it's reopened.
 
 Repairs
 - They're ranked within a lobby. A service is one task in one language. The order is: most `tasks` brought back to the lobby, most `services`, most `accessible_services`, least to fix, and then most `kiosk_services`, which counts what other kiosks still offer.
+- A task is unavailable if no kiosk in the lobby offers it in one of its languages. So a language pack that brings back ten tasks in one language outranks a scanner that brings back three in all of them.
 - Every broken part is a repair, and so is a group of them that some service needs all of. At an accessible kiosk that includes the audio, since some visitors need it for every service. Absent parts aren't.
 - A kiosk that is silent or out of order is judged by its last report, and each of its repairs includes `connection` or `out_of_order`. One in routine maintenance is judged as it will be afterward, and since it may be switched off, it needs no `connection` until then, even if it was silent before.
 
 Accounts and limits
 - Admins come only from the environment, and can't be removed through the API.
+- A kiosk's key outlives whoever made it.
 - A lobby can't be removed while it has kiosks.
 - At most 200 tasks, 20 steps in a task, 5 methods in a step, 30 languages in a list, 500 bytes in a name or a phrase, 500 lobbies, 50 kiosks and 50 openings in a lobby, 20 bookings to come for a kiosk, 7 days in a booking, and 200 repairs in a reply.

@@ -11,6 +11,8 @@ It listens on `HOST` (127.0.0.1) and `PORT` (8080), and keeps its data in `DATA`
 
 **To replace an admin,** restart the server with a new `ADMIN_PASSWORD`, and an `ADMIN_NAME` that no admin has ever had and no member of staff has now. That start removes every earlier admin and ends their tokens. Other staff, kiosk keys and all other data stay. A start that adds no admin, as when the name is taken or the password is too short, removes nobody and still serves. So log in as the new admin and check `GET /staff`. Remove any account there whose password the old admin may know.
 
+**When someone who held kiosk keys leaves,** admin or not, give those kiosks new keys. A key outlives whoever made it, and anyone who kept one can report for its kiosk.
+
 This sets up a lobby with one kiosk, whose printer has failed:
 
 ```sh
@@ -55,6 +57,10 @@ Send a login's token, or a kiosk's key, as a bearer token. An admin may do all t
 | Admin | `GET`, `POST /staff`, `DELETE /staff/:id` | Lists, adds and removes staff, who have a `name`, a `password` and a `role` of `technician` or `manager` |
 | Staff | `POST /login`, `/logout`, `/password` | The last takes `password` and `new_password` |
 | Anyone | `GET /healthz` | Says whether the server is ready |
+
+### For technicians
+
+**Switch a kiosk off, or mark it out of order, before you open it.** If its cover fails, its maintenance is `suspended` without warning, and it takes visitors again if it's reporting.
 
 ### For kiosk makers
 
