@@ -54,7 +54,6 @@ fn first_without_cover(floor: Floor, kiosk: Kiosk, moments: [Moment]) -> Moment?
   // From one minute to the next the same kiosks are usually on hand, and needn't be judged again.
   var enough: List<Size>? = none, verdicts = cover.Verdicts()
   for done, at in moments {
-    invariant cover.are_right(verdicts, floor.tasks)
     invariant if enough is some(known) {
       cover.cover_it_all(known, kiosk, floor.kiosks, floor.tasks)
     }

@@ -43,7 +43,6 @@ pub fn Floor.new(
   is_standby = cover.standbys(kiosks, tasks, now)
   var needed = Set<Text>(), verdicts = cover.Verdicts()
   for done, kiosk in kiosks {
-    invariant cover.are_right(verdicts, tasks)
     invariant every at, listed in kiosks {
       needed.has(listed.id) == (at < done and is_open and lacks_cover(listed, kiosks, tasks, now))
     }

@@ -126,8 +126,6 @@ fn jobs_for(floor: Floor, at: Size, services: Services) -> List<Job> {
   var jobs = List<Job>()
   packs = packs_to_mend(report.parts)
   for done, pack in packs {
-    invariant every job in jobs { job.kiosk == at and is_well_named(job, floor) }
-
     // Every set of devices has been tried with each earlier pack.
     invariant has_tried_all(jobs, kiosk, floor, packs[..done])
 

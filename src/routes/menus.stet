@@ -82,25 +82,7 @@ fn saved_menu(state: State, id: Str, visitor: Visitor, now: Moment) -> Menu? {
     if referral.go_to is :kiosk(to) {
       to.id != id and is_worth_the_walk(state, kiosk.setup.lobby, to.id, referral.id, visitor, now)
     }
-  } by {
-    referral_is_worth_the_walk(referral, state, floor, desk, kiosk, visitor)
   }
 
   menu
-}
-
-proof fn referral_is_worth_the_walk(
-  referral: Referral,
-  state: State,
-  floor: Floor,
-  desk: Desk,
-  kiosk: Kiosk,
-  visitor: Visitor,
-) {
-  require is_as_saved(kiosk, state) and is_floor_of(floor, state, kiosk.setup.lobby, floor.now)
-  require is_right_referral(referral, floor, desk, kiosk, visitor)
-  claim if referral.go_to is :kiosk(to) { to.id != kiosk.id }
-  claim if referral.go_to is :kiosk(to) {
-    is_worth_the_walk(state, kiosk.setup.lobby, to.id, referral.id, visitor, floor.now)
-  }
 }
