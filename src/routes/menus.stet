@@ -3,13 +3,9 @@ import error
 import url
 import server/http { Request }
 import server/verbs { Verbs }
-import ../floor { Floor, Visitor }
-import ../kiosk { Kiosk }
-import ../lobby { Desk }
-import ../menu { Menu, Referral }
-import ../promises {
-  is_as_saved, is_floor_of, is_right_offer, is_right_referral, is_worth_the_walk, times_listed,
-}
+import ../floor { Visitor }
+import ../menu { Menu }
+import ../promises { is_right_offer, is_right_referral, is_worth_the_walk, times_listed }
 import ../roles { Technician }
 import ../state { State, database }
 import ../words { Id, Language }
