@@ -1,7 +1,7 @@
 # Notes
 
 ## Open questions
-- **Does rule 4 protect only visitors who need an accessible kiosk?** Here it does. An accessible kiosk whose audio is broken offers them nothing, so any cover will do for it, even if it has the lobby's only working scanner and other visitors lose a task.
+- **Does reopening a silent kiosk during its maintenance end its assignment?** Here it does, if no part is broken, since there's then nothing to fix. If it's still silent after the maintenance, that's an unassigned job.
 
 ## What must always hold
 1. A kiosk offers me a task only if every step has a working method in my language.
@@ -12,12 +12,15 @@
 6. Only a kiosk reports its own condition, only managers describe tasks, lobbies and kiosks, and only staff close a kiosk.
 7. An older report never replaces a newer one under the same key, however late it comes.
 8. Once I've replaced an admin, they can do nothing, and no start takes away our only admin without adding another.
+9. The work list never promises a lobby the same service twice, or one that an assigned job will bring back, and no row brings back more tasks than the one above it.
+10. A job has one holder at most, who is still on our staff.
+11. Taking a job never changes what visitors are offered, or where they're sent.
 
 ## Other rules
 Menus
 - All lobbies share the tasks. A task comes in the languages of its title, and needs the kiosk's pack for that language. A method comes in all of them unless it lists its own.
 - Ids and language tags are lower-case, and match exactly: `es-mx` isn't `es`.
-- If a menu's query has several unknown names, the 400 names the first. Other routes ignore unknown query names.
+- If the query of a menu or the work list has several unknown names, the 400 names the first. Other routes ignore unknown query names.
 - A title or directions that lack the visitor's language come in the first one listed, and say which that is.
 - A kiosk that is silent or closed offers nothing, but still gets directions for every task.
 - A kiosk is accessible if a manager marks it so. It's then protected from routine maintenance, but it takes visitors who need it only while its audio works.
@@ -31,6 +34,7 @@ Reports
 - A kiosk is silent until its first report, and after two minutes without one. A new key discards its report.
 
 Maintenance
+- Rule 4 protects only visitors who need an accessible kiosk. One whose audio is broken offers them nothing, so any cover will do for it, even if other visitors lose a task.
 - A kiosk can cover if it's accessible, is reporting, isn't out of order, has working audio and can do some task.
 - An accessible kiosk has cover only if the lobby's others that can cover, and aren't booked at that time, between them offer visitors who need an accessible kiosk every task that it could, in every language that it could. Substitutes count. It's judged by its last report, even if it's silent or out of order. If it could offer those visitors nothing, the others must still offer something.
 - That one test decides whether a booking is refused, going by the kiosks as they are when it's made, and whether maintenance is suspended on the day. Closed hours, and kiosks that aren't accessible, need no cover.
@@ -44,6 +48,15 @@ Repairs
 - A task is unavailable if no kiosk in the lobby offers it in one of its languages. So a language pack that brings back ten tasks in one language outranks a scanner that brings back three in all of them.
 - Every broken part is a repair, and so is a group of them that some service needs all of. At an accessible kiosk that includes the audio, since some visitors need it for every service. Absent parts aren't.
 - A kiosk that is silent or out of order is judged by its last report, and each of its repairs includes `connection` or `out_of_order`. One in routine maintenance is judged as it will be afterward, and since it may be switched off, it needs no `connection` until then, even if it was silent before.
+
+Jobs
+- A job's `fix` has `out_of_order`, `connection`, the devices and then the language packs, in that order. "Least to fix" counts them all.
+- A job isn't credited with what its kiosk would offer anyway once its maintenance ends, so another job may still promise that.
+- An assigned job brings back what its present `fix` would. After a new key that's nothing, until the kiosk reports.
+- `assigned` is a list in the order of the kiosks' ids, and `limit` doesn't cut it.
+- A bad `until` gets its 400 even if the kiosk is unknown. The 8 hours count from each request, so a holder can keep extending.
+- An assignment whose `fix` is empty still counts toward its holder's 10.
+- A report that's refused ends no assignment.
 
 Accounts and limits
 - Admins come only from the environment, and can't be removed through the API.
