@@ -10,8 +10,8 @@ import ./promises {
 }
 import ./report { Device, Parts }
 import ./services {
-  Devices, Service, Services, are_services_of, bit, devices_in, includes, is_right_service,
-  services_of, set_of,
+  Devices, Service, Services, all_services, are_services_of, bit, devices_in, includes,
+  is_right_service, services_of, set_of,
 }
 
 // What a repair would bring back, most important first.
@@ -65,7 +65,7 @@ pub fn rank(floor: Floor, limit: Size) -> Ranking {
     }
   }
 
-  services = services_of(floor)
+  services = services_of(floor, all_services(floor.tasks))
   var scored = all_jobs(floor, services).map(job => (job, job.score(floor, services, (_, _) => {})))
   scored.sort_by(((job, score)) => {
     (-score.tasks, -score.services, -score.accessible_services, job.fix.size, -score.kiosk_services)

@@ -3,7 +3,7 @@
 import ./floor { Floor }
 import ./promises { can_finish, every_step_works, is_available, is_in_service }
 import ./report { Condition, Device, Parts }
-import ./task { Task }
+import ./task { Catalog, Task }
 
 // A set of devices, with a bit for each.
 pub type Devices = Int where 0 <= it < 8
@@ -39,15 +39,26 @@ spec fn is_table_for(works_with: [Bool; 8], task: Task, language: Str) -> Bool {
   }
 }
 
-pub spec fn is_right_service(service: Service, floor: Floor, language: Text) -> Bool {
-  floor.tasks.entry_list().get(service.task) is some(entry)
+pub spec fn has_right_needs(service: Service, tasks: Catalog, language: Text) -> Bool {
+  tasks.entry_list().get(service.task) is some(entry)
     and entry.value.title.has(language)
     and is_table_for(service.works_with, entry.value, language)
-    and service.is_missing == not is_available(floor, entry.value, language)
+}
+
+pub spec fn is_right_service(service: Service, floor: Floor, language: Text) -> Bool {
+  has_right_needs(service, floor.tasks, language)
+    and service.is_missing
+      == not is_available(floor, floor.tasks.entry_list()[service.task].value, language)
 }
 
 pub spec fn has_service(services: Services, task: Int, language: Str) -> Bool {
   services.get(language) is some(listed) and any service in listed { service.task == task }
+}
+
+spec fn has_only_right_needs(services: Services, tasks: Catalog) -> Bool {
+  every language, listed in services {
+    every service in listed { has_right_needs(service, tasks, language) }
+  }
 }
 
 spec fn has_only_right_services(services: Services, floor: Floor) -> Bool {
@@ -56,30 +67,36 @@ spec fn has_only_right_services(services: Services, floor: Floor) -> Bool {
   }
 }
 
-spec fn has_first_tasks(services: Services, floor: Floor, count: Int) -> Bool {
-  every at, entry in floor.tasks.entry_list() {
+spec fn has_first_tasks(services: Services, tasks: Catalog, count: Int) -> Bool {
+  every at, entry in tasks.entry_list() {
     at >= count or every language, _ in entry.value.title { has_service(services, at, language) }
   }
 }
 
-pub spec fn are_services_of(services: Services, floor: Floor) -> Bool {
-  has_only_right_services(services, floor) and has_first_tasks(services, floor, floor.tasks.size)
+pub spec fn are_all_services(services: Services, tasks: Catalog) -> Bool {
+  has_only_right_needs(services, tasks) and has_first_tasks(services, tasks, tasks.size)
 }
 
-pub fn services_of(floor: Floor) -> Services {
-  claim are_services_of(result, floor)
+pub spec fn are_services_of(services: Services, floor: Floor) -> Bool {
+  has_only_right_services(services, floor)
+    and has_first_tasks(services, floor.tasks, floor.tasks.size)
+}
 
-  serving = serving_kiosks(floor)
+// The table for a lobby that offers nothing. This is the slow part, and all lobbies can share it.
+pub fn all_services(tasks: Catalog) -> Services {
+  claim are_all_services(result, tasks)
+
   var services = Services()
-  for at, task in floor.tasks.values() {
-    invariant has_only_right_services(services, floor) and has_first_tasks(services, floor, at)
+  for at, task in tasks.values() {
+    invariant has_only_right_needs(services, tasks) and has_first_tasks(services, tasks, at)
 
     for language, _ in task.title {
-      invariant has_only_right_services(services, floor) and has_first_tasks(services, floor, at)
+      invariant has_only_right_needs(services, tasks) and has_first_tasks(services, tasks, at)
       invariant every done, _ in task.title { _rest.has(done) or has_service(services, at, done) }
 
-      service = service_for(at, task, language, serving)
-      prove is_right_service(service, floor, language)
+      works_with = sufficient_devices(task, language)
+      service = Service { task: at, works_with, is_missing: true, is_missing_accessibly: true }
+      prove has_right_needs(service, tasks, language)
       services.get_or_insert(language, []).push(service)
     }
   }
@@ -87,8 +104,22 @@ pub fn services_of(floor: Floor) -> Services {
   services
 }
 
-// A kiosk that's in service.
-data Serving { parts: Parts, working: Devices, is_accessible: Bool }
+pub fn services_of(floor: Floor, all: Services) -> Services {
+  proved require are_all_services(all, floor.tasks)
+  claim are_services_of(result, floor)
+
+  serving = serving_kiosks(floor)
+  var services = Services()
+  for language, listed in all {
+    speakers = serving.filter(kiosk => kiosk.parts.speaks(language))
+    services[language] = listed.map(service => service.among(speakers))
+  }
+
+  services
+}
+
+// A kiosk that's in service. It's copied for each language, so its parts are frozen.
+data Serving { parts: Frozen<Parts>, working: Devices, is_accessible: Bool }
 
 fn serving_kiosks(floor: Floor) -> List<Serving> {
   claim every serving in result {
@@ -108,25 +139,23 @@ fn serving_kiosks(floor: Floor) -> List<Serving> {
   floor.kiosks.filter_map(kiosk => {
     if floor.status(kiosk) is not :in_service { return none }
     parts = try kiosk.report?.parts
-    Serving { parts, working: devices_in(parts, :working), is_accessible: kiosk.is_accessible() }
+    Serving {
+      parts: Frozen.of(parts),
+      working: devices_in(parts, :working),
+      is_accessible: kiosk.is_accessible(),
+    }
   })
 }
 
-fn service_for(at: Size, task: Task, language: Str, kiosks: [Serving]) -> Service {
-  proved require task.title.has(language)
-  proved require every kiosk in kiosks { kiosk.working == set_of(kiosk.parts, :working) }
-  claim result.task == at and is_table_for(result.works_with, task, language)
-  claim result.is_missing == every kiosk in kiosks { not can_finish(task, kiosk.parts, language) }
-
-  works_with = sufficient_devices(task, language)
-  var service = Service { task: at, works_with, is_missing: true, is_missing_accessibly: true }
-  for kiosk in kiosks {
-    if not works_with[kiosk.working] or not kiosk.parts.speaks(language) { continue }
-    service.is_missing = false
-    if kiosk.is_accessible { service.is_missing_accessibly = false }
+// The same service, in a lobby where just these kiosks have its language.
+fn Service.among(self, kiosks: [Serving]) -> Service {
+  Service {
+    ..self,
+    is_missing: not kiosks.any(kiosk => @works_with[kiosk.working]),
+    is_missing_accessibly: not kiosks.any(
+      kiosk => kiosk.is_accessible and @works_with[kiosk.working]
+    ),
   }
-
-  service
 }
 
 fn sufficient_devices(task: Task, language: Str) -> [Bool; 8] {

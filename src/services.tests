@@ -2,7 +2,8 @@ import ./floor { floor_at_noon, sample }
 
 test "the table says what each service needs, and who lacks it" {
   kiosks = [sample("a", accessible: false, broken: ["es"]), sample("b", broken: ["scanner"])]
-  services = services_of(floor_at_noon(kiosks))
+  floor = floor_at_noon(kiosks)
+  services = services_of(floor, all_services(floor.tasks))
   expect services.keys() == ["en", "es"]
   [[english], [spanish]] = services.values() else panic("there's one task")
   expect english.works_with[bit(:scanner)] and not english.works_with[bit(:printer) | bit(:audio)]
