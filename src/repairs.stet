@@ -8,7 +8,7 @@ import ./promises {
   brings_back, fixes_pack, is_broken, is_cut_off, is_listed_or_beaten, is_on_floor, mends_just,
   names_pack, may_come_before, names_only_faults, tasks_brought_back, with_devices_fixed,
 }
-import ./report { Device, Parts }
+import ./report { Condition, Device, Parts }
 import ./services {
   Devices, Service, Services, all_services, are_services_of, bit, devices_in, includes,
   is_right_service, services_of, set_of,
@@ -22,14 +22,21 @@ pub data Score {
   kiosk_services: Int = 0,       // Services that this kiosk lacks, even if another has them.
 }
 
-// `restores` has the languages in which each task would come back to the lobby.
-pub data Repair { kiosk: Text, fix: List<Text>, score: Score, restores: Map<Text, List<Text>> }
+// The lowest is the best. Of two repairs that give the lobby as much, the one with less to fix is
+// better, whatever they give their own kiosks.
+pub fn Score.order(self, fix: [Text]) -> (Int, Int, Int, Int, Int) {
+  (-@tasks, -@services, -@accessible_services, fix.size, -@kiosk_services)
+}
+
+// The languages in which each task would come back to the lobby.
+pub type Restores = Map<Text, List<Text>>
+
+pub data Repair { kiosk: Text, fix: List<Text>, score: Score, restores: Restores }
 
 pub data Ranking { total: Int, repairs: List<Repair> }
 pub Ranking is Json
 
-// Returns the best `limit` repairs. Of two that give the lobby as much, the one with less to fix is
-// better, whatever they give their own kiosks.
+// Returns the best `limit` repairs.
 pub fn rank(floor: Floor, limit: Size) -> Ranking {
   claim result.repairs.size == min(limit, result.total)
   claim every lower in 0..result.repairs.size {
@@ -66,16 +73,14 @@ pub fn rank(floor: Floor, limit: Size) -> Ranking {
   }
 
   services = services_of(floor, all_services(floor.tasks))
-  var scored = all_jobs(floor, services).map(job => (job, job.score(floor, services, (_, _) => {})))
-  scored.sort_by(((job, score)) => {
-    (-score.tasks, -score.services, -score.accessible_services, job.fix.size, -score.kiosk_services)
-  })
+  var scored = all_jobs(floor, services).map(job => (job, job.score(floor, services)))
+  scored.sort_by(((job, score)) => score.order(job.fix))
 
   repairs = scored.first_items(limit).map(((job, score)) => Repair {
     kiosk: floor.kiosks[job.kiosk].id,
     fix: job.fix,
     score,
-    restores: job.restores(floor, services),
+    restores: job.restores(floor, copy services),
   })
 
   prove every (job, _) in scored {
@@ -85,9 +90,18 @@ pub fn rank(floor: Floor, limit: Size) -> Ranking {
   Ranking { total: scored.size, repairs }
 }
 
-// Work on the kiosk at this position: mending some devices and at most one language pack, since no
-// service needs two. If the kiosk is cut off or out of order, each of its jobs puts that right too.
-data Job { kiosk: Size, devices: Devices = 0, pack: Text? = none, fix: List<Text> }
+// Work on the kiosk at this position: mending some devices and language packs. If the kiosk is cut
+// off or out of order, each of its jobs puts that right too.
+pub data Job { kiosk: Size, devices: Devices = 0, packs: List<Text> = [], fix: List<Text> }
+
+// Puts right all that's wrong with the kiosk. Its `fix` is empty if nothing is.
+pub fn whole_job(floor: Floor, at: Size) -> Job {
+  kiosk = floor.kiosks[at]
+  blocked_by = blockers(floor, kiosk)
+  report = kiosk.report else return Job { kiosk: at, fix: blocked_by }
+  (devices, packs) = (devices_in(report.parts, :broken), broken_packs(report.parts))
+  Job { kiosk: at, devices, packs, fix: blocked_by + part_names(devices, packs) }
+}
 
 // A kiosk may be switched off for its maintenance, so silence is no fault then.
 fn blockers(floor: Floor, kiosk: Kiosk) -> List<Text> {
@@ -133,8 +147,9 @@ fn jobs_for(floor: Floor, at: Size, services: Services) -> List<Job> {
       invariant every tried in 0..devices { has_tried(jobs, kiosk, floor, tried, pack) }
 
       if (devices & broken) != devices { continue }
-      mended = part_names(devices, pack)
-      job = Job { kiosk: at, devices, pack, fix: blocked_by + mended }
+      chosen: List<Text> = if pack is some(language) { [language] } else { [] }
+      mended = part_names(devices, chosen)
+      job = Job { kiosk: at, devices, packs: chosen, fix: blocked_by + mended }
       proof names_what_it_mends(job, floor, blocked_by, mended)
       prove every part: Text {
         if is_one_part(part, devices, pack) {
@@ -153,7 +168,20 @@ fn jobs_for(floor: Floor, at: Size, services: Services) -> List<Job> {
   jobs
 }
 
-// Each broken one, after the choice of mending none.
+fn broken_packs(parts: Parts) -> List<Text> {
+  claim every language: Text {
+    result.has(language) == (parts.languages.get(language) is some(:broken))
+  }
+
+  var packs = List<Text>()
+  for language, condition in parts.languages {
+    if condition is :broken { packs.push(language) }
+  }
+
+  packs
+}
+
+// Each broken one, after the choice of mending none. No service needs two.
 fn packs_to_mend(parts: Parts) -> List<Text?> {
   claim every pack in result {
     if pack is some(language) { parts.languages.get(language) is some(:broken) }
@@ -165,17 +193,14 @@ fn packs_to_mend(parts: Parts) -> List<Text?> {
   }
 
   var packs: List<Text?> = [none]
-  for language, condition in parts.languages {
-    if condition is :broken { packs.push(language) }
-  }
-
+  for language in broken_packs(parts) { packs.push(language) }
   packs
 }
 
-fn part_names(devices: Devices, pack: Text?) -> List<Text> {
-  claim are_names_of(result, devices, pack) and has_only_parts(result, pack)
+fn part_names(devices: Devices, packs: [Text]) -> List<Text> {
+  claim are_names_of(result, devices, packs) and has_only_parts(result, packs)
   claim every part: Text {
-    if is_one_part(part, devices, pack) { result == [part] }
+    if packs.size <= 1 and is_one_part(part, devices, packs.first()) { result == [part] }
   }
 
   var names = List<Text>()
@@ -183,8 +208,7 @@ fn part_names(devices: Devices, pack: Text?) -> List<Text> {
     if includes(devices, device) { names.push(device.name) }
   }
 
-  if pack is some(language) { names.push("language:{language}") }
-  names
+  names + packs.map(language => "language:{language}")
 }
 
 fn Job.is_needed_whole(self, setup: Setup, parts: Parts, services: Services) -> Bool {
@@ -196,7 +220,7 @@ fn Job.is_needed_whole(self, setup: Setup, parts: Parts, services: Services) -> 
   })
 
   for language, _ in parts.languages {
-    is_relevant = if @pack is some(pack) { language == pack } else { parts.speaks(language) }
+    is_relevant = if @packs.is_empty() { parts.speaks(language) } else { @packs.has(language) }
     if not is_relevant { continue }
     for service in services.get(language) else continue {
       has_spare = maybe_spare.any(device => service.works_with[after ^ bit(device)])
@@ -207,19 +231,48 @@ fn Job.is_needed_whole(self, setup: Setup, parts: Parts, services: Services) -> 
   false
 }
 
-// Calls `on_restored` with the language and the task of each service that comes back to the lobby.
+// A kiosk before and after a job.
+data Change {
+  before: Devices,
+  after: Devices,
+  was_up: Bool,
+  was_accessible: Bool,
+  is_accessible: Bool,
+}
+
 // Routine maintenance ends by itself, so a kiosk that's in it is judged as it will be afterward.
-fn Job.score(self, floor: Floor, services: Services, on_restored: fn(Str, Size)) -> Score {
+fn Job.change(self, floor: Floor, parts: Parts) -> Change {
+  kiosk = floor.kiosks[@kiosk]
+  before = devices_in(parts, :working)
+  after = before | @devices
+  Change {
+    before,
+    after,
+    was_up: blockers(floor, kiosk).is_empty(),
+    was_accessible: kiosk.is_accessible(),
+    is_accessible: kiosk.setup.accessible and includes(after, :audio),
+  }
+}
+
+// In these three, the service's language pack was in this condition before, and works afterward.
+fn Change.had(self, service: Service, pack: Condition) -> Bool {
+  @was_up and pack is :working and service.works_with[@before]
+}
+
+fn Change.adds(self, service: Service, pack: Condition) -> Bool {
+  service.works_with[@after] and not @had(service, pack)
+}
+
+fn Change.adds_accessibly(self, service: Service, pack: Condition) -> Bool {
+  @is_accessible and service.works_with[@after] and not (@was_accessible and @had(service, pack))
+}
+
+pub fn Job.score(self, floor: Floor, services: Services) -> Score {
   proved require is_well_named(self, floor) and are_services_of(services, floor)
   claim result.tasks == tasks_brought_back(@fix, floor.kiosks[@kiosk], floor)
 
-  kiosk = floor.kiosks[@kiosk]
-  parts = kiosk.report?.parts else return Score {}
-  before = devices_in(parts, :working)
-  after = before | @devices
-  was_up = blockers(floor, kiosk).is_empty()
-  was_accessible = kiosk.is_accessible()
-  is_accessible = kiosk.setup.accessible and includes(after, :audio)
+  parts = floor.kiosks[@kiosk].report?.parts else return Score {}
+  change = @change(floor, parts)
 
   var score = Score {}, is_back = List.filled(floor.tasks.size, false)
   for language, condition in parts.languages {
@@ -230,7 +283,7 @@ fn Job.score(self, floor: Floor, services: Services, on_restored: fn(Str, Size))
       }
     }
 
-    if condition is not :working and @pack != language { continue }
+    if condition is not :working and not @packs.has(language) { continue }
     listed = services.get(language) else continue
     spec earlier = is_back
     for seen, service in listed {
@@ -241,23 +294,20 @@ fn Job.score(self, floor: Floor, services: Services, on_restored: fn(Str, Size))
             or (@brings_back_at(floor, at, language) and any i in 0..seen { listed[i].task == at }))
       }
 
-      had = was_up and condition is :working and service.works_with[before]
       prove @brings_back_at(floor, service.task, language)
-          == (service.works_with[after] and not had and service.is_missing) by {
+          == (change.adds(service, condition) and service.is_missing) by {
         table_tells_what_comes_back(self, floor, service, language)
       }
 
-      if not service.works_with[after] { continue }
-      if is_accessible and not (had and was_accessible) and service.is_missing_accessibly {
+      if service.is_missing_accessibly and change.adds_accessibly(service, condition) {
         score.accessible_services += 1
       }
 
-      if had { continue }
+      if not change.adds(service, condition) { continue }
       score.kiosk_services += 1
       if service.is_missing {
         score.services += 1
         is_back[service.task] = true
-        on_restored(language, service.task)
       }
     }
   }
@@ -265,15 +315,27 @@ fn Job.score(self, floor: Floor, services: Services, on_restored: fn(Str, Size))
   Score { ..score, tasks: is_back.count(back => back) }
 }
 
-fn Job.restores(self, floor: Floor, services: Services) -> Map<Text, List<Text>> {
-  proved require is_well_named(self, floor) and are_services_of(services, floor)
+// Marks what the job brings back as no longer missing, and returns what it restores.
+pub fn Job.cross_off(self, floor: Floor, edit services: Services) -> Restores {
+  parts = floor.kiosks[@kiosk].report?.parts else return Restores()
+  (change, ids) = (@change(floor, parts), floor.tasks.keys())
 
-  ids = floor.tasks.keys()
-  var restored = Map<Text, List<Text>>()
-  _ = @score(
-    floor,
-    services,
-    (language, task) => restored.get_or_insert(ids[task], []).push(language),
-  )
+  var restored = Restores()
+  for language, condition in parts.languages {
+    if condition is not :working and not @packs.has(language) { continue }
+    edit listed = services.get(language) else continue
+    for edit service in listed {
+      if change.adds_accessibly(service, condition) { service.is_missing_accessibly = false }
+      if service.is_missing and change.adds(service, condition) {
+        service.is_missing = false
+        restored.get_or_insert(ids[service.task], []).push(language)
+      }
+    }
+  }
+
   restored
+}
+
+fn Job.restores(self, floor: Floor, take services: Services) -> Restores {
+  @cross_off(floor, edit services)
 }

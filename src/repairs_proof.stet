@@ -7,27 +7,27 @@ spec fn is_well_named(job: Job, floor: Floor) -> Bool {
     and names_only_faults(job.fix, kiosk, floor)
     and (kiosk.outage is none or job.fix.has("out_of_order"))
     and (not is_cut_off(floor, kiosk) or job.fix.has("connection"))
-    and (every language: Text { fixes_pack(job.fix, language) == (job.pack == language) })
+    and (every language: Text { fixes_pack(job.fix, language) == job.packs.has(language) })
     and if kiosk.report is some(report) {
       set_of(with_devices_fixed(report.parts, job.fix), :working)
           == (set_of(report.parts, :working) | job.devices)
-        and if job.pack is some(language) { report.parts.languages.get(language) is some(:broken) }
+        and every language in job.packs { report.parts.languages.get(language) is some(:broken) }
     }
 }
 
-spec fn are_names_of(names: [Text], devices: Devices, pack: Text?) -> Bool {
+spec fn are_names_of(names: [Text], devices: Devices, packs: [Text]) -> Bool {
   names.has("scanner") == ((devices & 1) != 0)
     and names.has("printer") == ((devices & 2) != 0)
     and names.has("audio") == ((devices & 4) != 0)
-    and every language: Text { fixes_pack(names, language) == (pack == language) }
+    and every language: Text { fixes_pack(names, language) == packs.has(language) }
 }
 
-spec fn has_only_parts(names: [Text], pack: Text?) -> Bool {
+spec fn has_only_parts(names: [Text], packs: [Text]) -> Bool {
   every name in names {
     name == "scanner"
       or name == "printer"
       or name == "audio"
-      or (pack is some(language) and names_pack(name, language))
+      or any language in packs { names_pack(name, language) }
   }
 }
 
@@ -38,16 +38,16 @@ spec fn are_blockers_of(names: [Text], kiosk: Kiosk, floor: Floor) -> Bool {
 }
 
 proof fn names_what_it_mends(job: Job, floor: Floor, blocked_by: [Text], mended: [Text]) {
-  require job.fix == blocked_by + mended and are_names_of(mended, job.devices, job.pack)
-  require has_only_parts(mended, job.pack)
+  require job.fix == blocked_by + mended and are_names_of(mended, job.devices, job.packs)
+  require has_only_parts(mended, job.packs)
   require floor.kiosks.get(job.kiosk) is some(kiosk)
     and are_blockers_of(blocked_by, kiosk, floor)
     and kiosk.report is some(report)
     and (job.devices & set_of(report.parts, :broken)) == job.devices
-    and if job.pack is some(language) { report.parts.languages.get(language) is some(:broken) }
+    and every language in job.packs { report.parts.languages.get(language) is some(:broken) }
   claim job.fix.is_empty() or is_well_named(job, floor)
 
-  prove are_names_of(job.fix, job.devices, job.pack)
+  prove are_names_of(job.fix, job.devices, job.packs)
   prove every name in mended { is_broken(floor.kiosks[job.kiosk], name) }
 }
 
@@ -70,7 +70,7 @@ proof fn table_tells_what_comes_back(job: Job, floor: Floor, service: Service, l
       and condition is :working
       and service.works_with[before]
     job.brings_back_at(floor, service.task, language)
-      == ((condition is :working or job.pack == language)
+      == ((condition is :working or job.packs.has(language))
         and service.works_with[before | job.devices]
         and not had
         and service.is_missing)
