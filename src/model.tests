@@ -7,10 +7,11 @@ import ./hours { Hours, opening }
 import ./kiosk { Kiosk, Outage, Window }
 import ./lobby { Desk }
 import ./menu { Destination, Menu, Offer, OfferedStep, Referral, ToDesk, ToKiosk }
-import ./repairs { Repair, Score }
+import ./repairs { Repair, Restores, Score }
 import ./report { Condition, Device, Parts, Report }
 import ./task { Catalog, Method, Step, Task }
 import ./words { Translated, Translations }
+import ./work_list { Row }
 
 const languages: List<Text> = ["en", "es"]
 
@@ -296,9 +297,9 @@ fn gained(world: World, kiosk: Kiosk, accessibly: Bool, fix: [Text]) -> Set<(Tex
 }
 
 // More is better, and the first matters most.
-fn merits(repair: Repair) -> List<Int> {
-  Score { tasks, services, accessible_services, kiosk_services } = repair.score
-  [tasks, services, accessible_services, -repair.fix.size, kiosk_services]
+fn merits(score: Score, fix: [Text]) -> List<Int> {
+  Score { tasks, services, accessible_services, kiosk_services } = score
+  [tasks, services, accessible_services, -fix.size, kiosk_services]
 }
 
 test "a limit cuts off the end of the list, and changes nothing else" {
@@ -330,7 +331,7 @@ test "repairs are listed, scored and ordered as trying each one would have it" {
   for seed in 0..3_000 {
     world = World(seed)
     ranked = repairs.rank(world.floor(), 1_000).repairs
-    expect ranked.map(merits).reversed().is_sorted()
+    expect ranked.map(repair => merits(repair.score, repair.fix)).reversed().is_sorted()
 
     for kiosk in world.kiosks.map(kiosk => after_maintenance(world, kiosk)) {
       own = ranked.filter(repair => repair.kiosk == kiosk.id)
@@ -350,5 +351,72 @@ test "repairs are listed, scored and ordered as trying each one would have it" {
         expect restored.all(((id, language)) => repair.restores.get(id)?.has(language) == true)
       }
     }
+  }
+}
+
+// Up to three lobbies with the same tasks. A kiosk's id says nothing of which one it's in.
+pub fn some_county(seed: Int) -> List<World> {
+  var rng = random.new(seed + 1)
+  kiosks = List.filled_by(1 + rng.below(10), at => {
+    var kiosk = some_kiosk(edit rng, "k{at}")
+    kiosk.setup.lobby = "l{rng.below(1 + seed % 3)}"
+    kiosk
+  })
+
+  tasks = World(seed).tasks
+  kiosks
+    .group_by(kiosk => kiosk.setup.lobby)
+    .map((_, own) => World { kiosks: own, tasks, is_open: rng.below(4) > 0 })
+}
+
+pub fn faults_in(world: World, kiosk: Kiosk) -> List<Text> {
+  downtime(after_maintenance(world, kiosk)) + named(kiosk, :broken)
+}
+
+// What the kiosk would gain if all its faults were put right.
+fn gained_by_job(world: World, kiosk: Kiosk, accessibly: Bool) -> Set<(Text, Text)> {
+  gained(world, after_maintenance(world, kiosk), accessibly, faults_in(world, kiosk))
+}
+
+// What the lobby would gain by it, apart from what the jobs at these other kiosks bring back.
+fn news_for(world: World, kiosk: Kiosk, accessibly: Bool, others: [Text]) -> Set<(Text, Text)> {
+  var news = gained_by_job(world, kiosk, accessibly).difference(lobby_offers(world, accessibly))
+  for other in world.kiosks {
+    if others.has(other.id) {
+      news = news.difference(gained_by_job(world, other, accessibly))
+    }
+  }
+
+  news
+}
+
+fn row_for(world: World, kiosk: Kiosk, others: [Text]) -> Row {
+  news = news_for(world, kiosk, false, others)
+  var restores = Restores()
+  for (id, language) in news.keys().sorted_by(service => service.1) {
+    restores.get_or_insert(id, []).push(language)
+  }
+
+  score = Score {
+    tasks: restores.size,
+    services: news.size,
+    accessible_services: news_for(world, kiosk, true, others).size,
+    kiosk_services: gained_by_job(world, kiosk, false).size,
+  }
+
+  Row { lobby: kiosk.setup.lobby, kiosk: kiosk.id, fix: faults_in(world, kiosk), score, restores }
+}
+
+// For each row, this scores every job that remains in the whole county.
+pub fn jobs_in(county: [World]) -> List<Row> {
+  var rows = List<Row>()
+  loop {
+    others = rows.map(row => row.kiosk)
+    remaining = county
+      .flat_map(world => world.kiosks.map(kiosk => row_for(world, kiosk, others)))
+      .filter(row => row.fix.size > 0 and not others.has(row.kiosk))
+    most = remaining.map(row => merits(row.score, row.fix)).max() else return rows
+    best = remaining.filter(row => merits(row.score, row.fix) == most)
+    rows.push(best.sorted_by(row => row.kiosk)[0])
   }
 }

@@ -1,0 +1,36 @@
+// Compares the work list with the plain model, in thousands of small counties.
+import ./floor { noon }
+import ./hours { Weekday }
+import ./lobby { Lobby }
+import ./model { World, jobs_in, some_county }
+import ./office { lobby_open_all_day }
+
+fn saved(county: [World]) -> State {
+  var state = State {}
+  for id, task in county[0].tasks { state.tasks.put(id, task) }
+  for world in county {
+    days: List<Weekday> = if world.is_open { [:monday] } else { [] }
+    state.lobbies.put(world.kiosks[0].setup.lobby, json.decode<Lobby>(lobby_open_all_day(days)))
+    for kiosk in world.kiosks {
+      state.kiosks.put(kiosk.id, kiosk.setup)
+      if kiosk.report is some(report) { state.reports.put(kiosk.id, report) }
+      if kiosk.outage is some(outage) { state.outages.put(kiosk.id, outage) }
+      for at, window in kiosk.windows { state.windows.put((kiosk.id, "w{at}"), window) }
+    }
+  }
+
+  state
+}
+
+test "each row is the best of the county's jobs that remain, and a limit only cuts off the end" {
+  for seed in 0..1_000 {
+    county = some_county(seed)
+    (state, expected) = (saved(county), jobs_in(county))
+    for limit in [1, 3, 200] {
+      list = WorkList(state, noon(), limit)
+      expect list.total == expected.size and list.jobs == expected.first_items(limit)
+    }
+  }
+}
+
+test "a county with no lobbies has no jobs" { expect WorkList(State {}, noon(), 50) == WorkList {} }
