@@ -12,6 +12,7 @@ import ./roles { Role }
 import ./routes/catalog
 import ./routes/closures
 import ./routes/devices
+import ./routes/jobs
 import ./routes/kiosks
 import ./routes/lobbies
 import ./routes/menus
@@ -26,6 +27,7 @@ fn add_routes(edit router: http.Router<Text>) {
   devices.add_routes(edit router)
   menus.add_routes(edit router)
   closures.add_routes(edit router)
+  jobs.add_routes(edit router)
   router.health("/healthz", () => true)
 }
 

@@ -82,6 +82,10 @@ fn set_up_lobby(name: Str) -> Customer {
   _ = hire("{name}-spare", "technician").post("/password", change.finish())
   _ = manager.put("/lobbies/main", main_lobby)
   _ = manager.put("/tasks/{name}", upload_task)
+
+  // The access test replaces the key of a kiosk that it sees in the work list. That mustn't be the
+  // one that it signs in as, so another has the best job.
+  _ = install(manager, "{name}-0", broken: ["scanner"])
   kiosk = install(manager, "{name}-a", accessible: true, broken: ["printer"])
   _ = install(manager, "{name}-b", accessible: true)
   _ = book_for(technician, "{name}-b", 1h)

@@ -39,7 +39,7 @@ pub fn open_office() -> TestClient {
 }
 
 // A task in English and Spanish, which has no substitutes.
-fn task_needing(devices: [Text]) -> Text {
+pub fn task_needing(devices: [Text]) -> Text {
   `{"title":{"en":"A task","es":"Una tarea"},"steps":[{"name":"Step","methods":[`
     + json.object().put("name", "Method").put("needs", devices).finish()
     + `]}]}`
@@ -91,14 +91,15 @@ pub fn send_report(kiosk: TestClient, broken: [Str] = []) {
   expect kiosk.put("/kiosk/report", report_body(Clock.now().ms(), broken)).status() == 204
 }
 
-// Returns a kiosk in the main lobby that has just reported.
+// Returns a kiosk that has just reported.
 pub fn install(
   manager: TestClient,
   id: Str,
   accessible: Bool = false,
   broken: [Str] = [],
+  lobby: Str = "main",
 ) -> TestClient {
-  expect manager.put("/kiosks/{id}", kiosk_setup(id, accessible)).status() == 201
+  expect manager.put("/kiosks/{id}", kiosk_setup(id, accessible, lobby)).status() == 201
   kiosk = with_new_key(manager, id)
   send_report(kiosk, broken)
   kiosk

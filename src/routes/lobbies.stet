@@ -8,6 +8,7 @@ import ../repairs { Ranking }
 import ../roles { Manager, Technician }
 import ../state { database }
 import ../words { Id }
+import ./queries { Limited }
 
 pub fn add_routes(edit router: http.Router<Text>) {
   // allow(mass-assignment): a lobby is all the manager's own description.
@@ -52,10 +53,7 @@ fn remove(manager: Manager, request: Request, id: Id) -> Response {
   })
 }
 
-type RepairCount = Int where 1 <= it <= 200
-data Wanted is http.Query { limit: RepairCount = 50 }
-
-fn rank_repairs(_: Technician, request: Request, id: Id, wanted: Wanted) -> Ranking {
+fn rank_repairs(_: Technician, request: Request, id: Id, wanted: Limited) -> Ranking {
   now = Clock.now()
   database.read(request, state => repairs.rank(error.found(state.floor(id, now)), wanted.limit))
 }

@@ -1,6 +1,5 @@
 // The routes for menus: a kiosk's own, and the same for staff who want to see what it shows.
 import error
-import url
 import server/http { Request }
 import server/verbs { Verbs }
 import ../floor { Visitor }
@@ -10,6 +9,7 @@ import ../roles { Technician }
 import ../state { State, database }
 import ../words { Id, Language }
 import ./devices
+import ./queries { refuse_other_names }
 
 pub fn add_routes(edit router: http.Router<Text>) {
   router.with(devices.kiosks_only, group => group.read("GET /kiosk/menu", own_menu))
@@ -21,13 +21,7 @@ data Wanted is http.Query { language: Language, accessible: Bool = false }
 // The library skips unknown names, so a misspelt `accessible` would drop the visitor's need.
 // They're checked first so that a misspelt `language` is named too.
 fn visitor_in(request: Request, query: http.Later<Wanted>) -> Visitor {
-  (_, sent) = request.target().cut('?')
-  for param in url.parse_query(sent else "") {
-    if param.name is not "language" | "accessible" {
-      fail error.with_field(error.bad_request("a menu has no such query name"), param.name)
-    }
-  }
-
+  refuse_other_names(request, ["language", "accessible"], "a menu has no such query name")
   wanted = query.read()
   Visitor { language: wanted.language, needs_accessible: wanted.accessible }
 }
