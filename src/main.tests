@@ -4,7 +4,7 @@ import server/access_test { Customer }
 import server/request_search
 import server/scenarios { Reply, TestClient, kill, start }
 import ./office {
-  book_for, hire, install, kiosk_setup, main_lobby, open_office, report_body, signed_in,
+  book_for, hire, install, kiosk_setup, main_lobby, open_office, report_body, signed_in, take_job,
   upload_task,
 }
 
@@ -90,6 +90,7 @@ fn set_up_lobby(name: Str) -> Customer {
   _ = install(manager, "{name}-b", accessible: true)
   _ = book_for(technician, "{name}-b", 1h)
   _ = technician.put("/kiosks/{name}-b/out-of-order", `{"reason":"Flooded"}`)
+  _ = take_job(technician, "{name}-b")
   _ = kiosk.get("/kiosk/menu?language=en")
   _ = technician.get("/kiosks/{name}-a/menu?language=en")
 

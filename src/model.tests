@@ -408,10 +408,10 @@ fn row_for(world: World, kiosk: Kiosk, others: [Text]) -> Row {
 }
 
 // For each row, this scores every job that remains in the whole county.
-pub fn jobs_in(county: [World]) -> List<Row> {
+pub fn jobs_in(county: [World], assigned: [Text]) -> List<Row> {
   var rows = List<Row>()
   loop {
-    others = rows.map(row => row.kiosk)
+    others = rows.map(row => row.kiosk) + assigned
     remaining = county
       .flat_map(world => world.kiosks.map(kiosk => row_for(world, kiosk, others)))
       .filter(row => row.fix.size > 0 and not others.has(row.kiosk))

@@ -109,3 +109,7 @@ pub fn install(
 pub fn book_for(staff: TestClient, id: Str, length: Duration) -> Reply {
   staff.post("/kiosks/{id}/maintenance", json.object().put("ends", Clock.now() + length).finish())
 }
+
+pub fn take_job(staff: TestClient, id: Str, length: Duration = 1h) -> Reply {
+  staff.put("/kiosks/{id}/assignment", json.object().put("until", Clock.now() + length).finish())
+}

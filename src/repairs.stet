@@ -94,13 +94,27 @@ pub fn rank(floor: Floor, limit: Size) -> Ranking {
 // off or out of order, each of its jobs puts that right too.
 pub data Job { kiosk: Size, devices: Devices = 0, packs: List<Text> = [], fix: List<Text> }
 
+// The names of all that's wrong with the kiosk.
+pub fn faults(floor: Floor, kiosk: Kiosk) -> List<Text> {
+  blockers(floor, kiosk) + broken_parts(kiosk)
+}
+
+pub fn broken_parts(kiosk: Kiosk) -> List<Text> {
+  report = kiosk.report else return []
+  part_names(devices_in(report.parts, :broken), broken_packs(report.parts))
+}
+
 // Puts right all that's wrong with the kiosk. Its `fix` is empty if nothing is.
 pub fn whole_job(floor: Floor, at: Size) -> Job {
   kiosk = floor.kiosks[at]
-  blocked_by = blockers(floor, kiosk)
-  report = kiosk.report else return Job { kiosk: at, fix: blocked_by }
-  (devices, packs) = (devices_in(report.parts, :broken), broken_packs(report.parts))
-  Job { kiosk: at, devices, packs, fix: blocked_by + part_names(devices, packs) }
+  fix = faults(floor, kiosk)
+  report = kiosk.report else return Job { kiosk: at, fix }
+  Job {
+    kiosk: at,
+    devices: devices_in(report.parts, :broken),
+    packs: broken_packs(report.parts),
+    fix,
+  }
 }
 
 // A kiosk may be switched off for its maintenance, so silence is no fault then.

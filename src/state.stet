@@ -2,6 +2,7 @@
 import server/api_keys
 import server/saved_state { Tx }
 import server/store
+import ./assignment { Assignment }
 import ./floor { Floor }
 import ./kiosk { Kiosk, Outage, Setup, Window }
 import ./lobby { Lobby }
@@ -21,6 +22,12 @@ pub KioskIndexes is store.Indexes<Text, Setup> {
   fn add_keys(edit self, _id: Text, setup: Setup) { @lobby.add(setup.lobby) }
 }
 
+pub data AssignmentIndexes { holder: store.Index<Text> }
+
+pub AssignmentIndexes is store.Indexes<Text, Assignment> {
+  fn add_keys(edit self, _id: Text, assignment: Assignment) { @holder.add(assignment.holder) }
+}
+
 pub type State {
   pub tasks: store.Table<Text, Frozen<Task>> = store.Table(),
   pub lobbies: store.Table<Text, Lobby> = store.Table(),
@@ -28,6 +35,9 @@ pub type State {
   pub reports: store.Table<Text, Report> = store.Table(),          // by kiosk
   pub outages: store.Table<Text, Outage> = store.Table(),          // by kiosk
   pub windows: store.Table<(Text, Text), Window> = store.Table(),  // by kiosk and id
+
+  // By kiosk. Read one with `assignment`, since its time may be up.
+  pub assignments: store.Table<Text, Assignment, store.InMemory, AssignmentIndexes> = store.Table(),
 }
 
 pub State is store.Tables
@@ -85,6 +95,15 @@ pub fn State.floor_of(self, kiosk: Kiosk, now: Moment) -> Floor {
   @floor(kiosk.setup.lobby, now) else panic("every kiosk has a lobby")
 }
 
+pub fn State.assignment(self, kiosk_id: Str, now: Moment) -> Assignment? {
+  saved = try @assignments.get(kiosk_id)
+  if saved.is_current(now) { saved } else { none }
+}
+
+pub fn State.job_count(self, holder: Str, now: Moment) -> Int {
+  @assignments.all_with_key(it => it.holder, holder).values().count(held => held.is_current(now))
+}
+
 // To server/api_keys, each kiosk is a team of its own.
 fn is_by_kiosk(tx: Tx, id: Str) -> Bool {
   api_keys.list(tx.members, :team(id)).any(key => tx.user_id == "key:{key.id}")
@@ -97,7 +116,7 @@ pub State is saved_state.Stored {
 
   fn rules(before: State, after: State, edit tx: Tx) {
     // A new table won't compile until it's listed here.
-    State { tasks, lobbies, kiosks, reports, outages, windows } = after
+    State { tasks, lobbies, kiosks, reports, outages, windows, assignments } = after
 
     is_manager = tx.role >= Role.manager.rank
     only_managers = tasks.all_changes(before.tasks, (_, _, _) => is_manager)
@@ -140,6 +159,22 @@ pub State is saved_state.Stored {
     )
     kept_no_leftovers = tx.keeps_rule("a removed kiosk leaves no rows behind", no_leftovers)
     proved require kept_no_leftovers
+
+    one_holder = assignments.all_changes(before.assignments, (id, earlier, later) => {
+      taken = later else return true
+      is_stolen = earlier is some(held) and held.holder != taken.holder and held.is_current(tx.now)
+      taken.holder == tx.user_id and kiosks.has(id) and not is_stolen
+    })
+
+    kept_one_holder = tx.keeps_rule("a job is taken only for oneself, and from nobody", one_holder)
+    proved require kept_one_holder
+
+    on_staff = assignments.all_changes(before.assignments, (_, _, later) => {
+      taken = later else return true
+      tx.members.get(taken.holder) is not none
+    })
+
+    tx.guard_rule("only staff take a job", on_staff)
 
     // These have messages, so a request that breaks one gets 409 and not 500.
     tx.guard_rule("tasks fit", tasks.size() <= max_tasks, message: "There are too many tasks.")

@@ -5,6 +5,8 @@ import ./floor { noon, sample }
 import ./office { main_lobby }
 import ./task { parts_with, upload }
 
+fn held_by(holder: Str) -> Assignment { Assignment { holder, by: holder, until: noon() + 1h } }
+
 // One lobby and one task, and kiosk "a" with a row in every table.
 fn furnished() -> State {
   var state = State {}
@@ -15,6 +17,7 @@ fn furnished() -> State {
   state.reports.put("a", kiosk.report else panic("it has reported"))
   state.outages.put("a", Outage { reason: "Wet", since: noon() })
   state.windows.put(("a", "w"), Window { starts: noon(), ends: noon() + 1h })
+  state.assignments.put("a", held_by("tom"))
   state
 }
 
@@ -87,4 +90,21 @@ test "a removed kiosk leaves no rows behind" {
   })
 
   expect broken == "a removed kiosk leaves no rows behind"
+}
+
+test "a job is taken only by a member of staff, for themselves, and from nobody" {
+  rule = "a job is taken only for oneself, and from nobody"
+  for (id, holder, expected) in [
+    ("a", "someone", rule),
+    ("b", "tom", rule),
+    ("unknown", "someone", rule),
+    ("b", "someone", "only staff take a job"),
+  ] {
+    broken = broken_rule(:admin, state => {
+      state.kiosks.put("b", sample("b").setup)
+      state.assignments.put(id, held_by(holder))
+    })
+
+    expect broken == expected
+  }
 }
