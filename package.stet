@@ -8,3 +8,5 @@ limits src/main.stet
   may edit ($DATA or data) including $MORE_DATA
   // So the rules that src/state.stet proves hold for every change.
   nobody may use saved_state.Tx.skip_proof
+  // So nobody leaves the staff while still holding a job.
+  only src/routes/staff may use members.remove_account

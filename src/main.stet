@@ -47,7 +47,7 @@ fn replace_admin_from_env() {
     (draft, added) => {
       for member in draft.tx.members.list().items {
         if member.role == role and member.id != added.id {
-          members.remove_account(edit draft.tx, member.id, members.allowed_by_app(), database)
+          staff.dismiss(edit draft.state, edit draft.tx, member.id, members.allowed_by_app())
         }
       }
     },

@@ -7,6 +7,7 @@ import ./floor { Floor }
 import ./kiosk { Kiosk, Outage, Setup, Window }
 import ./lobby { Lobby }
 import ./promises { is_as_saved, is_floor_of }
+import ./repairs { broken_parts }
 import ./report { Report }
 import ./roles { Role }
 import ./task { Task }
@@ -22,10 +23,13 @@ pub KioskIndexes is store.Indexes<Text, Setup> {
   fn add_keys(edit self, _id: Text, setup: Setup) { @lobby.add(setup.lobby) }
 }
 
-pub data AssignmentIndexes { holder: store.Index<Text> }
+pub data AssignmentIndexes { holder: store.Index<Text>, ends: store.Due }
 
 pub AssignmentIndexes is store.Indexes<Text, Assignment> {
-  fn add_keys(edit self, _id: Text, assignment: Assignment) { @holder.add(assignment.holder) }
+  fn add_keys(edit self, _id: Text, assignment: Assignment) {
+    @holder.add(assignment.holder)
+    @ends.add(assignment.until)
+  }
 }
 
 pub type State {
@@ -104,6 +108,16 @@ pub fn State.job_count(self, holder: Str, now: Moment) -> Int {
   @assignments.all_with_key(it => it.holder, holder).values().count(held => held.is_current(now))
 }
 
+// Ends the kiosk's assignment if there's nothing left to fix. Every report calls this, so the rest
+// of the lobby is read only for a kiosk that's silent.
+pub fn State.finish_job(edit self, id: Str, now: Moment) {
+  if not @assignments.has(id) { return }
+  kiosk = @kiosk(id) else panic("an assignment goes with its kiosk")
+  if kiosk.outage is not none or not broken_parts(kiosk).is_empty() { return }
+  if kiosk.is_silent(now) and not @floor_of(kiosk, now).has_maintenance_on(kiosk) { return }
+  @assignments.remove(id)
+}
+
 // To server/api_keys, each kiosk is a team of its own.
 fn is_by_kiosk(tx: Tx, id: Str) -> Bool {
   api_keys.list(tx.members, :team(id)).any(key => tx.user_id == "key:{key.id}")
@@ -175,6 +189,13 @@ pub State is saved_state.Stored {
     })
 
     tx.guard_rule("only staff take a job", on_staff)
+
+    stays_put = kiosks.all_changes(before.kiosks, (id, earlier, later) => {
+      earlier is none or earlier?.lobby == later?.lobby or not assignments.has(id)
+    })
+
+    kept_stays_put = tx.keeps_rule("an assignment ends when its kiosk leaves the lobby", stays_put)
+    proved require kept_stays_put
 
     // These have messages, so a request that breaks one gets 409 and not 500.
     tx.guard_rule("tasks fit", tasks.size() <= max_tasks, message: "There are too many tasks.")

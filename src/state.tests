@@ -84,6 +84,7 @@ test "a removed kiosk leaves no rows behind" {
   forgotten = each("reports", "outages", "windows")
   broken = broken_rule(:manager, state => {
     state.kiosks.remove("a")
+    state.assignments.remove("a")
     if forgotten != "reports" { state.reports.remove("a") }
     if forgotten != "outages" { state.outages.remove("a") }
     if forgotten != "windows" { state.windows.remove(("a", "w")) }
@@ -107,4 +108,21 @@ test "a job is taken only by a member of staff, for themselves, and from nobody"
 
     expect broken == expected
   }
+}
+
+test "an assignment ends when its kiosk is moved or removed" {
+  is_moved = each(true, false)
+  broken = broken_rule(:manager, state => {
+    state.reports.remove("a")
+    state.outages.remove("a")
+    state.windows.remove(("a", "w"))
+    state.lobbies.put("annex", state.lobbies.get("main") else panic("it's furnished"))
+    if is_moved {
+      _ = state.kiosks.update("a", setup => setup.lobby = "annex")
+    } else {
+      state.kiosks.remove("a")
+    }
+  })
+
+  expect broken == "an assignment ends when its kiosk leaves the lobby"
 }

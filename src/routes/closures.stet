@@ -81,9 +81,10 @@ fn mark_out_of_order(technician: Technician, request: Request, id: Id, new: NewO
 }
 
 fn reopen(technician: Technician, request: Request, id: Id) -> Response {
-  database.write(request, technician.caller, (state, _) => {
+  database.write(request, technician.caller, (state, tx) => {
     if not state.outages.has(id) { fail error.not_found() }
     state.outages.remove(id)
+    state.finish_job(id, tx.now)
     http.empty(204)
   })
 }

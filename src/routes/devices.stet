@@ -44,6 +44,7 @@ fn save_report(caller: SignedIn<Text>, request: Request, new: NewReport) -> Resp
     }
 
     state.reports.put(id, Report { sequence: new.sequence, heard: tx.now, parts: new.parts })
+    state.finish_job(id, tx.now)
     http.empty(204)
   })
 }

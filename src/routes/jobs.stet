@@ -2,10 +2,12 @@
 import error
 import json { Json }
 import server/http { Request, Response }
+import server/jobs
+import server/saved_state { Tx }
 import server/verbs { Verbs }
 import ../assignment { Assignment, max_jobs_per_holder, may_last_until }
 import ../roles { Role, Technician }
-import ../state { database }
+import ../state { State, database }
 import ../words { Id }
 import ../work_list { Assigned, WorkList }
 import ./queries { Limited, refuse_other_names }
@@ -14,6 +16,9 @@ pub fn add_routes(edit router: http.Router<Text>) {
   router.read("GET /jobs", list)
   router.write("PUT /kiosks/:id/assignment", assign)
   router.write("DELETE /kiosks/:id/assignment", release)
+  router.background(
+    () => jobs.when_due(database, state => state.assignments.times(it => it.ends), expire)
+  )
 }
 
 fn list(_: Technician, request: Request, query: http.Later<Limited>) -> WorkList {
@@ -71,3 +76,6 @@ fn release(technician: Technician, request: Request, id: Id) -> Response {
     http.empty(204)
   })
 }
+
+// If the row stayed, setting the server's clock back would revive the assignment.
+fn expire(edit state: State, edit _tx: Tx, id: Str) { state.assignments.remove(id) }

@@ -1,11 +1,11 @@
 import json
 import tasks
-import server/scenarios { TestClient, wait }
+import server/scenarios { TestClient, kill, move_clock, start, wait }
 import ../hours { Weekday }
 import ../main { with_server }
 import ../office {
   book_for, hire, install, kiosk_setup, lobby_open_all_day, open_nonstop_office, report_body,
-  send_report, take_job, task_needing,
+  send_report, take_job, task_needing, signed_in, with_new_key,
 }
 import ../repairs { Score }
 
@@ -214,5 +214,127 @@ test "when three technicians race for a job, one gets it and the others are told
     for reply in replies {
       expect holders(root) == ["n1 {reply.text_at("by")} [scanner]"]
     }
+  })
+}
+
+fn unassigned(staff: TestClient) -> List<Text> { fetch(staff).jobs.map(row => row.kiosk) }
+
+test "an assignment ends once there's nothing to fix, and the next fault is a new job" {
+  with_server(() => {
+    County { root, s1, .. } = County()
+    (tech1, tech2) = (hire("tech1", "technician"), hire("tech2", "technician"))
+    expect take_job(tech1, "s1").status() == 201
+    expect tech1.put("/kiosks/s1/out-of-order", `{"reason":"Open"}`).status() == 204
+    send_report(s1)
+    expect holders(root) == ["s1 tech1 [out_of_order]"]
+    expect tech1.delete("/kiosks/s1/out-of-order").status() == 204
+    expect holders(root).is_empty() and not unassigned(root).has("s1")
+
+    send_report(s1, broken: ["printer"])
+    expect holders(root).is_empty() and unassigned(root).has("s1")
+    expect take_job(tech2, "s1").status() == 201
+    send_report(s1)
+    expect holders(root).is_empty() and not unassigned(root).has("s1")
+  })
+}
+
+test "an assignment outlasts other faults, a refused report, and a reopening that leaves a fault" {
+  with_server(() => {
+    County { root, s1, .. } = County()
+    expect take_job(root, "s1").status() == 201
+    send_report(s1, broken: ["es"])
+    expect s1.put("/kiosk/report", report_body(1)).status() == 409
+    _ = root.put("/kiosks/s1/out-of-order", `{"reason":"Open"}`)
+    _ = root.delete("/kiosks/s1/out-of-order")
+    expect holders(root) == ["s1 root [language:es]"]
+  })
+}
+
+test "reopening a silent kiosk ends its assignment only if maintenance excuses the silence" {
+  with_server(() => {
+    (root, is_booked) = (office_with_four_tasks(), each(false, true))
+    _ = install(root, "a")
+    _ = root.put("/kiosks/a/out-of-order", `{"reason":"Open"}`)
+    expect take_job(root, "a").status() == 201
+    if is_booked { expect book_for(root, "a", 1h).status() == 201 }
+    wait(121s)
+    expect root.delete("/kiosks/a/out-of-order").status() == 204
+    expect holders(root).is_empty() == is_booked
+  })
+}
+
+test "an assignment outlasts a restart, a key and a name, but not a move, its holder or its time" {
+  with_server(() => {
+    root = County().root
+    (tech1, tech2) = (hire("tech1", "technician"), hire("tech2", "technician"))
+    for (staff, id) in [(tech1, "n1"), (tech1, "n2"), (tech2, "s1")] {
+      expect take_job(staff, id).status() == 201
+    }
+
+    kill()
+    start([])
+    _ = with_new_key(root, "n1")
+    expect root.put("/kiosks/n2", kiosk_setup("renamed", true, "north")).status() == 200
+    expect holders(root) == ["n1 tech1 [connection]", "n2 tech1 [scanner]", "s1 tech2 [printer]"]
+
+    for lobby in ["east", "north"] {
+      expect root.put("/kiosks/n2", kiosk_setup("n2", true, lobby)).status() == 200
+      expect holders(root) == ["n1 tech1 [connection]", "s1 tech2 [printer]"]
+    }
+
+    expect root.delete("/staff/{root.get("/staff").text_at("staff.1.id")}").status() == 204
+    expect holders(root) == ["s1 tech2 [printer]"]
+    expect take_job(root, "n1").status() == 201
+    start(["ADMIN_NAME=root2", "ADMIN_PASSWORD=root2 password"])
+    expect holders(signed_in("root2")) == ["s1 tech2 [printer]"]
+
+    wait(fetch(tech2).assigned[0].until - Clock.now() - 1s)
+    expect holders(tech2).size == 1 and not unassigned(tech2).has("s1")
+    wait(1s)
+    expect holders(tech2).is_empty() and unassigned(tech2).has("s1")
+    expect tech2.delete("/kiosks/s1/assignment").status() == 404
+  })
+}
+
+test "a new kiosk doesn't inherit the assignment of one that had its id" {
+  with_server(() => {
+    root = County().root
+    expect take_job(root, "s1").status() == 201
+    expect root.delete("/kiosks/s1").status() == 204
+    _ = install(root, "s1", true, ["printer"], "south")
+    expect holders(root).is_empty() and scores(root) == county_jobs
+  })
+}
+
+test "an assignment whose time ran out doesn't come back when the clock is set back" {
+  with_server(() => {
+    root = County().root
+    expect take_job(root, "s1").status() == 201
+    wait(61m)
+    move_clock(-30m)
+    expect holders(root).is_empty()
+  })
+}
+
+test "someone who takes a job just as they're removed doesn't keep it" {
+  with_server(() => {
+    (root, tech1) = (County().root, hire("tech1", "technician"))
+    id = root.get("/staff").text_at("staff.1.id")
+    statuses = simulate(only: [], () => tasks.map_index(2, at => {
+      (if at == 0 { root.delete("/staff/{id}") } else { take_job(tech1, "n1") }).status()
+    }))
+
+    expect statuses == [204, 201] or statuses == [204, 401]
+    expect holders(root).is_empty()
+  })
+}
+
+test "whatever fails as an admin is replaced, their job goes just when they do" {
+  with_server(() => {
+    (root, tech1) = (open_nonstop_office(), hire("tech1", "technician"))
+    _ = root.put("/kiosks/a", kiosk_setup("a"))
+    expect take_job(root, "a", 8h).status() == 201
+    simulate(() => start(["ADMIN_NAME=root2", "ADMIN_PASSWORD=root2 password"]))
+    expect holders(tech1).is_empty() == (root.get("/jobs").status() == 401)
   })
 }

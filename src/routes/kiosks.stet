@@ -23,6 +23,7 @@ fn save(manager: Manager, request: Request, id: Id, setup: Setup) -> Response {
   database.write(request, manager.caller, (state, _) => {
     error.check(state.lobbies.has(setup.lobby), "There is no such lobby.", code: "unknown_lobby")
     status: u16 = if state.kiosks.has(id) { 200 } else { 201 }
+    if state.kiosks.get(id)?.lobby != setup.lobby { state.assignments.remove(id) }
     state.kiosks.put(id, setup)
     http.json_of(status, setup)
   })
@@ -36,6 +37,7 @@ fn remove(manager: Manager, request: Request, id: Id) -> Response {
     state.kiosks.remove(id)
     state.reports.remove(id)
     state.outages.remove(id)
+    state.assignments.remove(id)
     _ = state.windows.remove_range(:under(id))
     api_keys.revoke_team_keys(edit tx, id)
     http.empty(204)

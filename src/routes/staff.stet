@@ -3,9 +3,10 @@ import json { Json }
 import server/account
 import server/http { Anyone, NoLimit, Request, Response, SignedIn }
 import server/members
+import server/saved_state { Tx }
 import server/verbs { Verbs }
 import ../roles { Admin, Role }
-import ../state { database }
+import ../state { State, database }
 
 pub fn add_routes(edit router: http.Router<Text>) {
   router.write("POST /logout", log_out)
@@ -70,8 +71,16 @@ data Listing is Json { staff: List<MemberView> }
 fn list(_: Admin) -> Listing { Listing { staff: database.members().list().items.map(view) } }
 
 fn remove(admin: Admin, request: Request, id: Str) -> Response {
-  database.write(request, admin, (_, tx) => {
-    members.remove_account(edit tx, id, members.as_staff(admin), database)
+  database.write(request, admin, (state, tx) => {
+    dismiss(edit state, edit tx, id, members.as_staff(admin))
     http.empty(204)
   })
+}
+
+// Removes a member, and frees their jobs in the same change.
+pub fn dismiss(edit state: State, edit tx: Tx, id: Str, permission: members.Permission) {
+  members.remove_account(edit tx, id, permission, database)
+  for kiosk in state.assignments.all_with_key(it => it.holder, id).keys() {
+    state.assignments.remove(kiosk)
+  }
 }
