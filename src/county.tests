@@ -7,11 +7,14 @@ import ./hours { moment }
 import ./kiosk { Kiosk, Outage, Setup, Window }
 import ./lobby { Lobby }
 import ./main { with_server }
-import ./model { World, is_covered_by, menu_in, status_in }
-import ./office { book_for, kiosk_setup, main_lobby, open_office, send_report, with_new_key }
+import ./model { World, faults_in, is_covered_by, jobs_in, menu_in, status_in }
+import ./office {
+  book_for, hire, kiosk_setup, main_lobby, open_office, send_report, take_job, with_new_key,
+}
 import ./repairs
 import ./report { Report }
 import ./task { parts_with, upload }
+import ./work_list { Assigned, WorkList }
 
 // Its clock is 5:30 ahead of the main lobby's, and it has a desk of its own.
 const annex_lobby = `{"name":"Annex","time_zone":"Asia/Kolkata",`
@@ -31,6 +34,7 @@ fn Place.opening(self) -> Window {
 // One id begins with another, to catch rows that are found by a prefix.
 type Name = k1 | k10 | k2
 type Fault = nothing | scanner | printer | audio | es
+type Worker = ann | bob
 
 type Event =
   | set_up(Name, Place, Bool)
@@ -41,6 +45,9 @@ type Event =
   | reopen(Name)
   | book(Name)
   | cancel(Name)
+  | assign(Name, Worker)
+  | release(Name, Worker)
+  | rehire(Worker)
   | fall_silent
   | an_hour_passes
   | crash
@@ -48,11 +55,20 @@ type Event =
 type Events = List<Event> where it.size <= 12
 
 const booking_length = 90m
+const job_length = 100m
 
-data Known { kiosk: Kiosk, client: TestClient, fault: Fault = :nothing, bookings: List<Text> = [] }
+data Held { by: Worker, until: Moment }
 
-// It has a kiosk for each Name, in that order.
-data County { root: TestClient, known: List<Known> }
+data Known {
+  kiosk: Kiosk,
+  client: TestClient,
+  fault: Fault = :nothing,
+  bookings: List<Text> = [],
+  held: Held? = none,
+}
+
+// It has a kiosk for each Name and a technician for each Worker, in those orders.
+data County { root: TestClient, known: List<Known>, workers: List<TestClient> }
 
 fn add_kiosk(root: TestClient, id: Str) -> Known {
   body = kiosk_setup(id, accessible: true)
@@ -69,7 +85,12 @@ fn Known.report(edit self, fault: Fault) {
 fn County.new() -> County {
   root = open_office()
   expect root.put("/lobbies/annex", annex_lobby).status() == 201
-  var county = County { root, known: Name.all.map(name => add_kiosk(root, name.name)) }
+  var county = County {
+    root,
+    known: Name.all.map(name => add_kiosk(root, name.name)),
+    workers: Worker.all.map(worker => hire(worker.name, "technician")),
+  }
+
   for edit known in county.known { known.report(:nothing) }
   county
 }
@@ -113,13 +134,17 @@ fn County.play(edit self, event: Event) {
     :set_up(name, place, accessible) => {
       body = kiosk_setup(name.name, accessible, place.name)
       expect @root.put("/kiosks/{name}", body).status() == 200
+      if @known[Int(name)].kiosk.setup.lobby != place.name { @known[Int(name)].held = none }
       @known[Int(name)].kiosk.setup = json.decode<Setup>(body)
     }
     :replace(name) => {
       expect @root.delete("/kiosks/{name}").status() == 204
       @known[Int(name)] = add_kiosk(@root, name.name)
     }
-    :report(name, fault) => @known[Int(name)].report(fault)
+    :report(name, fault) => {
+      @known[Int(name)].report(fault)
+      @finish(name)
+    }
     :new_key(name) => {
       @known[Int(name)].client = with_new_key(@root, name.name)
       @known[Int(name)].kiosk.report = none
@@ -131,18 +156,27 @@ fn County.play(edit self, event: Event) {
     :reopen(name) => {
       status = if @known[Int(name)].kiosk.outage.take() is none { 404 } else { 204 }
       expect @root.delete("/kiosks/{name}/out-of-order").status() == status
+      if status == 204 { @finish(name) }
     }
     :book(name) => @book(name)
     :cancel(name) => @cancel(name)
+    :assign(name, worker) => @assign(name, worker)
+    :release(name, worker) => @release(name, worker)
+    :rehire(worker) => @rehire(worker)
     :fall_silent => wait(121s)
     :an_hour_passes => {
       wait(1h)
       for edit known in @known { known.report(known.fault) }
+      for name in Name.all { @finish(name) }
     }
     :crash => {
       kill()
       start([])
     }
+  }
+
+  for edit known in @known {
+    if known.held is some(held) and held.until <= Clock.now() { known.held = none }
   }
 }
 
@@ -166,6 +200,65 @@ fn County.cancel(edit self, name: Name) {
   }
 }
 
+fn County.faults(self, kiosk: Kiosk) -> List<Text> {
+  world = @world(Place.from_name(kiosk.setup.lobby) else panic("that's a lobby"))
+  faults_in(world, world.kiosks.first_where(own => own.id == kiosk.id) else panic("it's there"))
+}
+
+fn County.finish(edit self, name: Name) {
+  if @faults(@known[Int(name)].kiosk).is_empty() { @known[Int(name)].held = none }
+}
+
+fn County.assign(edit self, name: Name, worker: Worker) {
+  known = @known[Int(name)]
+  status = match known.held {
+    some(held) => if held.by == worker { 200 } else { 409 }
+    none => if @faults(known.kiosk).is_empty() { 409 } else { 201 }
+  }
+
+  until = Clock.now() + job_length
+  expect take_job(@workers[Int(worker)], name.name, job_length).status() == status
+  if status != 409 { @known[Int(name)].held = Held { by: worker, until } }
+}
+
+fn County.release(edit self, name: Name, worker: Worker) {
+  status = match @known[Int(name)].held {
+    some(held) => if held.by == worker { 204 } else { 403 }
+    none => 404
+  }
+
+  expect @workers[Int(worker)].delete("/kiosks/{name}/assignment").status() == status
+  if status == 204 { @known[Int(name)].held = none }
+}
+
+// Removes their account, and gives the name to a new one.
+fn County.rehire(edit self, worker: Worker) {
+  staff = @root.get("/staff")
+  at = if staff.text_at("staff.1.name") == worker.name { 1 } else { 2 }
+  expect @root.delete("/staff/{staff.text_at("staff.{at}.id")}").status() == 204
+  @workers[Int(worker)] = hire(worker.name, "technician")
+  for edit known in @known {
+    if known.held?.by == worker { known.held = none }
+  }
+}
+
+fn County.compare_jobs(self) {
+  assigned = @known.filter_map(known => {
+    (kiosk, held) = (known.kiosk, try known.held)
+    Assigned {
+      lobby: kiosk.setup.lobby,
+      kiosk: kiosk.id,
+      fix: @faults(kiosk),
+      by: held.by.name,
+      until: held.until,
+    }
+  })
+
+  jobs = jobs_in(Place.all.map(place => @world(place)), assigned.map(row => row.kiosk))
+  expect @root.get("/jobs").body == json.encode(WorkList { total: jobs.size, jobs, assigned })
+}
+
+// The model's menus and repairs know nothing of assignments.
 fn County.compare(self, place: Place) {
   world = @world(place)
   desk = json.decode<Lobby>(place.body).desk
@@ -193,6 +286,7 @@ fn play_all(events: [Event]) {
     for event in events {
       county.play(event)
       for place in Place.all { county.compare(place) }
+      county.compare_jobs()
     }
   })
 }
@@ -201,6 +295,20 @@ test "the server agrees with the model, whatever happens in the county" (events:
     with scenarios {
   set_time_limit(2m)
   play_all(events)
+}
+
+// Few of the events above come while a job is held.
+test "the server agrees with the model, whatever happens once jobs are taken" (events: Events)
+    with scenarios {
+  set_time_limit(2m)
+  taken: List<Event> = [
+    :report(:k1, :scanner),
+    :report(:k10, :es),
+    :close(:k2),
+    :assign(:k1, :ann),
+    :assign(:k2, :bob),
+  ]
+  play_all(taken + events)
 }
 
 test "a kiosk can be booked before its first report" with scenarios {
