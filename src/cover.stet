@@ -9,13 +9,22 @@ import ./report { LanguagePacks, Parts }
 import ./task { Catalog, Task }
 import ./words { Language }
 
+// What's been learned by reading the tasks. It holds in any lobby that has the same ones.
+pub data Findings { known: Known = Known(), verdicts: Verdicts = Verdicts() }
+
+pub spec fn Findings.hold_for(self, tasks: Catalog) -> Bool {
+  is_right(@known, tasks) and are_right(@verdicts, tasks)
+}
+
 // For each kiosk, whether it's serving visitors who need an accessible one, leaving aside its own
 // maintenance.
-pub fn standbys(kiosks: [Kiosk], tasks: Catalog, now: Moment) -> List<Bool> {
+pub fn standbys(kiosks: [Kiosk], tasks: Catalog, now: Moment, edit known: Known) -> List<Bool> {
+  proved require is_right(known, tasks)
+  claim is_right(known, tasks)
   claim result.size == kiosks.size
   claim every at, kiosk in kiosks { result[at] == serves_accessibly(kiosk, tasks, now) }
 
-  var found = List<Bool>(), known = Known()
+  var found = List<Bool>()
   for done, kiosk in kiosks {
     invariant is_right(known, tasks) and found.size == done
     invariant every at in 0..done { found[at] == serves_accessibly(kiosks[at], tasks, now) }
@@ -33,9 +42,9 @@ pub fn standbys(kiosks: [Kiosk], tasks: Catalog, now: Moment) -> List<Bool> {
 
 // All that decides whether a kiosk with working audio has a task in one language. Learning that it
 // has none means reading every step of every task, so kiosks that are alike share the answer.
-data Outfit { has_scanner: Bool, has_printer: Bool, language: Language }
+pub type Outfit { has_scanner: Bool, has_printer: Bool, language: Language }
 
-type Known = Map<Outfit, Bool>
+pub type Known = Map<Outfit, Bool>
 
 fn Outfit.new(parts: Parts, language: Language) -> Outfit {
   Outfit {
@@ -56,7 +65,7 @@ fn Outfit.parts(self) -> Parts {
   }
 }
 
-spec fn is_right(known: Known, tasks: Catalog) -> Bool {
+pub spec fn is_right(known: Known, tasks: Catalog) -> Bool {
   every outfit, has_task in known {
     has_task == any _, task in tasks { can_finish(task, outfit.parts(), outfit.language) }
   }

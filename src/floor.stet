@@ -1,5 +1,5 @@
 // One lobby at one moment: which of its kiosks are in service, and where a task can be done.
-import ./cover
+import ./cover { Findings }
 import ./kiosk { Kiosk }
 import ./promises {
   does_accessibly, has_booking, is_best_kiosk, is_covered, is_in_maintenance, is_in_service,
@@ -32,16 +32,19 @@ pub fn Floor.new(
   take tasks: Catalog,
   now: Moment,
   is_open: Bool,
+  edit findings: Findings,
 ) -> Floor {
+  proved require findings.hold_for(tasks)
   proved require every later, kiosk in kiosks {
     every at in 0..later { kiosks[at].id != kiosk.id }
   }
 
   claim identical(result.kiosks, old kiosks) and identical(result.tasks, old tasks)
   claim result.now == now and result.is_open == is_open
+  claim findings.hold_for(old tasks)
 
-  is_standby = cover.standbys(kiosks, tasks, now)
-  var needed = Set<Text>(), verdicts = cover.Verdicts()
+  is_standby = cover.standbys(kiosks, tasks, now, edit findings.known)
+  var needed = Set<Text>()
   for done, kiosk in kiosks {
     invariant every at, listed in kiosks {
       needed.has(listed.id) == (at < done and is_open and lacks_cover(listed, kiosks, tasks, now))
@@ -50,7 +53,9 @@ pub fn Floor.new(
     if not (is_open and kiosk.setup.accessible and kiosk.is_booked(now)) { continue }
     others = cover.on_hand(kiosk, kiosks, is_standby, now)
     proof cover.those_on_hand_decide(others, kiosk, kiosks, tasks, now, now)
-    if not cover.is_enough(others, kiosk, kiosks, tasks, edit verdicts) { needed.add(kiosk.id) }
+    if not cover.is_enough(others, kiosk, kiosks, tasks, edit findings.verdicts) {
+      needed.add(kiosk.id)
+    }
   }
 
   Floor { kiosks, tasks, now, is_open, is_standby, needed }

@@ -23,8 +23,13 @@ pub fn sample(
   }
 }
 
+pub fn floor_with(kiosks: [Kiosk], tasks: Catalog, is_open: Bool = true) -> Floor {
+  var findings = Findings {}
+  Floor(kiosks, tasks, noon(), is_open, edit findings)
+}
+
 pub fn floor_at_noon(kiosks: [Kiosk], is_open: Bool = true) -> Floor {
-  Floor(kiosks, Map.of_pairs([("upload", Frozen.of(upload()))]), noon(), is_open)
+  floor_with(kiosks, Map.of_pairs([("upload", Frozen.of(upload()))]), is_open)
 }
 
 fn booked(id: Str, accessible: Bool = true) -> Kiosk {

@@ -2,7 +2,7 @@
 // shares the program's data types, and none of its functions.
 import random { Rng }
 import ./booking
-import ./floor { Floor, Status, Visitor, noon, sample }
+import ./floor { Floor, Status, Visitor, floor_with, noon, sample }
 import ./hours { Hours, opening }
 import ./kiosk { Kiosk, Outage, Window }
 import ./lobby { Desk }
@@ -77,7 +77,7 @@ fn some_method(edit rng: Rng, name: Str) -> Method {
   method
 }
 
-pub fn World.floor(self) -> Floor { Floor(@kiosks, @tasks, noon(), @is_open) }
+pub fn World.floor(self) -> Floor { floor_with(@kiosks, @tasks, @is_open) }
 
 // The names of the kiosk's parts that are in this condition.
 fn named(kiosk: Kiosk, condition: Condition) -> List<Text> {

@@ -1,4 +1,4 @@
-import ./floor { floor_at_noon, noon, sample }
+import ./floor { floor_at_noon, floor_with, noon, sample }
 import ./kiosk { Outage, Window }
 import ./task { Catalog, Method, Step, Task }
 
@@ -13,7 +13,7 @@ fn needing(devices: [Device]) -> Task {
 fn ranked(kiosks: [Kiosk], needs: [List<Device>]) -> List<Repair> {
   var tasks = Catalog()
   for at, devices in needs { tasks["t{at}"] = Frozen.of(needing(devices)) }
-  rank(Floor(kiosks, tasks, noon(), true), 100).repairs
+  rank(floor_with(kiosks, tasks), 100).repairs
 }
 
 // Each repair, and the number of tasks that it brings back.

@@ -3,6 +3,7 @@ import server/api_keys
 import server/saved_state { Tx }
 import server/store
 import ./assignment { Assignment }
+import ./cover { Findings }
 import ./floor { Floor }
 import ./kiosk { Kiosk, Outage, Setup, Window }
 import ./lobby { Lobby }
@@ -10,7 +11,7 @@ import ./promises { is_as_saved, is_floor_of }
 import ./repairs { broken_parts }
 import ./report { Report }
 import ./roles { Role }
-import ./task { Task }
+import ./task { Catalog, Task }
 
 const max_tasks = 200
 const max_lobbies = 500
@@ -78,8 +79,33 @@ fn State.kiosk_ids(self, lobby_id: Str) -> List<Text> {
   @kiosks.all_with_key(it => it.lobby, lobby_id).keys()
 }
 
-// Its kiosks and tasks are in the order of their ids.
+// They're in the order of their ids.
+pub fn State.catalog(self) -> Catalog {
+  claim every id: Text { identical(result.get(id), @tasks.row(id)) }
+
+  @tasks.all().to_map()
+}
+
 pub fn State.floor(self, lobby_id: Str, now: Moment) -> Floor? {
+  claim (result is none) == (@lobbies.row(lobby_id) is none)
+  claim if result is some(floor) { is_floor_of(floor, self, lobby_id, now) }
+
+  var findings = Findings {}
+  @floor_with(lobby_id, now, @catalog(), edit findings)
+}
+
+// For reading many lobbies. Its kiosks are in the order of their ids.
+pub fn State.floor_with(
+  self,
+  lobby_id: Str,
+  now: Moment,
+  take tasks: Catalog,
+  edit findings: Findings,
+) -> Floor? {
+  proved require every id: Text { identical(tasks.get(id), @tasks.row(id)) }
+  proved require findings.hold_for(tasks)
+  claim findings.hold_for(old tasks)
+  claim if result is some(floor) { identical(floor.tasks, old tasks) }
   claim (result is none) == (@lobbies.row(lobby_id) is none)
   claim if result is some(floor) { is_floor_of(floor, self, lobby_id, now) }
   claim if result is some(floor) {
@@ -92,7 +118,7 @@ pub fn State.floor(self, lobby_id: Str, now: Moment) -> Floor? {
 
   lobby = try @lobbies.get(lobby_id)
   kiosks = @kiosk_ids(lobby_id).map(id => @kiosk(id) else panic("the index lists only kiosks"))
-  Floor(kiosks, @tasks.all().to_map(), now, lobby.is_open(now))
+  Floor(kiosks, tasks, now, lobby.is_open(now), edit findings)
 }
 
 pub fn State.floor_of(self, kiosk: Kiosk, now: Moment) -> Floor {

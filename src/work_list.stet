@@ -1,6 +1,7 @@
 // The county's work list. A job is one visit to one kiosk, to put right all that's wrong with it.
 import json { Json }
 import ./assignment { Assignment }
+import ./cover { Findings }
 import ./floor { Floor }
 import ./kiosk { Kiosk }
 import ./repairs { Job, Restores, Score, faults, whole_job }
@@ -24,10 +25,11 @@ pub WorkList is Json
 // A row changes scores only in its own lobby, and only lowers them. So each lobby is ranked alone,
 // and sorting their rows together gives the same list as picking from the whole county would.
 pub fn WorkList.new(state: State, now: Moment, limit: Size) -> WorkList {
-  all = all_services(state.tasks.all().to_map())
-  var list = WorkList {}
+  tasks = state.catalog()
+  all = all_services(tasks)
+  var list = WorkList {}, findings = Findings {}
   for id in state.lobbies.all().keys() {
-    floor = state.floor(id, now) else panic("that lobby was just listed")
+    floor = state.floor_with(id, now, tasks, edit findings) else panic("that lobby was just listed")
     assigned =
       floor.kiosks.filter_map(kiosk => Assigned(floor, kiosk, try state.assignment(kiosk.id, now)))
     rows = rank_jobs(floor, all, assigned.map(row => row.kiosk))

@@ -13,7 +13,8 @@ import ../work_list { Assigned, WorkList }
 import ./queries { Limited, refuse_other_names }
 
 pub fn add_routes(edit router: http.Router<Text>) {
-  router.read("GET /jobs", list)
+  // A large county's list takes more than the usual CPU time, and its reports keep the server busy.
+  router.with(http.Options { slow: :finish }, group => group.read("GET /jobs", list))
   router.write("PUT /kiosks/:id/assignment", assign)
   router.write("DELETE /kiosks/:id/assignment", release)
   router.background(
