@@ -8,11 +8,12 @@ import ./hours { Hours, Opening, Weekday }
 import ./kiosk { Kiosk }
 import ./lobby { Desk, Lobby }
 import ./menu { Destination, Menu, Offer, OfferedStep, Referral }
-import ./repairs { Repair }
+import ./repairs { Repair, Restores }
 import ./report { Condition, Parts }
 import ./state { State }
 import ./task { Catalog, Method, Step, Task }
 import ./words { Translated, Translations }
+import ./work_list { Row }
 
 pub spec fn method_works(method: Method, parts: Parts, language: Str) -> Bool {
   (if method.needs.has(:scanner) { parts.scanner is :working })
@@ -443,4 +444,92 @@ pub spec fn may_come_before(upper: Repair, lower: Repair) -> Bool {
 
   if upper.fix.size != lower.fix.size { return upper.fix.size < lower.fix.size }
   a.kiosk_services >= b.kiosk_services
+}
+
+// ## Jobs
+
+pub spec fn has_a_fault(kiosk: Kiosk, floor: Floor) -> Bool {
+  kiosk.outage is not none or is_cut_off(floor, kiosk) or any name: Text { is_broken(kiosk, name) }
+}
+
+spec fn is_fault(name: Text, kiosk: Kiosk, floor: Floor) -> Bool {
+  is_broken(kiosk, name)
+    or (name == "out_of_order" and kiosk.outage is not none)
+    or (name == "connection" and is_cut_off(floor, kiosk))
+}
+
+pub spec fn names_all_faults(fix: [Text], kiosk: Kiosk, floor: Floor) -> Bool {
+  every name: Text { fix.has(name) == is_fault(name, kiosk, floor) }
+}
+
+// The lobby lacks the task in this language, and putting the whole kiosk right would change that.
+pub spec fn job_brings_back(kiosk: Kiosk, floor: Floor, task: Task, language: Text) -> Bool {
+  task.title.has(language)
+    and not is_available(floor, task, language)
+    and not works_now(kiosk, task, language, floor)
+    and kiosk.report is some(report)
+    and report.parts.languages.get(language) is some(:working | :broken)
+    and every_step_works(task, all_mended(report.parts), language)
+}
+
+pub spec fn all_mended(parts: Parts) -> Parts {
+  Parts {
+    ..parts,
+    scanner: after_fix(parts.scanner, true),
+    printer: after_fix(parts.printer, true),
+    audio: after_fix(parts.audio, true),
+  }
+}
+
+pub spec fn is_assigned(state: State, kiosk_id: Str, now: Moment) -> Bool {
+  state.assignments.row(kiosk_id) is some(held) and now.ms() < held.until.ms()
+}
+
+pub spec fn is_promised(restores: Restores, task_id: Text, language: Text) -> Bool {
+  restores.get(task_id) is some(languages) and languages.has(language)
+}
+
+spec fn share_no_service(one: Restores, other: Restores) -> Bool {
+  every id: Text {
+    every language: Text {
+      not (is_promised(one, id, language) and is_promised(other, id, language))
+    }
+  }
+}
+
+pub spec fn promise_nothing_twice(rows: [Row]) -> Bool {
+  every at, row in rows {
+    every elsewhere, other in rows {
+      if at != elsewhere and row.lobby == other.lobby {
+        share_no_service(row.restores, other.restores)
+      }
+    }
+  }
+}
+
+// The row is the whole job of a kiosk that nobody has taken. That job would bring back each service
+// that the row promises, and no assigned job would.
+pub spec fn is_worth_the_trip(row: Row, floor: Floor, state: State) -> Bool {
+  any kiosk in floor.kiosks {
+    kiosk.id == row.kiosk
+      and kiosk.setup.lobby == row.lobby
+      and not is_assigned(state, kiosk.id, floor.now)
+      and row.fix.size > 0
+      and names_all_faults(row.fix, kiosk, floor)
+      and every id: Text {
+        every language: Text {
+          if is_promised(row.restores, id, language) {
+            floor.tasks.get(id) is some(task)
+              and job_brings_back(kiosk, floor, task, language)
+              and not is_on_its_way(state, floor, task, language)
+          }
+        }
+      }
+  }
+}
+
+spec fn is_on_its_way(state: State, floor: Floor, task: Task, language: Text) -> Bool {
+  any kiosk in floor.kiosks {
+    is_assigned(state, kiosk.id, floor.now) and job_brings_back(kiosk, floor, task, language)
+  }
 }

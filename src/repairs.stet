@@ -5,8 +5,9 @@ import json { Json }
 import ./floor { Floor }
 import ./kiosk { Kiosk, Setup }
 import ./promises {
-  brings_back, fixes_pack, is_broken, is_cut_off, is_listed_or_beaten, is_on_floor, mends_just,
-  names_pack, may_come_before, names_only_faults, tasks_brought_back, with_devices_fixed,
+  all_mended, job_brings_back, is_promised, names_all_faults, brings_back, fixes_pack, is_broken,
+  is_cut_off, is_listed_or_beaten, is_on_floor, mends_just, names_pack, may_come_before,
+  names_only_faults, tasks_brought_back, with_devices_fixed,
 }
 import ./report { Condition, Device, Parts }
 import ./services {
@@ -96,16 +97,23 @@ pub data Job { kiosk: Size, devices: Devices = 0, packs: List<Text> = [], fix: L
 
 // The names of all that's wrong with the kiosk.
 pub fn faults(floor: Floor, kiosk: Kiosk) -> List<Text> {
+  proved require is_on_floor(floor, kiosk)
+  claim names_all_faults(result, kiosk, floor)
+
   blockers(floor, kiosk) + broken_parts(kiosk)
 }
 
 pub fn broken_parts(kiosk: Kiosk) -> List<Text> {
+  claim every name: Text { result.has(name) == is_broken(kiosk, name) }
+
   report = kiosk.report else return []
   part_names(devices_in(report.parts, :broken), broken_packs(report.parts))
 }
 
 // Puts right all that's wrong with the kiosk. Its `fix` is empty if nothing is.
 pub fn whole_job(floor: Floor, at: Size) -> Job {
+  claim result.kiosk == at and is_whole(result, floor)
+
   kiosk = floor.kiosks[at]
   fix = faults(floor, kiosk)
   report = kiosk.report else return Job { kiosk: at, fix }
@@ -282,8 +290,10 @@ fn Change.adds_accessibly(self, service: Service, pack: Condition) -> Bool {
 }
 
 pub fn Job.score(self, floor: Floor, services: Services) -> Score {
-  proved require is_well_named(self, floor) and are_services_of(services, floor)
-  claim result.tasks == tasks_brought_back(@fix, floor.kiosks[@kiosk], floor)
+  spec is_repair = is_well_named(self, floor) and are_services_of(services, floor)
+  claim if is_repair {
+    result.tasks == tasks_brought_back(@fix, floor.kiosks[@kiosk], floor)
+  }
 
   parts = floor.kiosks[@kiosk].report?.parts else return Score {}
   change = @change(floor, parts)
@@ -291,7 +301,7 @@ pub fn Job.score(self, floor: Floor, services: Services) -> Score {
   var score = Score {}, is_back = List.filled(floor.tasks.size, false)
   for language, condition in parts.languages {
     invariant is_back.size == floor.tasks.size
-    invariant every at, back in is_back {
+    invariant not is_repair or every at, back in is_back {
       back == any done, _ in parts.languages {
         not _rest.has(done) and @brings_back_at(floor, at, done)
       }
@@ -302,14 +312,16 @@ pub fn Job.score(self, floor: Floor, services: Services) -> Score {
     spec earlier = is_back
     for seen, service in listed {
       invariant is_back.size == floor.tasks.size
-      invariant every at, back in is_back {
+      invariant not is_repair or every at, back in is_back {
         back
           == (earlier[at]
             or (@brings_back_at(floor, at, language) and any i in 0..seen { listed[i].task == at }))
       }
 
-      prove @brings_back_at(floor, service.task, language)
-          == (change.adds(service, condition) and service.is_missing) by {
+      prove if is_repair {
+        @brings_back_at(floor, service.task, language)
+          == (change.adds(service, condition) and service.is_missing)
+      } by {
         table_tells_what_comes_back(self, floor, service, language)
       }
 
@@ -329,21 +341,68 @@ pub fn Job.score(self, floor: Floor, services: Services) -> Score {
   Score { ..score, tasks: is_back.count(back => back) }
 }
 
+// Returns the tasks that come back to the lobby, out of one language's services.
+fn Change.cross_off(self, edit listed: List<Service>, pack: Condition) -> List<Size> {
+  claim every service in listed {
+    if service.is_missing {
+      not @adds(service, pack) and any before in old listed {
+        before.is_missing
+          and before.task == service.task
+          and before.works_with == service.works_with
+      }
+    }
+  }
+
+  claim every task in result {
+    any before in old listed {
+      before.task == task and before.is_missing and @adds(before, pack)
+    }
+  }
+
+  var back = List<Size>()
+  for edit service in listed {
+    if @adds_accessibly(service, pack) { service.is_missing_accessibly = false }
+    if service.is_missing and @adds(service, pack) {
+      service.is_missing = false
+      back.push(service.task)
+    }
+  }
+
+  back
+}
+
 // Marks what the job brings back as no longer missing, and returns what it restores.
 pub fn Job.cross_off(self, floor: Floor, edit services: Services) -> Restores {
+  spec is_job = is_whole(self, floor) and is_sound(old services, floor)
+  claim if is_job {
+    is_crossed_off(services, old services, result, floor.kiosks[@kiosk], floor)
+  }
+
   parts = floor.kiosks[@kiosk].report?.parts else return Restores()
   (change, ids) = (@change(floor, parts), floor.tasks.keys())
 
+  spec kiosk = floor.kiosks[@kiosk]
   var restored = Restores()
   for language, condition in parts.languages {
+    invariant not is_job or is_sound(services, floor)
+    invariant wants_no_more(services, old services, floor)
+    invariant not is_job or restores_only_wanted(restored, old services, kiosk, floor)
+    invariant not is_job or every done, _ in parts.languages {
+      _rest.has(done) or wants_nothing_from(services, kiosk, floor, done)
+    }
+
     if condition is not :working and not @packs.has(language) { continue }
     edit listed = services.get(language) else continue
-    for edit service in listed {
-      if change.adds_accessibly(service, condition) { service.is_missing_accessibly = false }
-      if service.is_missing and change.adds(service, condition) {
-        service.is_missing = false
-        restored.get_or_insert(ids[service.task], []).push(language)
-      }
+    prove if is_job {
+      tells_what_comes_back(change, listed, condition, kiosk, floor, language)
+    } by {
+      change_tells_what_comes_back(self, floor, change, listed, condition, language)
+    }
+
+    for task in change.cross_off(edit listed, condition) {
+      invariant not is_job or restores_only_wanted(restored, old services, kiosk, floor)
+
+      restored.get_or_insert(ids[task], []).push(language)
     }
   }
 

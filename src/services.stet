@@ -111,8 +111,22 @@ pub fn services_of(floor: Floor, all: Services) -> Services {
   serving = serving_kiosks(floor)
   var services = Services()
   for language, listed in all {
+    invariant has_only_right_services(services, floor)
+    invariant every done, earlier in all {
+      _rest.has(done) or every service in earlier { has_service(services, service.task, done) }
+    }
+
     speakers = serving.filter(kiosk => kiosk.parts.speaks(language))
-    services[language] = listed.map(service => service.among(speakers))
+    judged = listed.map(service => service.among(speakers))
+    prove every service in listed {
+      task = floor.tasks.entry_list()[service.task].value
+      every kiosk in speakers {
+        service.works_with[kiosk.working] == can_finish(task, kiosk.parts, language)
+      }
+    }
+
+    prove every service in judged { is_right_service(service, floor, language) }
+    services[language] = judged
   }
 
   services

@@ -7,7 +7,7 @@ import ./cover { Findings }
 import ./floor { Floor }
 import ./kiosk { Kiosk, Outage, Setup, Window }
 import ./lobby { Lobby }
-import ./promises { is_as_saved, is_floor_of }
+import ./promises { has_a_fault, is_as_saved, is_broken, is_floor_of }
 import ./repairs { broken_parts }
 import ./report { Report }
 import ./roles { Role }
@@ -137,9 +137,19 @@ pub fn State.job_count(self, holder: Str, now: Moment) -> Int {
 // Ends the kiosk's assignment if there's nothing left to fix. Every report calls this, so the rest
 // of the lobby is read only for a kiosk that's silent.
 pub fn State.finish_job(edit self, id: Str, now: Moment) {
+  claim identical(self, State { ..old self, assignments: @assignments })
+  claim @assignments.differs_only_at(old @assignments, id)
+  claim @assignments.row(id) is none or @assignments.row(id) == (old @assignments).row(id)
+  claim if (old self).kiosk(id) is some(kiosk)
+      and (old self).floor(kiosk.setup.lobby, now) is some(floor) {
+    @assignments.has(id) == ((old @assignments).has(id) and has_a_fault(kiosk, floor))
+  }
+
   if not @assignments.has(id) { return }
   kiosk = @kiosk(id) else panic("an assignment goes with its kiosk")
-  if kiosk.outage is not none or not broken_parts(kiosk).is_empty() { return }
+  broken = broken_parts(kiosk)
+  prove broken.is_empty() or is_broken(kiosk, broken[0])
+  if kiosk.outage is not none or not broken.is_empty() { return }
   if kiosk.is_silent(now) and not @floor_of(kiosk, now).has_maintenance_on(kiosk) { return }
   @assignments.remove(id)
 }

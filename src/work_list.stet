@@ -1,11 +1,18 @@
 // The county's work list. A job is one visit to one kiosk, to put right all that's wrong with it.
+part work_list_proof
+
 import json { Json }
 import ./assignment { Assignment }
 import ./cover { Findings }
 import ./floor { Floor }
 import ./kiosk { Kiosk }
-import ./repairs { Job, Restores, Score, faults, whole_job }
-import ./services { Services, all_services, services_of }
+import ./promises {
+  is_assigned, is_promised, is_floor_of, is_on_floor, is_worth_the_trip, promise_nothing_twice,
+}
+import ./repairs {
+  Job, Restores, Score, faults, is_sound, is_wanted, is_whole, wants_nothing_from, whole_job,
+}
+import ./services { Services, all_services, are_all_services, services_of }
 import ./state { State }
 
 pub data Row { lobby: Text, kiosk: Text, fix: List<Text>, score: Score, restores: Restores }
@@ -14,6 +21,8 @@ pub data Assigned { lobby: Text, kiosk: Text, fix: List<Text>, by: Text, until: 
 pub Assigned is Json
 
 pub fn Assigned.new(floor: Floor, kiosk: Kiosk, held: Assignment) -> Assigned {
+  proved require is_on_floor(floor, kiosk)
+
   fix = faults(floor, kiosk)
   Assigned { lobby: kiosk.setup.lobby, kiosk: kiosk.id, fix, by: held.by, until: held.until }
 }
@@ -25,14 +34,30 @@ pub WorkList is Json
 // A row changes scores only in its own lobby, and only lowers them. So each lobby is ranked alone,
 // and sorting their rows together gives the same list as picking from the whole county would.
 pub fn WorkList.new(state: State, now: Moment, limit: Size) -> WorkList {
+  claim result.jobs.size == min(limit, result.total)
+  claim every at, lower in result.jobs {
+    every above in 0..at { result.jobs[above].score.tasks >= lower.score.tasks }
+  }
+
+  claim promise_nothing_twice(result.jobs)
+  claim every row in result.jobs {
+    any floor: Floor {
+      is_floor_of(floor, state, row.lobby, now) and is_worth_the_trip(row, floor, state)
+    }
+  }
+
   tasks = state.catalog()
   all = all_services(tasks)
   var list = WorkList {}, findings = Findings {}
-  for id in state.lobbies.all().keys() {
+  ids = state.lobbies.all().keys()
+  for done, id in ids {
+    invariant every row in list.jobs { ids[..done].has(row.lobby) }
+    invariant promise_nothing_twice(list.jobs)
+
     floor = state.floor_with(id, now, tasks, edit findings) else panic("that lobby was just listed")
     assigned =
       floor.kiosks.filter_map(kiosk => Assigned(floor, kiosk, try state.assignment(kiosk.id, now)))
-    rows = rank_jobs(floor, all, assigned.map(row => row.kiosk))
+    rows = rank_jobs(floor, all, state)
     list.assigned.append(assigned)
     list.total += rows.size
     list.jobs.append(rows)
@@ -47,16 +72,22 @@ pub fn WorkList.new(state: State, now: Moment, limit: Size) -> WorkList {
 // A job that has no row yet, and what it scored when it was last looked at.
 data Waiting { job: Job, score: Score }
 
-// A row for each of a lobby's jobs, but for those at the `assigned` kiosks. Each is the best of
-// those left, given the assigned ones and the rows above it.
-fn rank_jobs(floor: Floor, all: Services, assigned: [Text]) -> List<Row> {
+// A row for each of a lobby's unassigned jobs. Each is the best of those left, given the assigned
+// ones and the rows above it.
+fn rank_jobs(floor: Floor, all: Services, state: State) -> List<Row> {
+  proved require are_all_services(all, floor.tasks)
+  claim every row in result { is_worth_the_trip(row, floor, state) }
+  claim promise_nothing_twice(result)
+
   var services = services_of(floor, all), unassigned = List<Job>()
   for at, kiosk in floor.kiosks {
+    invariant is_sound(services, floor) and leaves_out_assigned(services, floor, state, at)
+    invariant every job in unassigned { is_unassigned(job, floor, state) }
+
     job = whole_job(floor, at)
-    if job.fix.is_empty() { continue }
-    if assigned.has(kiosk.id) {
+    if state.assignment(kiosk.id, floor.now) is not none {
       _ = job.cross_off(floor, edit services)
-    } else {
+    } else if not job.fix.is_empty() {
       unassigned.push(job)
     }
   }
@@ -67,6 +98,13 @@ fn rank_jobs(floor: Floor, all: Services, assigned: [Text]) -> List<Row> {
   // rest again. A tie goes to the first, which has the lowest id.
   var rows = List<Row>()
   loop {
+    invariant is_sound(services, floor)
+      and leaves_out_assigned(services, floor, state, floor.kiosks.size)
+    invariant every next in waiting { is_unassigned(next.job, floor, state) }
+    invariant every row in rows { is_worth_the_trip(row, floor, state) }
+    invariant every row in rows { leaves_out(services, floor, row.restores) }
+    invariant promise_nothing_twice(rows)
+
     leader = waiting.find_min_by(next => next.score.order(next.job.fix)) else break
     score = waiting[leader].job.score(floor, services)
     if score != waiting[leader].score {

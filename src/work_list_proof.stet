@@ -1,0 +1,25 @@
+// What stays true as a lobby's jobs are ranked.
+part of work_list
+
+spec fn is_unassigned(job: Job, floor: Floor, state: State) -> Bool {
+  is_whole(job, floor)
+    and job.fix.size > 0
+    and not is_assigned(state, floor.kiosks[job.kiosk].id, floor.now)
+}
+
+// Of the first `count` kiosks, those that are assigned have been crossed off.
+spec fn leaves_out_assigned(services: Services, floor: Floor, state: State, count: Int) -> Bool {
+  every at, kiosk in floor.kiosks {
+    if at < count and is_assigned(state, kiosk.id, floor.now) {
+      every language: Text { wants_nothing_from(services, kiosk, floor, language) }
+    }
+  }
+}
+
+spec fn leaves_out(services: Services, floor: Floor, restores: Restores) -> Bool {
+  every id: Text {
+    every language: Text {
+      if is_promised(restores, id, language) { not is_wanted(services, floor, id, language) }
+    }
+  }
+}
