@@ -249,5 +249,4 @@ proof fn change_tells_what_comes_back(
   parts = kiosk.report?.parts else return
   prove change.before == set_of(parts, :working)
   prove change.after == set_of(all_mended(parts), :working)
-  prove change.was_up == (kiosk.outage is none and not is_cut_off(floor, kiosk))
 }

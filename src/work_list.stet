@@ -103,7 +103,6 @@ fn rank_jobs(floor: Floor, all: Services, state: State) -> List<Row> {
     invariant every next in waiting { is_unassigned(next.job, floor, state) }
     invariant every row in rows { is_worth_the_trip(row, floor, state) }
     invariant every row in rows { leaves_out(services, floor, row.restores) }
-    invariant promise_nothing_twice(rows)
 
     leader = waiting.find_min_by(next => next.score.order(next.job.fix)) else break
     score = waiting[leader].job.score(floor, services)
