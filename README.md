@@ -1,6 +1,6 @@
 # Lobby kiosk working menus
 
-An HTTP service that builds each benefits kiosk's menu from the parts that still work, directs visitors to another kiosk or the desk for the rest, and ranks repairs by the services they would restore. [NOTES.md](NOTES.md) has the open questions and the finer rules.
+An HTTP service that builds each benefits kiosk's menu from the parts that still work, directs visitors to another kiosk or the desk for the rest, and ranks repairs by the services they would restore. Technicians take jobs from one work list for the county. [NOTES.md](NOTES.md) has the open questions and the finer rules.
 
 ## Running it
 
@@ -9,7 +9,7 @@ An HTTP service that builds each benefits kiosk's menu from the parts that still
 
 It listens on `HOST` (127.0.0.1) and `PORT` (8080), and keeps its data in `DATA` (data/). The admin is added the first time that its name is given, and a different `ADMIN_PASSWORD` later doesn't change its password.
 
-**To replace an admin,** restart the server with a new `ADMIN_PASSWORD`, and an `ADMIN_NAME` that no admin has ever had and no member of staff has now. That start removes every earlier admin and ends their tokens. Other staff, kiosk keys and all other data stay. A start that adds no admin, as when the name is taken or the password is too short, removes nobody and still serves. So log in as the new admin and check `GET /staff`. Remove any account there whose password the old admin may know.
+**To replace an admin,** restart the server with a new `ADMIN_PASSWORD`, and an `ADMIN_NAME` that no admin has ever had and no member of staff has now. That start removes every earlier admin and ends their tokens and assignments. Other staff, kiosk keys and all other data stay. A start that adds no admin, as when the name is taken or the password is too short, removes nobody and still serves. So log in as the new admin and check `GET /staff`. Remove any account there whose password the old admin may know.
 
 **When someone who held kiosk keys leaves,** admin or not, give those kiosks new keys. A key outlives whoever made it, and anyone who kept one can report for its kiosk.
 
@@ -46,6 +46,9 @@ Send a login's token, or a kiosk's key, as a bearer token. An admin may do all t
 |-|-|-|
 | Kiosk | `PUT /kiosk/report` | Reports each part as `working`, `broken` or `absent`. Send one every 30 seconds, and when a part changes, each with a higher `sequence`, such as the time in milliseconds |
 | Kiosk | `GET /kiosk/menu?language=es` | The `tasks` that it offers, with a method for each step, and where to go for those that are `elsewhere`. Add `&accessible=true` for a visitor who needs an accessible kiosk. Here and at `/kiosks/:id/menu`, any other query name gets a 400 whose message names it |
+| Technician | `GET /jobs?limit=50` | The county's best unassigned `jobs`, their `total`, and all that are `assigned`. Any other query name gets a 400 whose message names it |
+| Technician | `PUT /kiosks/:id/assignment` | Takes the kiosk's job `until` a time in RFC 3339, at most 8 hours away (201), or changes the time of your own (200). It can fail with 400 `bad_until`, or 409 `already_assigned` (with `by` and `until`), `nothing_to_fix`, or `too_many_jobs` if you hold 10 |
+| Technician | `DELETE /kiosks/:id/assignment` | Releases your own job. A manager may release anyone's |
 | Technician | `GET /lobbies/:id/repairs?limit=50` | Repairs, best first, each with what to `fix`, its `score`, and what it `restores` |
 | Technician | `GET /lobbies/:id/kiosks` | Each kiosk's status (`in_service`, `silent`, `out_of_order` or `maintenance`), report and bookings |
 | Technician | `POST /kiosks/:id/maintenance` | Books routine maintenance until `ends`, from `starts` or from now, in RFC 3339. While the lobby is open, other accessible kiosks have to cover every task that an accessible one does, in every language. A 409 `last_accessible_kiosk` gives the first time `at` which they wouldn't |
@@ -61,6 +64,26 @@ Send a login's token, or a kiosk's key, as a bearer token. An admin may do all t
 ### For technicians
 
 **Switch a kiosk off, or mark it out of order, before you open it.** If its cover fails, its maintenance is `suspended` without warning, and it takes visitors again if it's reporting.
+
+A job is one visit to one kiosk, to put right all that's wrong with it. Each row of the list is scored for what's left to bring back to its lobby after the assigned jobs and the rows above it, so a lobby's second broken scanner ranks low. This round goes on from the example above:
+
+```sh
+call $admin POST /staff --json '{"name": "tech1", "password": "another password", "role": "technician"}'
+tech=$(curl -s 127.0.0.1:8080/login --json '{"name": "tech1", "password": "another password"}' | field token)
+
+call $tech GET /jobs                        # k1 is first, with its printer to fix
+call $tech PUT /kiosks/k1/assignment --json "{\"until\": \"$(date -u -d '+1 hour' +%FT%TZ)\"}"
+call $tech GET /jobs                        # colleagues now see k1 under `assigned`, by tech1
+call $tech PUT /kiosks/k1/out-of-order --json '{"reason": "Replacing the printer"}'
+call $kiosk PUT /kiosk/report --json '{"sequence": 2, "parts": {"scanner": "working", "printer": "working",
+  "audio": "working", "languages": {"en": "working", "es": "working"}}}'
+call $tech DELETE /kiosks/k1/out-of-order   # nothing is left to fix, so the assignment ends
+call $tech GET /jobs                        # k1 is in neither list
+```
+
+An assignment ends by itself when a report or a reopening leaves nothing to fix, at its `until`, when its kiosk is removed or moved to another lobby, or when its holder is removed. It survives restarts, a new key, further faults and maintenance.
+
+**The list takes about 2 seconds in the largest county:** 500 lobbies of 50 faulty kiosks, and 200 of the largest tasks in 30 languages. With 100 lobbies of 10 kiosks, and 50 tasks in 10 languages, it takes about 50 ms. test/county.stet measured both, on a machine with 4 cores. Other requests are served meanwhile, but asking for many slow lists at once can get a 429.
 
 ### For kiosk makers
 
@@ -78,6 +101,10 @@ A report whose `sequence` isn't higher than the saved one gets 409 `stale_report
 - When a booking is refused as `last_accessible_kiosk`, the lobby would be open without cover at the time that's given. No such gap is missed in a minute throughout which the lobby is open.
 - Repairs are in the order that NOTES.md gives, and each one's count of `tasks` is just how many its `fix` would bring back to the lobby, in any of their languages and leaving aside the kiosk's own maintenance. Every broken part has a repair in the list, unless the list is full of others that bring back at least as many.
 - A repair names only what's wrong with its kiosk: a broken part, being out of order, or being silent while it isn't in maintenance.
+- The work list's `restores` never promise a lobby the same service twice, or one that an assigned job would bring back. Each service in them is one that the lobby lacks, and that the row's job would bring back.
+- Each row is for a kiosk in its `lobby` that nobody holds, and its `fix` names all that's wrong there and nothing else. No row's `tasks` is higher than that of one above it.
+- No route gives a job to anyone but its caller, or hands over one that someone else still holds. None leaves an assignment on a kiosk that it moves or removes.
+- The check that follows a report or a reopening ends the kiosk's assignment just when there's nothing to fix.
 - No route replaces a saved report except with one whose sequence is higher.
 - No route leaves a kiosk without a lobby, or leaves a removed kiosk's report, outage or bookings behind.
 
@@ -87,10 +114,13 @@ A report whose `sequence` isn't higher than the saved one gets 409 `stale_report
 - What the routes do around those functions, and what they save. The whole server is compared with a plain model as kiosks in two lobbies move, fail, fall silent and are booked.
 - A repair's other three scores and what it `restores`, which groups of parts are listed, that a kiosk which only needs reconnecting or reopening is listed, the list's `total`, and the `status` at the top of a menu. These are compared with a plain model too.
 - That whatever mending a kiosk could bring back is in some repair, also for visitors who need an accessible kiosk.
+- The work list's four scores, that `restores` misses nothing, that each row is the best of those that remain, and its `total` and `assigned`. These are compared with a plain model, in small counties and through the whole server.
+- That taking a job changes no menu, booking or repair, and the replies to taking and releasing one, with their limits of 8 hours and 10 jobs.
+- That an assignment ends at its `until` and stays ended, and that it ends with its holder's account, even in a race or a crash.
 - The reply to a stale report, and that a kiosk's count is cleared only along with its key.
 - That a start which adds an admin shuts out all earlier ones, and that no start, even one that crashes, takes away the only admin without adding another.
-- That a menu refuses a query name that it doesn't know.
+- That a menu or the work list refuses a query name that it doesn't know.
 - That keys and passwords aren't shown again, saved or logged.
-- Each role on each route, races, crashes, disk faults, and the largest lobby that the limits allow.
+- Each role on each route, races, crashes, disk faults, and the largest lobby and county that the limits allow.
 
-**Checked at every save,** and not proved: only a kiosk reports its own condition, only managers describe the office, only staff close a kiosk, and the limits on how many tasks, lobbies, kiosks and bookings there are.
+**Checked at every save,** and not proved: only a kiosk reports its own condition, only managers describe the office, only staff close a kiosk or take a job, and the limits on how many tasks, lobbies, kiosks and bookings there are.
