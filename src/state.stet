@@ -89,6 +89,13 @@ pub fn State.catalog(self) -> Catalog {
 pub fn State.floor(self, lobby_id: Str, now: Moment) -> Floor? {
   claim (result is none) == (@lobbies.row(lobby_id) is none)
   claim if result is some(floor) { is_floor_of(floor, self, lobby_id, now) }
+  claim if result is some(floor) {
+    every at in 1..floor.kiosks.size { floor.kiosks[at - 1].id < floor.kiosks[at].id }
+  }
+
+  claim if result is some(floor) {
+    every kiosk in floor.kiosks { identical(@kiosk(kiosk.id), some(kiosk)) }
+  }
 
   var findings = Findings {}
   @floor_with(lobby_id, now, @catalog(), edit findings)
