@@ -1,7 +1,7 @@
 # Notes
 
 ## Open questions
-- **Does reopening a silent kiosk during its maintenance end its assignment?** Here it does, if no part is broken, since there's then nothing to fix. If it's still silent after the maintenance, that's an unassigned job.
+- **Should an accessible kiosk that the lobby can't spare be `closing` too?** Here it isn't, since that would break rule 4: the only accessible kiosk, booked from closing time, would turn visitors away for the last ten minutes of the day. So it stays `in_service`, and someone who begins a task there can still lose it when the maintenance starts.
 
 ## What must always hold
 1. A kiosk offers me a task only if every step has a working method in my language.
@@ -15,6 +15,8 @@
 9. The work list never promises a lobby the same service twice, or one that an assigned job will bring back, and no row brings back more tasks than the one above it.
 10. A job has one holder at most, who is still on our staff.
 11. Taking a job never changes what visitors are offered, or where they're sent.
+12. I'm never offered a task at a kiosk that shows `closing`, or sent to one.
+13. A kiosk's menus and the lobby's list of kiosks agree on its status.
 
 ## Other rules
 Menus
@@ -22,7 +24,7 @@ Menus
 - Ids and language tags are lower-case, and match exactly: `es-mx` isn't `es`.
 - If the query of a menu or the work list has several unknown names, the 400 names the first. Other routes ignore unknown query names.
 - A title or directions that lack the visitor's language come in the first one listed, and say which that is.
-- A kiosk that is silent or closed offers nothing, but still gets directions for every task.
+- A kiosk that is silent, closing or closed offers nothing, but still gets directions for every task.
 - A kiosk is accessible if a manager marks it so. It's then protected from routine maintenance, but it takes visitors who need it only while its audio works.
 - A referral stays within the lobby, and goes to the kiosk that needs the fewest substitutes, and then to the lowest id.
 - A lobby has one desk, which takes every task. Menus work outside opening hours, and then say that the desk isn't open.
@@ -38,16 +40,22 @@ Maintenance
 - A kiosk can cover if it's accessible, is reporting, isn't out of order, has working audio and can do some task.
 - An accessible kiosk has cover only if the lobby's others that can cover, and aren't booked at that time, between them offer visitors who need an accessible kiosk every task that it could, in every language that it could. Substitutes count. It's judged by its last report, even if it's silent or out of order. If it could offer those visitors nothing, the others must still offer something.
 - That one test decides whether a booking is refused, going by the kiosks as they are when it's made, and whether maintenance is suspended on the day. Closed hours, and kiosks that aren't accessible, need no cover.
-- A kiosk that's booked covers for no other, even while its own maintenance is suspended.
+- A kiosk that's booked covers for no other's maintenance, even while its own is suspended.
 - A kiosk whose maintenance is suspended takes visitors if it's reporting, until there's cover again. Nobody is notified, though the lobby's list of kiosks shows it.
-- A kiosk takes visitors until the moment that its maintenance starts.
 - A booking that starts in the past starts now. It ends by itself, but a kiosk stays out of order until it's reopened.
+
+Closing
+- From exactly ten minutes before one of its bookings starts, and until it does, a kiosk that would be `in_service` is `closing`. Making or cancelling a booking counts at once.
+- While the lobby is open, an accessible kiosk is `closing` only if the kiosks that stay in service cover it, and that includes any whose maintenance is suspended. Otherwise it stays `in_service`, and its booking isn't shown as `suspended` before it starts.
+- If the lobby can spare only some of them, the one whose booking starts first closes first, and then the one with the highest id.
+- Being closing changes no booking and suspends no maintenance, so a kiosk stays open rather than call another back.
 
 Repairs
 - They're ranked within a lobby. A service is one task in one language. The order is: most `tasks` brought back to the lobby, most `services`, most `accessible_services`, least to fix, and then most `kiosk_services`, which counts what other kiosks still offer.
 - A task is unavailable if no kiosk in the lobby offers it in one of its languages. So a language pack that brings back ten tasks in one language outranks a scanner that brings back three in all of them.
 - Every broken part is a repair, and so is a group of them that some service needs all of. At an accessible kiosk that includes the audio, since some visitors need it for every service. Absent parts aren't.
 - A kiosk that is silent or out of order is judged by its last report, and each of its repairs includes `connection` or `out_of_order`. One in routine maintenance is judged as it will be afterward, and since it may be switched off, it needs no `connection` until then, even if it was silent before.
+- Being closing is nothing to fix. What only a closing kiosk could do is unavailable, and its own repairs and job are scored as during its maintenance. If it goes silent before that starts, it needs `connection`.
 
 Jobs
 - A job's `fix` has `out_of_order`, `connection`, the devices and then the language packs, in that order. "Least to fix" counts them all.
@@ -57,6 +65,7 @@ Jobs
 - A bad `until` gets its 400 even if the kiosk is unknown. The 8 hours count from each request, so a holder can keep extending.
 - An assignment whose `fix` is empty still counts toward its holder's 10.
 - A report that's refused ends no assignment.
+- Reopening a silent kiosk during its maintenance ends its assignment if no part is broken. If it's still silent afterward, that's an unassigned job.
 
 Accounts and limits
 - Admins come only from the environment, and can't be removed through the API.
