@@ -1,4 +1,5 @@
 // One lobby at one moment: which of its kiosks are in service, and where a task can be done.
+import ./closing
 import ./cover { Findings }
 import ./kiosk { Kiosk }
 import ./promises {
@@ -14,6 +15,7 @@ pub type Floor {
   pub readonly is_open: Bool,
   pub readonly is_standby: List<Bool>,  // For each kiosk, whether it could cover for another.
   pub readonly needed: Set<Text>,       // The ids of those whose maintenance is suspended.
+  pub readonly closing_ids: Set<Text>,  // Those that have stopped taking visitors ahead of it.
 }
   claim every kiosk in @kiosks {
     @needed.has(kiosk.id) == (@is_open and lacks_cover(kiosk, @kiosks, @tasks, @now))
@@ -58,7 +60,15 @@ pub fn Floor.new(
     }
   }
 
-  Floor { kiosks, tasks, now, is_open, is_standby, needed }
+  is_up = kiosks.map(kiosk => {
+    kiosk.outage is none
+      and not kiosk.is_silent(now)
+      and (needed.has(kiosk.id) or not kiosk.is_booked(now))
+  })
+
+  closing_ids =
+    closing.choose(kiosks, is_up, is_standby, tasks, now, is_open, edit findings.verdicts)
+  Floor { kiosks, tasks, now, is_open, is_standby, needed, closing_ids }
 }
 
 // Whether this kiosk has to stay in service now, though it's booked for maintenance. That's asked
@@ -77,7 +87,7 @@ pub fn Floor.has_maintenance_on(self, kiosk: Kiosk) -> Bool {
   kiosk.is_booked(@now) and not @needs(kiosk)
 }
 
-pub type Status = in_service | silent | out_of_order | maintenance
+pub type Status = in_service | closing | silent | out_of_order | maintenance
 
 pub fn Floor.status(self, kiosk: Kiosk) -> Status {
   proved require is_on_floor(self, kiosk)
@@ -87,7 +97,8 @@ pub fn Floor.status(self, kiosk: Kiosk) -> Status {
 
   if kiosk.outage is not none { return :out_of_order }
   if @has_maintenance_on(kiosk) { return :maintenance }
-  if kiosk.is_silent(@now) { :silent } else { :in_service }
+  if kiosk.is_silent(@now) { return :silent }
+  if @closing_ids.has(kiosk.id) { :closing } else { :in_service }
 }
 
 // While routine maintenance has an accessible kiosk closed in an open lobby, a visitor who needs

@@ -70,3 +70,58 @@ test "a window is over at its end" {
   ended = sample("a", accessible: false, windows: [Window { starts: noon() - 1h, ends: noon() }])
   expect statuses([ended]) == [:in_service]
 }
+
+// Its booking starts this long after noon.
+fn due(id: Str, ahead: Duration = 5m, accessible: Bool = true, broken: [Str] = []) -> Kiosk {
+  sample(id, accessible, broken, [Window { starts: noon() + ahead, ends: noon() + ahead + 1h }])
+}
+
+test "a kiosk is closing from exactly ten minutes before its booking, until that starts" {
+  for (ahead, status) in [
+    (1_000_000h, Status.in_service),
+    (10m + 1us, Status.in_service),
+    (10m, Status.closing),
+    (1us, Status.closing),
+    (0s, Status.maintenance),
+  ] {
+    expect statuses([due("a", ahead), sample("b")]) == [status, :in_service]
+    expect statuses([due("a", ahead, accessible: false)]) == [status]
+    expect statuses([due("a", ahead)], is_open: false) == [status]
+  }
+}
+
+test "an open lobby's accessible kiosk isn't closing unless those that stay cover it" {
+  for other in [
+    sample("b", accessible: false),
+    sample("b", broken: ["audio"]),
+    sample("b", broken: ["scanner"]),
+    sample("b", broken: ["es"]),
+    Kiosk { ..sample("b"), report: none },
+    Kiosk { ..sample("b"), outage: Outage { reason: "Flooded", since: noon() } },
+  ] {
+    expect statuses([due("a"), other])[0] is :in_service
+  }
+
+  expect statuses([due("a", broken: ["audio"])]) == [:in_service]
+  expect statuses([due("a"), sample("b", broken: ["en"]), sample("c", broken: ["es"])])[0]
+    is :closing
+}
+
+test "a kiosk that covers another's maintenance stays open, and that maintenance goes on" {
+  expect statuses([due("a"), booked("b")]) == [:in_service, :maintenance]
+  expect statuses([due("a"), booked("b"), sample("c")]) == [:closing, :maintenance, :in_service]
+}
+
+test "a kiosk whose maintenance is suspended covers for a closing one, and isn't closed itself" {
+  expect statuses([due("a", broken: ["es"]), booked("b")]) == [:closing, :in_service]
+  expect statuses([Kiosk { ..due("a"), windows: due("a").windows + booked("a").windows }])
+    == [:in_service]
+}
+
+test "of several that are due, only those that are needed stay, and the soonest closes first" {
+  expect statuses([due("a"), due("b"), due("c")]) == [:in_service, :closing, :closing]
+  expect statuses([due("a", 4m), due("b", 5m)]) == [:closing, :in_service]
+  expect statuses([due("a", 4m), due("b", 5m, broken: ["es"])]) == [:in_service, :closing]
+  expect statuses([due("a", broken: ["en"]), due("b", broken: ["es"])])
+    == [:in_service, :in_service]
+}

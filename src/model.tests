@@ -15,7 +15,7 @@ import ./work_list { Row }
 
 const languages: List<Text> = ["en", "es"]
 
-// It's noon there. A kiosk is silent unless it reported at noon, and is booked if it has a window.
+// It's noon there. A kiosk is silent unless it reported at noon.
 pub data World { kiosks: List<Kiosk>, tasks: Catalog, is_open: Bool }
 
 fn World.new(seed: Int) -> World {
@@ -45,6 +45,11 @@ fn some_kiosk(edit rng: Rng, id: Str) -> Kiosk {
   if rng.below(8) == 0 { kiosk.outage = Outage { reason: "Wet", since: noon() } }
   if rng.below(4) == 0 {
     kiosk.windows = [Window { starts: noon(), ends: noon() + 1h }]
+  }
+
+  while rng.below(3) == 0 {
+    starts = noon() + [1ms, 5m, 10m, 10m + 1ms][rng.below(4)]
+    kiosk.windows.insert(0, Window { starts, ends: starts + 1h })
   }
 
   kiosk
@@ -141,17 +146,41 @@ pub fn is_covered_by(world: World, kiosk: Kiosk, others: [Kiosk]) -> Bool {
   offered.size > 0 and offered.has_all(abilities(world, kiosk, true, fix: downtime(kiosk)))
 }
 
-pub fn status_in(world: World, kiosk: Kiosk) -> Status {
+pub fn is_free(kiosk: Kiosk, at: Moment) -> Bool {
+  kiosk.windows.all(window => at < window.starts or window.ends <= at)
+}
+
+fn status_unless_closing(world: World, kiosk: Kiosk) -> Status {
   can_be_spared = not world.is_open
     or not kiosk.setup.accessible
-    or is_covered_by(world, kiosk, world.kiosks.filter(other => other.windows.is_empty()))
+    or is_covered_by(world, kiosk, world.kiosks.filter(other => is_free(other, noon())))
   if kiosk.outage is not none { return :out_of_order }
-  if kiosk.windows.size > 0 and can_be_spared { return :maintenance }
+  if not is_free(kiosk, noon()) and can_be_spared { return :maintenance }
   if downtime(kiosk).is_empty() { :in_service } else { :silent }
 }
 
+// Goes through the bookings of the next ten minutes, and closes each kiosk that can be spared.
+fn still_in_service(world: World) -> List<Kiosk> {
+  var left = world.kiosks.filter(kiosk => status_unless_closing(world, kiosk) is :in_service)
+  bookings = left.reversed().flat_map(kiosk => kiosk.windows.map(window => (window.starts, kiosk)))
+  for (starts, kiosk) in bookings.sorted_by(booking => booking.0) {
+    if noon() < starts - 10m or starts <= noon() { continue }
+    rest = left.filter(other => other.id != kiosk.id)
+    if not world.is_open or not kiosk.setup.accessible or is_covered_by(world, kiosk, rest) {
+      left = rest
+    }
+  }
+
+  left
+}
+
+pub fn status_in(world: World, kiosk: Kiosk) -> Status {
+  status = status_unless_closing(world, kiosk)
+  if status is :in_service and not still_in_service(world).has(kiosk) { :closing } else { status }
+}
+
 fn offers(world: World, kiosk: Kiosk, accessibly: Bool) -> Set<(Text, Text)> {
-  if status_in(world, kiosk) is :maintenance { Set() } else { abilities(world, kiosk, accessibly) }
+  if status_in(world, kiosk) is :in_service { abilities(world, kiosk, accessibly) } else { Set() }
 }
 
 fn lobby_offers(world: World, accessibly: Bool) -> Set<(Text, Text)> {
@@ -256,7 +285,8 @@ test "a booking is refused, and maintenance is suspended, just when the others d
     world = all_accessible(seed)
     floor = world.floor()
     for kiosk in world.kiosks {
-      others = world.kiosks.filter(other => other.id != kiosk.id and other.windows.is_empty())
+      // Bookings only begin during this window, so cover is thinnest at its end.
+      others = world.kiosks.filter(other => other.id != kiosk.id and is_free(other, noon() + 1m))
       is_allowed = booking.first_uncovered(floor, hours, kiosk, window) is none
       expect is_allowed == is_covered_by(world, kiosk, others)
       expect floor.status(kiosk) == status_in(world, kiosk)
@@ -266,7 +296,7 @@ test "a booking is refused, and maintenance is suspended, just when the others d
 
 // Whoever finishes a kiosk's maintenance switches it back on.
 fn after_maintenance(world: World, take kiosk: Kiosk) -> Kiosk {
-  is_in_hand = status_in(world, Kiosk { ..kiosk, outage: none }) is :maintenance
+  is_in_hand = status_unless_closing(world, Kiosk { ..kiosk, outage: none }) is :maintenance
   if not is_in_hand { return kiosk }
   parts = kiosk.report?.parts
     else Parts { scanner: :absent, printer: :absent, audio: :absent, languages: Map() }

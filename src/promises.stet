@@ -167,8 +167,13 @@ pub spec fn is_in_maintenance(floor: Floor, kiosk: Kiosk) -> Bool {
     and (if kiosk.setup.accessible and floor.is_open { would_be_covered(floor, kiosk, floor.now) })
 }
 
-pub spec fn is_in_service(floor: Floor, kiosk: Kiosk) -> Bool {
+// It's in service, or else would be if it weren't closing.
+pub spec fn is_up(floor: Floor, kiosk: Kiosk) -> Bool {
   is_reporting(kiosk, floor.now) and kiosk.outage is none and not is_in_maintenance(floor, kiosk)
+}
+
+pub spec fn is_in_service(floor: Floor, kiosk: Kiosk) -> Bool {
+  is_up(floor, kiosk) and not floor.closing_ids.has(kiosk.id)
 }
 
 // A visitor who walked up to this kiosk now could finish the task.

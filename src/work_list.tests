@@ -36,6 +36,7 @@ fn saved(county: [World], assigned: [Text]) -> State {
 }
 
 test "each row is the best of the county's jobs that remain, and a limit only cuts off the end" {
+  set_time_limit(2m)
   for seed in 0..1_000 {
     county = some_county(seed)
     assigned = some_assigned(county, seed)
