@@ -60,6 +60,12 @@ pub fn open_nonstop_office() -> TestClient {
   root
 }
 
+pub fn office_with_four_tasks() -> TestClient {
+  root = open_nonstop_office()
+  expect root.put("/tasks/renew", task_needing(["scanner"])).status() == 201
+  root
+}
+
 pub fn kiosk_setup(id: Str, accessible: Bool = false, lobby: Str = "main") -> Text {
   json.object()
     .put("lobby", lobby)
@@ -108,6 +114,11 @@ pub fn install(
 // Asks for maintenance that starts now.
 pub fn book_for(staff: TestClient, id: Str, length: Duration) -> Reply {
   staff.post("/kiosks/{id}/maintenance", json.object().put("ends", Clock.now() + length).finish())
+}
+
+pub fn book_from(staff: TestClient, id: Str, starts: Moment, length: Duration = 1h) -> Reply {
+  body = json.object().put("starts", starts).put("ends", starts + length).finish()
+  staff.post("/kiosks/{id}/maintenance", body)
 }
 
 pub fn take_job(staff: TestClient, id: Str, length: Duration = 1h) -> Reply {

@@ -9,7 +9,7 @@ import ./menus { sent_to }
 
 with scenarios
 
-fn statuses(staff: TestClient) -> List<Text> {
+pub fn statuses(staff: TestClient) -> List<Text> {
   listing = staff.get("/lobbies/main/kiosks")
   List.filled_by(listing.int_at("kiosks.size"), at => listing.text_at("kiosks.{at}.status"))
 }
@@ -131,7 +131,7 @@ test "two kiosks cover for a third between them, but only while neither is booke
   })
 }
 
-fn is_first_booking_suspended(staff: TestClient) -> Bool {
+pub fn is_first_booking_suspended(staff: TestClient) -> Bool {
   staff.get("/lobbies/main/kiosks").json_at("kiosks.0.maintenance.0.suspended") == "true"
 }
 

@@ -4,18 +4,12 @@ import server/scenarios { TestClient, kill, move_clock, start, wait }
 import ../hours { Weekday }
 import ../main { with_server }
 import ../office {
-  book_for, hire, install, kiosk_setup, lobby_open_all_day, open_nonstop_office, report_body,
-  send_report, take_job, task_needing, signed_in, with_new_key,
+  book_for, hire, install, kiosk_setup, lobby_open_all_day, office_with_four_tasks,
+  open_nonstop_office, report_body, send_report, take_job, signed_in, with_new_key,
 }
 import ../repairs { Score }
 
 with scenarios
-
-fn office_with_four_tasks() -> TestClient {
-  root = open_nonstop_office()
-  expect root.put("/tasks/renew", task_needing(["scanner"])).status() == 201
-  root
-}
 
 data County { root: TestClient, n1: TestClient, n2: TestClient, s1: TestClient, e1: TestClient }
 
@@ -40,7 +34,7 @@ const county_jobs: List<Text> = ["n1 (2, 4, 4, 4)", "s1 (1, 2, 2, 2)", "n2 (0, 0
 fn fetch(staff: TestClient) -> WorkList { json.decode<WorkList>(staff.get("/jobs").body) }
 
 // Each job's kiosk and score.
-fn scores(staff: TestClient) -> List<Text> {
+pub fn scores(staff: TestClient) -> List<Text> {
   fetch(staff).jobs.map(row => {
     Score { tasks, services, accessible_services, kiosk_services } = row.score
     "{row.kiosk} {(tasks, services, accessible_services, kiosk_services)}"
