@@ -7,9 +7,9 @@ import ./hours { moment }
 import ./kiosk { Kiosk, Outage, Setup, Window }
 import ./lobby { Lobby }
 import ./main { with_server }
-import ./model { World, faults_in, is_covered_by, jobs_in, menu_in, status_in }
+import ./model { World, faults_in, is_covered_by, is_free, jobs_in, menu_in, status_in }
 import ./office {
-  book_for, hire, kiosk_setup, main_lobby, open_office, send_report, take_job, with_new_key,
+  book_from, hire, kiosk_setup, main_lobby, open_office, send_report, take_job, with_new_key,
 }
 import ./repairs
 import ./report { Report }
@@ -44,6 +44,7 @@ type Event =
   | close(Name)
   | reopen(Name)
   | book(Name)
+  | book_ahead(Name)
   | cancel(Name)
   | assign(Name, Worker)
   | release(Name, Worker)
@@ -54,6 +55,7 @@ type Event =
 
 type Events = List<Event> where it.size <= 12
 
+const short_notice = 3m
 const booking_length = 90m
 const job_length = 100m
 
@@ -118,15 +120,15 @@ fn County.world(self, place: Place) -> World {
   }
 }
 
-// Every booking here has already started, so cover is thinnest as soon as the lobby is open.
-fn County.may_book(self, kiosk: Kiosk) -> Bool {
+// Cover is thinnest as soon as the lobby is open, or as another booking starts.
+fn County.may_book(self, kiosk: Kiosk, window: Window) -> Bool {
   place = Place.from_name(kiosk.setup.lobby) else panic("that's a lobby")
-  (world, first) = (@world(place), max(Clock.now(), place.opening().starts))
-  others = world.kiosks.filter(other => {
-    other.id != kiosk.id and other.windows.all(window => window.ends <= at_noon(first))
+  (world, first) = (@world(place), max(window.starts, place.opening().starts))
+  starts = @known.flat_map(known => known.kiosk.windows.map(other => max(other.starts, first)))
+  not kiosk.setup.accessible or (starts + [first]).all(at => {
+    others = world.kiosks.filter(other => other.id != kiosk.id and is_free(other, at_noon(at)))
+    at >= place.opening().ends or is_covered_by(world, kiosk, others)
   })
-
-  not kiosk.setup.accessible or first >= place.opening().ends or is_covered_by(world, kiosk, others)
 }
 
 fn County.play(edit self, event: Event) {
@@ -158,7 +160,8 @@ fn County.play(edit self, event: Event) {
       expect @root.delete("/kiosks/{name}/out-of-order").status() == status
       if status == 204 { @finish(name) }
     }
-    :book(name) => @book(name)
+    :book(name) => @book(name, Clock.now())
+    :book_ahead(name) => @book(name, Clock.now() + short_notice)
     :cancel(name) => @cancel(name)
     :assign(name, worker) => @assign(name, worker)
     :release(name, worker) => @release(name, worker)
@@ -180,10 +183,10 @@ fn County.play(edit self, event: Event) {
   }
 }
 
-fn County.book(edit self, name: Name) {
-  is_allowed = @may_book(@known[Int(name)].kiosk)
-  window = Window { starts: Clock.now(), ends: Clock.now() + booking_length }
-  reply = book_for(@root, name.name, booking_length)
+fn County.book(edit self, name: Name, starts: Moment) {
+  window = Window { starts, ends: starts + booking_length }
+  is_allowed = @may_book(@known[Int(name)].kiosk, window)
+  reply = book_from(@root, name.name, starts, booking_length)
   expect reply.status() == if is_allowed { 201 } else { 409 }
   if is_allowed {
     @known[Int(name)].kiosk.windows.push(window)
@@ -271,8 +274,9 @@ fn County.compare(self, place: Place) {
     known = @known.first_where(known => known.kiosk.id == kiosk.id) else panic("it came from there")
     for (language, needs_accessible) in [("en", true), ("es", false)] {
       expected = menu_in(world, desk, kiosk, Visitor { language, needs_accessible })
-      shown = known.client.get("/kiosk/menu?language={language}&accessible={needs_accessible}")
-      expect shown.body == json.encode(expected)
+      query = "language={language}&accessible={needs_accessible}"
+      expect known.client.get("/kiosk/menu?{query}").body == json.encode(expected)
+      expect @root.get("/kiosks/{kiosk.id}/menu?{query}").body == json.encode(expected)
     }
   }
 
@@ -330,5 +334,22 @@ test "a lobby's maintenance follows its own hours and its own kiosks" with scena
     :an_hour_passes,
     :book(:k1),  // The annex has closed.
     :cancel(:k1),
+  ])
+}
+
+test "a kiosk that's due for maintenance closes and opens again as its cover comes and goes"
+    with scenarios {
+  play_all([
+    :book_ahead(:k1),
+    :book_ahead(:k10),
+    :book(:k2),  // Refused, since the other two will need it.
+    :report(:k2, :scanner),
+    :crash,
+    :close(:k10),
+    :set_up(:k1, :annex, true),  // The annex hasn't opened, and can spare it.
+    :reopen(:k10),
+    :cancel(:k10),
+    :fall_silent,
+    :an_hour_passes,
   ])
 }
