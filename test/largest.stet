@@ -47,6 +47,18 @@ fn main() {
 
   report(kiosks, 3, devices: "working", odd_packs: "working")
   timed("a full menu", () => check_menu(kiosks[0], "tasks"))
+  soon = json.object().put("starts", Clock.now() + 9m).put("ends", Clock.now() + 1h).finish()
+  for number in 1..kiosk_count {
+    _ = send(staff, "POST", "/kiosks/k{number}/maintenance", soon)
+  }
+
+  timed("a menu with all but one kiosk closing", () => check_menu(kiosks[1], "elsewhere"))
+  timed("the list of those kiosks", () => {
+    listed = json.parse(staff.get("/lobbies/main/kiosks").body).at("kiosks").items().list()
+    closing = listed.count(kiosk => kiosk.at("status").as_text() == "closing")
+    check(closing == kiosk_count - 1, "the wrong number are closing")
+  })
+
   timed("booking all but one kiosk", () => {
     for number in 1..kiosk_count {
       check(book_a_week(staff, number) == 201, "a booking was refused")
