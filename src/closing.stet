@@ -1,6 +1,9 @@
 // Which kiosks stop taking visitors ahead of their maintenance, so that those there can finish.
+part closing_proof
+
 import ./cover { Verdicts, are_right }
 import ./kiosk { Kiosk }
+import ./promises { does_accessibly, is_due, serves_accessibly }
 import ./task { Catalog }
 
 const time_to_finish = 10m
@@ -16,18 +19,69 @@ pub fn choose(
   is_open: Bool,
   edit verdicts: Verdicts,
 ) -> Set<Text> {
-  proved require are_right(verdicts, tasks)
+  proved require are_right(verdicts, tasks) and is_up.size == kiosks.size
+  proved require is_standby.size == kiosks.size
+    and every at, kiosk in kiosks { is_standby[at] == serves_accessibly(kiosk, tasks, now) }
+  proved require every later, kiosk in kiosks {
+    every at in 0..later { kiosks[at].id != kiosk.id }
+  }
+
+  claim are_right(verdicts, tasks)
+  claim every at, kiosk in kiosks {
+    result.has(kiosk.id)
+      == (is_up[at]
+        and is_due(kiosk, now)
+        and if is_open and kiosk.setup.accessible {
+          is_relieved(kiosk, kiosks, is_up, result, tasks, now)
+        })
+  }
 
   var closing = Set<Text>()
-  for at in due_in_order(kiosks, now) {
+  due = due_in_order(kiosks, now)
+  for done, at in due {
+    invariant are_right(verdicts, tasks)
+    invariant every position, kiosk in kiosks {
+      if closing.has(kiosk.id) {
+        is_up[position]
+          and is_due(kiosk, now)
+          and if is_open and kiosk.setup.accessible {
+            is_relieved(kiosk, kiosks, is_up, closing, tasks, now)
+          }
+      }
+    }
+
+    invariant every position, kiosk in kiosks {
+      if due[..done].has(position) and is_up[position] and not closing.has(kiosk.id) {
+        is_open
+          and kiosk.setup.accessible
+          and not is_relieved(kiosk, kiosks, is_up, closing, tasks, now)
+      }
+    }
+
     if not is_up[at] { continue }
     kiosk = kiosks[at]
     if is_open and kiosk.setup.accessible {
       others = staying(kiosk, kiosks, is_up, is_standby, closing)
+      proof those_staying_decide(others, kiosk, kiosks, is_up, closing, tasks, now)
       if not cover.is_enough(others, kiosk, kiosks, tasks, edit verdicts) { continue }
     }
 
+    spec before = closing
     closing.add(kiosk.id)
+    prove every other in kiosks {
+      if is_open {
+        was_relieved = is_relieved(other, kiosks, is_up, before, tasks, now)
+        if is_relieved(other, kiosks, is_up, closing, tasks, now) {
+          was_relieved
+        } else {
+          not (was_relieved and closing.has(other.id))
+        }
+      }
+    } by {
+      if is_open {
+        cover_passes_on(kiosk, other, kiosks, is_up, before, closing, tasks, now)
+      }
+    }
   }
 
   closing
@@ -36,8 +90,18 @@ pub fn choose(
 // The positions of the kiosks whose maintenance is about to start, soonest first. In a tie, the one
 // that referrals prefer comes last.
 fn due_in_order(kiosks: [Kiosk], now: Moment) -> List<Size> {
+  claim every at in result { at < kiosks.size }
+  claim every at, kiosk in kiosks { result.has(at) == is_due(kiosk, now) }
+
   var due = List<(Moment, Size)>()
   for at, kiosk in kiosks {
+    invariant every entry in due { entry.1 < at and is_due(kiosks[entry.1], now) }
+    invariant every done in 0..at {
+      if is_due(kiosks[done], now) {
+        any entry in due { entry.1 == done }
+      }
+    }
+
     if imminent_start(kiosk, now) is some(starts) { due.push((starts, at)) }
   }
 
@@ -46,6 +110,8 @@ fn due_in_order(kiosks: [Kiosk], now: Moment) -> List<Size> {
 }
 
 fn imminent_start(kiosk: Kiosk, now: Moment) -> Moment? {
+  claim (result is not none) == is_due(kiosk, now)
+
   kiosk.windows
     .map(window => window.starts)
     .filter(starts => now < starts and starts - now <= time_to_finish)
@@ -60,6 +126,12 @@ fn staying(
   is_standby: [Bool],
   closing: Set<Text>,
 ) -> List<Size> {
+  proved require is_up.size == kiosks.size and is_standby.size == kiosks.size
+  claim every at in result { at < kiosks.size }
+  claim every at in 0..kiosks.size {
+    result.has(at) == (stands_in(at, kiosk, kiosks, is_up, closing) and is_standby[at])
+  }
+
   var found = List<Size>()
   for at, other in kiosks {
     if is_up[at] and is_standby[at] and other.id != kiosk.id and not closing.has(other.id) {

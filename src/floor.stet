@@ -3,8 +3,9 @@ import ./closing
 import ./cover { Findings }
 import ./kiosk { Kiosk }
 import ./promises {
-  does_accessibly, has_booking, is_best_kiosk, is_covered, is_in_maintenance, is_in_service,
-  is_on_floor, is_ready_for, is_reporting, serves_accessibly, substitutes_at,
+  can_be_spared, is_due, is_up, should_close, does_accessibly, has_booking, is_best_kiosk,
+  is_covered, is_in_maintenance, is_in_service, is_on_floor, is_ready_for, is_reporting,
+  serves_accessibly, substitutes_at,
 }
 import ./task { Catalog, Plan, Task }
 
@@ -22,6 +23,31 @@ pub type Floor {
   }
   claim @is_standby.size == @kiosks.size
     and every at, kiosk in @kiosks { @is_standby[at] == serves_accessibly(kiosk, @tasks, @now) }
+  claim every kiosk in @kiosks {
+    @closing_ids.has(kiosk.id)
+      == (is_running(kiosk, @needed, @now)
+        and is_due(kiosk, @now)
+        and if @is_open and kiosk.setup.accessible {
+          closing.is_relieved(
+            kiosk,
+            @kiosks,
+            which_run(@kiosks, @needed, @now),
+            @closing_ids,
+            @tasks,
+            @now,
+          )
+        })
+  }
+
+spec fn is_running(kiosk: Kiosk, needed: Set<Text>, now: Moment) -> Bool {
+  kiosk.outage is none
+    and is_reporting(kiosk, now)
+    and (needed.has(kiosk.id) or not has_booking(kiosk, now))
+}
+
+spec fn which_run(kiosks: [Kiosk], needed: Set<Text>, now: Moment) -> [Bool] {
+  kiosks.map(kiosk => is_running(kiosk, needed, now))
+}
 
 spec fn lacks_cover(kiosk: Kiosk, kiosks: [Kiosk], tasks: Catalog, now: Moment) -> Bool {
   kiosk.setup.accessible
@@ -60,14 +86,15 @@ pub fn Floor.new(
     }
   }
 
-  is_up = kiosks.map(kiosk => {
+  are_up = kiosks.map(kiosk => {
     kiosk.outage is none
       and not kiosk.is_silent(now)
       and (needed.has(kiosk.id) or not kiosk.is_booked(now))
   })
 
+  prove are_up == which_run(kiosks, needed, now)
   closing_ids =
-    closing.choose(kiosks, is_up, is_standby, tasks, now, is_open, edit findings.verdicts)
+    closing.choose(kiosks, are_up, is_standby, tasks, now, is_open, edit findings.verdicts)
   Floor { kiosks, tasks, now, is_open, is_standby, needed, closing_ids }
 }
 
@@ -92,6 +119,7 @@ pub type Status = in_service | closing | silent | out_of_order | maintenance
 pub fn Floor.status(self, kiosk: Kiosk) -> Status {
   proved require is_on_floor(self, kiosk)
   claim (result is :in_service) == is_in_service(self, kiosk)
+  claim (result is :closing) == should_close(self, kiosk)
   claim (result is :out_of_order) == (kiosk.outage is not none)
   claim (result is :maintenance) == (kiosk.outage is none and is_in_maintenance(self, kiosk))
 
@@ -134,6 +162,18 @@ pub proof fn bookings_take_no_accessible_task(floor: Floor, able: Kiosk, id: Tex
   require does_accessibly(able, floor.tasks[id], language)
   claim any kiosk in floor.kiosks {
     is_ready_for(floor, kiosk, floor.tasks[id], Visitor { language, needs_accessible: true })
+  }
+
+  prove any kiosk in floor.kiosks {
+    is_up(floor, kiosk) and does_accessibly(kiosk, floor.tasks[id], language)
+  }
+
+  prove every kiosk in floor.kiosks {
+    if is_up(floor, kiosk) and does_accessibly(kiosk, floor.tasks[id], language) {
+      any other in floor.kiosks {
+        is_in_service(floor, other) and does_accessibly(other, floor.tasks[id], language)
+      }
+    }
   }
 }
 

@@ -24,6 +24,7 @@ pub data ToDesk { name: Text, directions: Translated, open: Bool }
 pub fn Menu.new(floor: Floor, desk: Desk, kiosk: Kiosk, visitor: Visitor) -> Menu {
   proved require is_on_floor(floor, kiosk)
   claim result.tasks.size + result.elsewhere.size == floor.tasks.size
+  claim result.status == floor.status(kiosk)
   claim every id, _ in floor.tasks { times_listed(result, id) == 1 }
   claim every offer in result.tasks { is_right_offer(offer, floor, kiosk, visitor) }
   claim every referral in result.elsewhere {

@@ -96,6 +96,11 @@ pub spec fn has_booking(kiosk: Kiosk, at: Moment) -> Bool {
   any window in kiosk.windows { window.starts <= at and at < window.ends }
 }
 
+// One of its bookings has yet to start, and will within ten minutes.
+pub spec fn is_due(kiosk: Kiosk, now: Moment) -> Bool {
+  any window in kiosk.windows { now < window.starts and window.starts - now <= 600s }
+}
+
 // Maintenance aside, a visitor who needs an accessible kiosk could finish some task at this one.
 pub spec fn serves_accessibly(kiosk: Kiosk, tasks: Catalog, now: Moment) -> Bool {
   kiosk.setup.accessible
@@ -172,8 +177,34 @@ pub spec fn is_up(floor: Floor, kiosk: Kiosk) -> Bool {
   is_reporting(kiosk, floor.now) and kiosk.outage is none and not is_in_maintenance(floor, kiosk)
 }
 
+// `Floor.status` claims that the floor's closing kiosks are just those that `should_close`.
 pub spec fn is_in_service(floor: Floor, kiosk: Kiosk) -> Bool {
   is_up(floor, kiosk) and not floor.closing_ids.has(kiosk.id)
+}
+
+spec fn takes_over(floor: Floor, other: Kiosk, kiosk: Kiosk) -> Bool {
+  other.id != kiosk.id
+    and is_in_service(floor, other)
+    and serves_accessibly(other, floor.tasks, floor.now)
+}
+
+// The kiosks that are in service cover this one.
+pub spec fn can_be_spared(floor: Floor, kiosk: Kiosk) -> Bool {
+  (any other in floor.kiosks { takes_over(floor, other, kiosk) }) and every _, task in floor.tasks {
+    every language, _ in task.title {
+      if does_accessibly(kiosk, task, language) {
+        any other in floor.kiosks {
+          takes_over(floor, other, kiosk) and does_accessibly(other, task, language)
+        }
+      }
+    }
+  }
+}
+
+pub spec fn should_close(floor: Floor, kiosk: Kiosk) -> Bool {
+  is_up(floor, kiosk)
+    and is_due(kiosk, floor.now)
+    and (if kiosk.setup.accessible and floor.is_open { can_be_spared(floor, kiosk) })
 }
 
 // A visitor who walked up to this kiosk now could finish the task.

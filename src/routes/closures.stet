@@ -38,20 +38,26 @@ data Listing is Json { open: Bool, kiosks: List<Listed> }
 
 fn list_kiosks(_: Technician, request: Request, id: Id) -> Listing {
   now = Clock.now()
-  database.read(request, state => {
-    floor = error.found(state.floor(id, now))
-    kiosks = floor.kiosks.map(kiosk => Listed {
-      id: kiosk.id,
-      name: kiosk.setup.name,
-      accessible: kiosk.setup.accessible,
-      status: floor.status(kiosk),
-      report: kiosk.report,
-      out_of_order: kiosk.outage,
-      maintenance: bookings(state, floor, kiosk),
-    })
+  database.read(request, state => listing(state, error.found(state.floor(id, now))))
+}
 
-    Listing { open: floor.is_open, kiosks }
+fn listing(state: State, floor: Floor) -> Listing {
+  // A kiosk's menus take their status from the same floor.
+  claim result.kiosks.size == floor.kiosks.size and every at, kiosk in floor.kiosks {
+    result.kiosks[at].id == kiosk.id and result.kiosks[at].status == floor.status(kiosk)
+  }
+
+  kiosks = floor.kiosks.map(kiosk => Listed {
+    id: kiosk.id,
+    name: kiosk.setup.name,
+    accessible: kiosk.setup.accessible,
+    status: floor.status(kiosk),
+    report: kiosk.report,
+    out_of_order: kiosk.outage,
+    maintenance: bookings(state, floor, kiosk),
   })
+
+  Listing { open: floor.is_open, kiosks }
 }
 
 fn bookings(state: State, floor: Floor, kiosk: Kiosk) -> List<Booked> {

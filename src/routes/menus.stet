@@ -4,7 +4,9 @@ import server/http { Request }
 import server/verbs { Verbs }
 import ../floor { Visitor }
 import ../menu { Menu }
-import ../promises { is_right_offer, is_right_referral, is_worth_the_walk, times_listed }
+import ../promises {
+  is_on_floor, is_right_offer, is_right_referral, is_worth_the_walk, times_listed,
+}
 import ../roles { Technician }
 import ../state { State, database }
 import ../words { Id, Language }
@@ -61,6 +63,22 @@ fn saved_menu(state: State, id: Str, visitor: Visitor, now: Moment) -> Menu? {
       and every referral in menu.elsewhere {
         if referral.go_to is :kiosk(to) {
           to.id != id and is_worth_the_walk(state, here.lobby, to.id, referral.id, visitor, now)
+        }
+      }
+  }
+
+  // It shows the status that its lobby's floor gives it, and nobody begins at one that's closing.
+  claim if result is some(menu) {
+    state.kiosk(id) is some(kiosk)
+      and state.floor(kiosk.setup.lobby, now) is some(floor)
+      and is_on_floor(floor, kiosk)
+      and menu.status == floor.status(kiosk)
+      and (if menu.status is :closing { menu.tasks.is_empty() })
+      and every referral in menu.elsewhere {
+        every other in floor.kiosks {
+          if referral.go_to is :kiosk(to) and to.id == other.id {
+            floor.status(other) is not :closing
+          }
         }
       }
   }
