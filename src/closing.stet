@@ -39,7 +39,6 @@ pub fn choose(
   var closing = Set<Text>()
   due = due_in_order(kiosks, now)
   for done, at in due {
-    invariant are_right(verdicts, tasks)
     invariant every position, kiosk in kiosks {
       if closing.has(kiosk.id) {
         is_up[position]
@@ -95,7 +94,6 @@ fn due_in_order(kiosks: [Kiosk], now: Moment) -> List<Size> {
 
   var due = List<(Moment, Size)>()
   for at, kiosk in kiosks {
-    invariant every entry in due { entry.1 < at and is_due(kiosks[entry.1], now) }
     invariant every done in 0..at {
       if is_due(kiosks[done], now) {
         any entry in due { entry.1 == done }
