@@ -45,12 +45,12 @@ Send a login's token, or a kiosk's key, as a bearer token. An admin may do all t
 | Who | Request | What it does |
 |-|-|-|
 | Kiosk | `PUT /kiosk/report` | Reports each part as `working`, `broken` or `absent`. Send one every 30 seconds, and when a part changes, each with a higher `sequence`, such as the time in milliseconds |
-| Kiosk | `GET /kiosk/menu?language=es` | The `tasks` that it offers, with a method for each step, and where to go for those that are `elsewhere`. Add `&accessible=true` for a visitor who needs an accessible kiosk. Here and at `/kiosks/:id/menu`, any other query name gets a 400 whose message names it |
+| Kiosk | `GET /kiosk/menu?language=es` | Its `status`, the `tasks` that it offers, with a method for each step, and where to go for those that are `elsewhere`. Add `&accessible=true` for a visitor who needs an accessible kiosk. Here and at `/kiosks/:id/menu`, any other query name gets a 400 whose message names it |
 | Technician | `GET /jobs?limit=50` | The county's best unassigned `jobs`, their `total`, and all that are `assigned`. Any other query name gets a 400 whose message names it |
 | Technician | `PUT /kiosks/:id/assignment` | Takes the kiosk's job `until` a time in RFC 3339, at most 8 hours away (201), or changes the time of your own (200). It can fail with 400 `bad_until`, or 409 `already_assigned` (with `by` and `until`), `nothing_to_fix`, or `too_many_jobs` if you hold 10 |
 | Technician | `DELETE /kiosks/:id/assignment` | Releases your own job. A manager may release anyone's |
 | Technician | `GET /lobbies/:id/repairs?limit=50` | Repairs, best first, each with what to `fix`, its `score`, and what it `restores` |
-| Technician | `GET /lobbies/:id/kiosks` | Each kiosk's status (`in_service`, `silent`, `out_of_order` or `maintenance`), report and bookings |
+| Technician | `GET /lobbies/:id/kiosks` | Each kiosk's status (`in_service`, `closing`, `silent`, `out_of_order` or `maintenance`), report and bookings |
 | Technician | `POST /kiosks/:id/maintenance` | Books routine maintenance until `ends`, from `starts` or from now, in RFC 3339. While the lobby is open, other accessible kiosks have to cover every task that an accessible one does, in every language. A 409 `last_accessible_kiosk` gives the first time `at` which they wouldn't |
 | Technician | `DELETE /kiosks/:id/maintenance/:window` | Cancels it, or ends it early |
 | Technician | `PUT`, `DELETE /kiosks/:id/out-of-order` | Closes a kiosk at once, with a `reason`, or reopens it |
@@ -64,6 +64,8 @@ Send a login's token, or a kiosk's key, as a bearer token. An admin may do all t
 ### For technicians
 
 **Switch a kiosk off, or mark it out of order, before you open it.** If its cover fails, its maintenance is `suspended` without warning, and it takes visitors again if it's reporting.
+
+**Book at least ten minutes ahead if you can.** For the ten minutes before a booking starts, its kiosk is `closing`: it offers nothing and nobody is sent to it, so visitors have time to finish. But an open lobby keeps an accessible kiosk `in_service` if the others don't cover it, as when the only one is booked from closing time. Check that nobody is using that one before you switch it off.
 
 A job is one visit to one kiosk, to put right all that's wrong with it. Each row of the list is scored for what's left to bring back to its lobby after the assigned jobs and the rows above it, so a lobby's second broken scanner ranks low. This round goes on from the example above:
 
@@ -87,6 +89,8 @@ An assignment ends by itself when a report or a reopening leaves nothing to fix,
 
 ### For kiosk makers
 
+**When the menu's `status` is `closing`, let a visitor who has already begun a task finish it.** Maintenance starts within ten minutes, so the menu offers no new tasks, and gives directions for every one. Keep reporting meanwhile.
+
 A report whose `sequence` isn't higher than the saved one gets 409 `stale_report`, however long the kiosk has been silent. The reply gives the saved `sequence`, so a kiosk whose count was reset can go on from there at once. Answer the refusal with a fresh reading of the parts, under a higher number. **Never renumber the refused report,** since it may be older than a fault that's been reported. A new key clears the count.
 
 ## How it's checked
@@ -94,9 +98,11 @@ A report whose `sequence` isn't higher than the saved one gets 409 `stale_report
 **Proved,** for whatever is saved, in the terms of src/promises.stet:
 - A menu lists each task once. It offers a task just when the kiosk is in service, is accessible if the visitor needs that, and has a working method for every step in their language. Each step shows the first of its methods that works.
 - For any other task, it gives the id, name and directions of one other kiosk in the same lobby that would offer it. That's the one that needs the fewest substitutes, and then the one with the lowest id. If there's none, it gives the lobby's own desk.
+- A kiosk is `closing` just when it would otherwise be in service, one of its bookings starts within ten minutes, and, if it's accessible and the lobby is open, the kiosks that stay in service cover it. It then offers nothing, and nobody is sent to it.
+- At any one moment, a kiosk's menus and its lobby's list of kiosks give it the same status.
 - Titles and directions are in the visitor's language if they come in it, and otherwise in the first one listed.
 - A lobby is judged by all of its own kiosks and no others, each with its own report, outage and bookings. It counts as open just when the clock in its time zone is within one of its openings.
-- However an open lobby's kiosks are booked, a visitor who needs an accessible kiosk is offered, at some kiosk there, every task in their language that they would be if none were booked.
+- However an open lobby's kiosks are booked, a visitor who needs an accessible kiosk is offered, at some kiosk there, every task in their language that they would be if none were booked. That includes the ten minutes before a booking.
 - Maintenance is suspended just when the kiosk is accessible, the lobby is open, and there's no cover as NOTES.md defines it.
 - When a booking is refused as `last_accessible_kiosk`, the lobby would be open without cover at the time that's given. No such gap is missed in a minute throughout which the lobby is open.
 - Repairs are in the order that NOTES.md gives, and each one's count of `tasks` is just how many its `fix` would bring back to the lobby, in any of their languages and leaving aside the kiosk's own maintenance. Every broken part has a repair in the list, unless the list is full of others that bring back at least as many.
@@ -112,7 +118,8 @@ A report whose `sequence` isn't higher than the saved one gets 409 `stale_report
 
 **Only tested:**
 - What the routes do around those functions, and what they save. The whole server is compared with a plain model as kiosks in two lobbies move, fail, fall silent and are booked.
-- A repair's other three scores and what it `restores`, which groups of parts are listed, that a kiosk which only needs reconnecting or reopening is listed, the list's `total`, and the `status` at the top of a menu. These are compared with a plain model too.
+- A repair's other three scores and what it `restores`, which groups of parts are listed, that a kiosk which only needs reconnecting or reopening is listed, and the list's `total`. These are compared with a plain model too.
+- Which kiosks are `closing` when the lobby can spare only some of those that are about to have maintenance.
 - That whatever mending a kiosk could bring back is in some repair, also for visitors who need an accessible kiosk.
 - The work list's four scores, that `restores` misses nothing, that each row is the best of those that remain, and its `total` and `assigned`. These are compared with a plain model, in small counties and through the whole server.
 - That taking a job changes no menu, booking or repair, and the replies to taking and releasing one, with their limits of 8 hours and 10 jobs.
