@@ -95,28 +95,42 @@ A report whose `sequence` isn't higher than the saved one gets 409 `stale_report
 
 ## How it's checked
 
-**Proved,** for whatever is saved, in the terms of src/promises.stet:
+**Proved,** for whatever is saved. src/promises.stet defines the terms.
+
+Menus
 - A menu lists each task once. It offers a task just when the kiosk is in service, is accessible if the visitor needs that, and has a working method for every step in their language. Each step shows the first of its methods that works.
 - For any other task, it gives the id, name and directions of one other kiosk in the same lobby that would offer it. That's the one that needs the fewest substitutes, and then the one with the lowest id. If there's none, it gives the lobby's own desk.
-- A kiosk is `closing` just when it would otherwise be in service, one of its bookings starts within ten minutes, and, if it's accessible and the lobby is open, the kiosks that stay in service cover it. It then offers nothing, and nobody is sent to it.
-- At any one moment, a kiosk's menus and its lobby's list of kiosks give it the same status.
 - Titles and directions are in the visitor's language if they come in it, and otherwise in the first one listed.
+- At any one moment, a kiosk's menus and its lobby's list of kiosks give it the same status.
 - A lobby is judged by all of its own kiosks and no others, each with its own report, outage and bookings. It counts as open just when the clock in its time zone is within one of its openings.
+
+Maintenance
 - However an open lobby's kiosks are booked, a visitor who needs an accessible kiosk is offered, at some kiosk there, every task in their language that they would be if none were booked. That includes the ten minutes before a booking.
-- Maintenance is suspended just when the kiosk is accessible, the lobby is open, and there's no cover as NOTES.md defines it.
-- When a booking is refused as `last_accessible_kiosk`, the lobby would be open without cover at the time that's given. No such gap is missed in a minute throughout which the lobby is open.
-- Repairs are in the order that NOTES.md gives, and each one's count of `tasks` is just how many its `fix` would bring back to the lobby, in any of their languages and leaving aside the kiosk's own maintenance. Every broken part has a repair in the list, unless the list is full of others that bring back at least as many.
+- A kiosk is `closing` just when it would otherwise be in service and one of its bookings starts within ten minutes. In an open lobby, an accessible one also has to be covered by the kiosks that stay in service.
+- A closing kiosk offers nothing, and nobody is sent to it.
+- Maintenance is suspended just when the kiosk is accessible, the lobby is open, and there's no cover as NOTES.md defines it. This is proved of the kiosk's status and menus. The `suspended` flag on its booking is only tested.
+- The check on a new booking finds any whole minute of opening hours in which it would leave an accessible kiosk without cover, going by the kiosks as they are now. At the time that `last_accessible_kiosk` gives, the lobby really would be open without cover.
+
+Repairs
+- Repairs are sorted by their scores, in the order that NOTES.md gives. Of the four scores, only `tasks` is proved right: it's how many tasks the `fix` would bring back to the lobby, in at least one language, once any maintenance on that kiosk is over.
+- Every broken part has a repair in the list, unless the list is full of others that bring back at least as many tasks.
 - A repair names only what's wrong with its kiosk: a broken part, being out of order, or being silent while it isn't in maintenance.
+
+Jobs
 - The work list's `restores` never promise a lobby the same service twice, or one that an assigned job would bring back. Each service in them is one that the lobby lacks, and that the row's job would bring back.
-- Each row is for a kiosk in its `lobby` that nobody holds, and its `fix` names all that's wrong there and nothing else. No row's `tasks` is higher than that of one above it.
-- No route gives a job to anyone but its caller, or hands over one that someone else still holds. None leaves an assignment on a kiosk that it moves or removes.
+- Each row is for a kiosk in its `lobby` that nobody holds, and its `fix` names all that's wrong there and nothing else. That every such kiosk gets one row, up to the `limit`, is only tested.
+- No row shows a higher `tasks` than one above it. That the number is right is only tested.
+- A job can be taken only for oneself, and not while someone else holds it. Who may release one is only tested.
+- Moving a kiosk to another lobby, or removing it, ends its assignment.
 - The check that follows a report or a reopening ends the kiosk's assignment just when there's nothing to fix.
-- No route replaces a saved report except with one whose sequence is higher.
-- No route leaves a kiosk without a lobby, or leaves a removed kiosk's report, outage or bookings behind.
 
-**Where the proofs stop.** They cover the functions that routes call, and not reading the request, signing in, reading the clock, passing the right lobby and hours to a booking or a ranking, or writing the reply. They trust the store and the time zone database, and cover opening hours from 1970 until the last days of 9999. They say nothing of a request that panics or runs out of time.
+Saved data
+- A saved report is replaced only by one whose sequence is higher.
+- Every kiosk has a lobby. Removing a kiosk removes its report, outage and bookings.
 
-**Only tested:**
+**Where the proofs stop.** They cover the functions that work out the answers, and the rules on what may be saved. They don't cover reading the request, signing in, reading the clock or writing the reply. Nor do they show that a route calls the right function, with the right lobby and hours, and acts on its answer, as by refusing a booking. They trust the store and the time zone database, and cover opening hours from 1970 until the last days of 9999. They say nothing of a request that panics or runs out of time.
+
+**Only tested,** besides what's named above:
 - What the routes do around those functions, and what they save. The whole server is compared with a plain model as kiosks in two lobbies move, fail, fall silent and are booked.
 - A repair's other three scores and what it `restores`, which groups of parts are listed, that a kiosk which only needs reconnecting or reopening is listed, and the list's `total`. These are compared with a plain model too.
 - Which kiosks are `closing` when the lobby can spare only some of those that are about to have maintenance.
@@ -124,6 +138,7 @@ A report whose `sequence` isn't higher than the saved one gets 409 `stale_report
 - The work list's four scores, that `restores` misses nothing, that each row is the best of those that remain, and its `total` and `assigned`. These are compared with a plain model, in small counties and through the whole server.
 - That taking a job changes no menu, booking or repair, and the replies to taking and releasing one, with their limits of 8 hours and 10 jobs.
 - That an assignment ends at its `until` and stays ended, and that it ends with its holder's account, even in a race or a crash.
+- That a kiosk's key stops working when it's replaced, or when the kiosk is removed.
 - The reply to a stale report, and that a kiosk's count is cleared only along with its key.
 - That a start which adds an admin shuts out all earlier ones, and that no start, even one that crashes, takes away the only admin without adding another.
 - That a menu or the work list refuses a query name that it doesn't know.
