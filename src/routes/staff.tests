@@ -104,6 +104,31 @@ test "a start that adds an admin shuts out the old one, and any other start remo
   })
 }
 
+fn remove_named(admin: TestClient, name: Str) {
+  staff = json.decode<Listing>(admin.get("/staff").body).staff
+  member = staff.first_where(member => member.name == name) else panic("they're on the staff")
+  expect admin.delete("/staff/{member.id}").status() == 204
+}
+
+test "a name that was refused while a member of staff had it replaces the admin once it's free" {
+  with_server(() => {
+    (root, role) = (signed_in("root"), each("manager", "technician"))
+    member = new_member("maria", role).replace("maria password", "her old password")
+    expect root.post("/staff", member).status() == 201
+
+    start_with_admin("maria")
+    expect root.get("/staff").text_at("staff.1.role") == role and try_login("maria").status() == 401
+    expect anonymous().post("/login", "name=maria&password=her+old+password", :form).status() == 200
+
+    remove_named(root, "maria")
+    for name in ["maria", "root"] {
+      start_with_admin(name)
+      expect try_login("maria").status() == 200 and staff_names(signed_in("maria")) == ["maria"]
+      expect root.get("/staff").status() == 401 and try_login("root").status() == 401
+    }
+  })
+}
+
 // The first admin is root, and mia is a manager.
 type Name = root | mia | ann | bob
 type Start = unnamed | named(Name) | with_weak_password(Name) | with_no_password(Name)
