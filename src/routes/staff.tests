@@ -158,6 +158,69 @@ test "after any starts, the last admin to be added is the only one" (starts: Sta
   })
 }
 
+// The library treats a name that looks like an address differently.
+table Person | login: Str {
+  root       | "root"
+  word       | "maría"
+  address    | "ann@county.example"
+}
+
+// These all give the same name.
+type Spelling = plain | capitals | padded
+
+fn Spelling.of(self, name: Str) -> Text {
+  match self {
+    :plain => name
+    :capitals => name.upper_ascii()
+    :padded => " {name}\t"
+  }
+}
+
+type Given = right | weak | missing
+
+fn Given.password(self, name: Str) -> Text {
+  match self {
+    :right => "{name} password"
+    :weak => "x"
+    :missing => ""
+  }
+}
+
+// A start with this person's name. Unless they're the admin, they're first hired or removed.
+data Attempt { person: Person, is_manager: Bool, spelling: Spelling, given: Given }
+type Attempts = List<Attempt> where it.size <= 4
+
+test "whom a start adds depends only on the staff now, and on who has been admin" (
+  attempts: Attempts,
+) {
+  set_time_limit(2m)
+
+  // These show up any name that an earlier start has spoiled.
+  last =
+    Person.all.map(person => Attempt { person, is_manager: false, spelling: :plain, given: :right })
+  with_server(() => {
+    var admin = signed_in("root"), admins: List<Person> = [:root], managers = Set<Person>()
+    for Attempt { person, is_manager, spelling, given } in attempts + last {
+      name = person.login
+      if managers.has(person) { remove_named(admin, name) }
+      managers.retain(other => other != person)
+      if is_manager and admins.last() != person {
+        expect admin.post("/staff", new_member(name, "manager")).status() == 201
+        managers.add(person)
+      }
+
+      start(["ADMIN_NAME={spelling.of(name)}", "ADMIN_PASSWORD={given.password(name)}"])
+      if given is :right and not managers.has(person) and not admins.has(person) {
+        expect admin.get("/staff").status() == 401
+        admin = signed_in(name)
+        admins.push(person)
+      }
+
+      expect staff_names(admin).size == 1 + managers.size
+    }
+  })
+}
+
 test "whatever fails as an admin is replaced, there's just one afterward" {
   with_server(() => {
     root = signed_in("root")
