@@ -17,6 +17,7 @@
 11. Taking a job never changes what visitors are offered, or where they're sent.
 12. I'm never offered a task at a kiosk that shows `closing`, or sent to one.
 13. A kiosk's menus and the lobby's list of kiosks agree on its status.
+14. A start that adds no admin never changes whom a later start adds.
 
 ## Other rules
 Menus

@@ -9,7 +9,9 @@ An HTTP service that builds each benefits kiosk's menu from the parts that still
 
 It listens on `HOST` (127.0.0.1) and `PORT` (8080), and keeps its data in `DATA` (data/). The admin is added the first time that its name is given, and a different `ADMIN_PASSWORD` later doesn't change its password.
 
-**To replace an admin,** restart the server with a new `ADMIN_PASSWORD`, and an `ADMIN_NAME` that no admin has ever had and no member of staff has now. That start removes every earlier admin and ends their tokens and assignments. Other staff, kiosk keys and all other data stay. A start that adds no admin, as when the name is taken or the password is too short, removes nobody and still serves. So log in as the new admin and check `GET /staff`. Remove any account there whose password the old admin may know.
+**To replace an admin,** restart the server with a new `ADMIN_PASSWORD`, and an `ADMIN_NAME` that no admin has ever had and no member of staff has now. That start removes every earlier admin and ends their tokens and assignments. Other staff, kiosk keys and all other data stay. A start that adds no admin, as when the name is taken or the password is too short, removes nobody, doesn't use up the name, and still serves. So log in as the new admin and check `GET /staff`. Remove any account there whose password the old admin may know.
+
+To promote a member of staff, remove their account and then start with their name. But a name that an earlier version of this server refused, because a member had it, stays unusable for an admin, so choose another.
 
 **When someone who held kiosk keys leaves,** admin or not, give those kiosks new keys. A key outlives whoever made it, and anyone who kept one can report for its kiosk.
 
@@ -141,6 +143,7 @@ Saved data
 - That a kiosk's key stops working when it's replaced, or when the kiosk is removed.
 - The reply to a stale report, and that a kiosk's count is cleared only along with its key.
 - That a start which adds an admin shuts out all earlier ones, and that no start, even one that crashes, takes away the only admin without adding another.
+- That a start which adds no admin doesn't change whom a later one adds.
 - That a menu or the work list refuses a query name that it doesn't know.
 - That keys and passwords aren't shown again, saved or logged.
 - Each role on each route, races, crashes, disk faults, and the largest lobby and county that the limits allow.

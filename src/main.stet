@@ -39,6 +39,18 @@ fn sign_in(request: http.SignInRequest) -> auth.SignIn<Text> {
 // nobody. No admin may remove a peer, but whoever sets the environment outranks them all.
 fn replace_admin_from_env() {
   role = Role.admin.rank
+
+  // The library would refuse a member's name too, but would mark it as used for good. It trims the
+  // name, and counts an address as taken even if it's unconfirmed.
+  name = settings.text("ADMIN_NAME") else ""
+  if database.members().any_by_name(name.trim()) is some(holder) {
+    if holder.role != role {
+      Log.line("WARNING: no admin is added, since a member of staff has the name in ADMIN_NAME")
+    }
+
+    return
+  }
+
   members.add_admin_from_env_with(
     "ADMIN_NAME",
     "ADMIN_PASSWORD",

@@ -116,9 +116,11 @@ test "a name that was refused while a member of staff had it replaces the admin 
     member = new_member("maria", role).replace("maria password", "her old password")
     expect root.post("/staff", member).status() == 201
 
+    since = checkpoint()
     start_with_admin("maria")
     expect root.get("/staff").text_at("staff.1.role") == role and try_login("maria").status() == 401
     expect anonymous().post("/login", "name=maria&password=her+old+password", :form).status() == 200
+    expect since.places_reached("no admin is added") == [:log]
 
     remove_named(root, "maria")
     for name in ["maria", "root"] {
