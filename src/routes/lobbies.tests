@@ -1,6 +1,9 @@
 import server/scenarios { wait }
+import ../hours { Weekday, moment, opening }
 import ../main { with_server }
-import ../office { book_for, hire, install, main_lobby, open_office, send_report, signed_in }
+import ../office {
+  book_for, book_from, hire, install, main_lobby, open_office, send_report, signed_in,
+}
 
 with scenarios
 
@@ -23,6 +26,32 @@ test "a lobby with an unknown zone or impossible hours is refused" {
     root = signed_in("root")
     for (from, to) in [("UTC", "Mars/Olympus"), ("17:00", "08:00"), ("17:00", "25:00")] {
       expect root.put("/lobbies/main", main_lobby.replace(from, to)).status() == 400
+    }
+  })
+}
+
+fn open_daily_in(time_zone: Str) -> Text {
+  hours = Weekday.all.map(day => opening(day, "08:00", "17:00"))
+  json.encode(Lobby { ..json.decode<Lobby>(main_lobby), hours }).replace("UTC", time_zone)
+}
+
+test "a New York lobby can't be put in EST, so its first hour is protected in summer too" {
+  with_server(() => {
+    root = open_office()
+    expect root.put("/lobbies/main", open_daily_in("America/New_York")).status() == 200
+    _ = install(root, "a", accessible: true)
+    for name in ["EST", "MST", "GMT", "EST5EDT", "Etc/GMT+5", "Mars/Olympus"] {
+      refused = root.put("/lobbies/main", open_daily_in(name))
+      expect refused.status() == 400
+      message = refused.text_at("message")
+      expect message.starts_with("time_zone: ") and message.contains("America/Chicago")
+      expect root.get("/lobbies/main").text_at("time_zone") == "America/New_York"
+    }
+
+    booked = book_from(root, "a", moment("2027-07-01T12:00:00Z"))
+    expect booked.status() == 409 and booked.text_at("error") == "last_accessible_kiosk"
+    for name in ["UTC", "America/Phoenix", "US/Eastern", "America/Indiana/Knox"] {
+      expect root.put("/lobbies/main", open_daily_in(name)).status() == 200
     }
   })
 }
