@@ -7,6 +7,12 @@ import ./promises { is_on_the_calendar, is_open_at, ms_per_day }
 pub type ZoneName = Text
   where tzdata.load(it) is not none, "must be a time zone, such as America/Chicago"
 
+// Only these may be given to a lobby, though one that's already saved may have any ZoneName.
+// Others, such as EST or Etc/GMT+5, needn't follow any wall's clock in summer.
+pub fn is_place_or_utc(name: ZoneName) -> Bool {
+  name == "UTC" or (name.has('/') and not name.starts_with("Etc/"))
+}
+
 pub type Weekday = monday | tuesday | wednesday | thursday | friday | saturday | sunday
 
 const minutes_per_day = 1_440

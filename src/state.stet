@@ -5,6 +5,7 @@ import server/store
 import ./assignment { Assignment }
 import ./cover { Findings }
 import ./floor { Floor }
+import ./hours { is_place_or_utc }
 import ./kiosk { Kiosk, Outage, Setup, Window }
 import ./lobby { Lobby }
 import ./promises { has_a_fault, is_as_saved, is_broken, is_floor_of }
@@ -188,6 +189,14 @@ pub State is saved_state.Stored {
       )
     kept_has_lobby = tx.keeps_rule("every kiosk has a lobby, and so a desk", has_lobby)
     proved require kept_has_lobby
+
+    has_local_time = lobbies.all_changes(before.lobbies, (_, _, later) => {
+      lobby = later else return true
+      is_place_or_utc(lobby.time_zone)
+    })
+
+    kept_has_local_time = tx.keeps_rule("a lobby is put in a place's zone, or UTC", has_local_time)
+    proved require kept_has_local_time
 
     in_order = reports.all_changes(before.reports, (_, earlier, later) => match (earlier, later) {
       (some(saved), some(report)) => report.sequence > saved.sequence

@@ -80,6 +80,14 @@ test "a kiosk can't lose its lobby" {
   ) == rule
 }
 
+test "a lobby isn't put in a zone that's only an offset" {
+  broken = broken_rule(
+    :manager,
+    state => _ = state.lobbies.update("main", lobby => lobby.time_zone = "EST"),
+  )
+  expect broken == "a lobby is put in a place's zone, or UTC"
+}
+
 test "a removed kiosk leaves no rows behind" {
   forgotten = each("reports", "outages", "windows")
   broken = broken_rule(:manager, state => {

@@ -1,3 +1,4 @@
+import tzdata
 import server/scenarios { wait }
 import ../hours { Weekday, moment, opening }
 import ../main { with_server }
@@ -52,6 +53,23 @@ test "a New York lobby can't be put in EST, so its first hour is protected in su
     expect booked.status() == 409 and booked.text_at("error") == "last_accessible_kiosk"
     for name in ["UTC", "America/Phoenix", "US/Eastern", "America/Indiana/Knox"] {
       expect root.put("/lobbies/main", open_daily_in(name)).status() == 200
+    }
+  })
+}
+
+const regions: List<Text> = [
+  "Africa", "America", "Antarctica", "Arctic", "Asia", "Atlantic", "Australia", "Brazil", "Canada",
+  "Chile", "Europe", "Indian", "Mexico", "Pacific", "US",
+]
+
+test "of all the zones there are, a lobby takes just UTC and those named for a place in a region" {
+  with_server(() => {
+    root = signed_in("root")
+    for name in tzdata.names() {
+      is_right = name == "UTC" or regions.any(region => name.starts_with("{region}/"))
+      expect root.put("/lobbies/main", open_daily_in(name)).status()
+        == if is_right { 201 } else { 400 }
+      expect root.delete("/lobbies/main").status() == if is_right { 204 } else { 404 }
     }
   })
 }
