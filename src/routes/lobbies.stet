@@ -3,6 +3,7 @@ import error
 import json { Json }
 import server/http { Request, Response }
 import server/verbs { Verbs }
+import ../hours { is_place_or_utc }
 import ../lobby { Lobby }
 import ../repairs { Ranking }
 import ../roles { Manager, Technician }
@@ -21,6 +22,11 @@ pub fn add_routes(edit router: http.Router<Text>) {
 
 fn save(manager: Manager, request: Request, id: Id, lobby: Lobby) -> Response {
   database.write(request, manager.caller, (state, _) => {
+    if not is_place_or_utc(lobby.time_zone) {
+      refusal = error.bad_request("must be UTC or a place's time zone, such as America/Chicago")
+      fail error.with_field(refusal, "time_zone")
+    }
+
     status: u16 = if state.lobbies.has(id) { 200 } else { 201 }
     state.lobbies.put(id, lobby)
     http.json_of(status, lobby)
