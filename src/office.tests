@@ -3,6 +3,8 @@ import json
 import server/scenarios { Reply, TestClient, anonymous, as_user, wait }
 import ./hours { Weekday, opening }
 import ./lobby { Lobby }
+import ./task { Method, Step, Task }
+import ./words { Language }
 
 pub fn signed_in(name: Str) -> TestClient {
   as_user(name)
@@ -43,6 +45,19 @@ pub fn task_needing(devices: [Text]) -> Text {
   `{"title":{"en":"A task","es":"Una tarea"},"steps":[{"name":"Step","methods":[`
     + json.object().put("name", "Method").put("needs", devices).finish()
     + `]}]}`
+}
+
+// Upload, with its title in English and Spanish. Each step has a method that needs the scanner for
+// each of its lists of languages. An empty list stands for a method that lists none.
+pub fn upload_in(steps: [List<List<Language>>]) -> Text {
+  described = steps.map(lists => Step { name: "Scan", methods: lists.map(scanning_in) })
+  json.encode(Task { ..json.decode<Task>(upload_task), steps: described })
+}
+
+fn scanning_in(listed: List<Language>) -> Method {
+  var method = Method { name: "scanner", needs: [:scanner] }
+  if not listed.is_empty() { method.languages = Set.of(listed) }
+  method
 }
 
 pub fn lobby_open_all_day(days: [Weekday]) -> Text {

@@ -1,6 +1,6 @@
 import server/scenarios { anonymous }
 import ../main { with_server }
-import ../office { signed_in, upload_task }
+import ../office { install, office_with_four_tasks, signed_in, upload_in, upload_task }
 
 with scenarios
 
@@ -27,6 +27,32 @@ test "a task that's badly described is refused" {
     ] {
       expect root.put("/tasks/upload", body).status() == 400
     }
+  })
+}
+
+test "a task is refused if a method's language isn't in its title, or no language has every step" {
+  with_server(() => {
+    root = office_with_four_tasks()
+    a = install(root, "a")
+    for (body, named) in [
+      (upload_in([[["en", "sp"]]]), "title.sp: "),
+      (upload_in([[[], ["fr"]]]), "title.fr: "),
+      (upload_in([[["en"]], [["es"]]]), "steps: "),
+    ] {
+      refused = root.put("/tasks/upload", body)
+      expect refused.status() == 400 and refused.text_at("message").starts_with(named)
+      expect a.get("/kiosk/menu?language=es").int_at("tasks.size") == 4
+    }
+  })
+}
+
+test "a title may have a language that the steps don't serve, which translates the referral" {
+  with_server(() => {
+    root = office_with_four_tasks()
+    expect root.put("/tasks/upload", upload_in([[["en"]]])).status() == 200
+    shown = install(root, "a").get("/kiosk/menu?language=es")
+    expect shown.text_at("elsewhere.0.title.text") == "Subir documentos"
+    expect shown.text_at("elsewhere.0.go_to.type") == "desk"
   })
 }
 
