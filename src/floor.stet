@@ -4,8 +4,8 @@ import ./cover { Findings }
 import ./kiosk { Kiosk }
 import ./promises {
   can_be_spared, is_due, is_up, should_close, does_accessibly, has_booking, is_best_kiosk,
-  is_covered, is_in_maintenance, is_in_service, is_on_floor, is_ready_for, is_reporting,
-  serves_accessibly, substitutes_at,
+  is_covered, is_fully_working, is_in_maintenance, is_in_service, is_on_floor, is_ready_for,
+  is_reporting, serves_accessibly, substitutes_at,
 }
 import ./task { Catalog, Plan, Task }
 
@@ -187,6 +187,14 @@ pub fn Floor.offer(self, kiosk: Kiosk, task: Task, visitor: Visitor) -> Plan? {
   if @status(kiosk) is not :in_service { return none }
   if visitor.needs_accessible and not kiosk.is_accessible() { return none }
   kiosk.plan(task, visitor.language)
+}
+
+// `State.rules` lets only a doable task be put.
+pub proof fn a_doable_task_is_offered(floor: Floor, kiosk: Kiosk, task: Task) {
+  require task.is_doable()
+  require is_on_floor(floor, kiosk) and floor.status(kiosk) is :in_service
+  require kiosk.report is some(report) and is_fully_working(report.parts, task)
+  claim any language, _ in task.title { is_ready_for(floor, kiosk, task, Visitor { language }) }
 }
 
 // Returns the position of the kiosk that does the task with the fewest substitutes, and the first

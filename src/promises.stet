@@ -35,6 +35,24 @@ pub spec fn can_finish(task: Task, parts: Parts, language: Str) -> Bool {
     and every_step_works(task, parts, language)
 }
 
+pub spec fn title_has_every_method_language(task: Task) -> Bool {
+  every step in task.steps {
+    every method in step.methods {
+      if method.languages is some(listed) {
+        every language in listed { task.title.has(language) }
+      }
+    }
+  }
+}
+
+// Every device works, and so does the pack for each of the task's languages.
+pub spec fn is_fully_working(parts: Parts, task: Task) -> Bool {
+  parts.scanner is :working
+    and parts.printer is :working
+    and parts.audio is :working
+    and every language, _ in task.title { parts.languages.get(language) is some(:working) }
+}
+
 // The chosen method works, and none that the manager prefers does.
 pub spec fn is_best_method(step: Step, chosen: Int, parts: Parts, language: Str) -> Bool {
   0 <= chosen < step.methods.size

@@ -198,6 +198,14 @@ pub State is saved_state.Stored {
     kept_has_local_time = tx.keeps_rule("a lobby is put in a place's zone, or UTC", has_local_time)
     proved require kept_has_local_time
 
+    are_doable = tasks.all_changes(before.tasks, (_, _, later) => {
+      task = later else return true
+      task.stray_language() is none and task.is_doable()
+    })
+
+    kept_are_doable = tx.keeps_rule("a task is put with steps that fit its title", are_doable)
+    proved require kept_are_doable
+
     in_order = reports.all_changes(before.reports, (_, earlier, later) => match (earlier, later) {
       (some(saved), some(report)) => report.sequence > saved.sequence
       else => true

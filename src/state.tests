@@ -2,7 +2,7 @@
 // would notice if a rule were weakened or removed.
 import json
 import ./floor { noon, sample }
-import ./office { main_lobby }
+import ./office { main_lobby, upload_in }
 import ./task { parts_with, upload }
 
 fn held_by(holder: Str) -> Assignment { Assignment { holder, by: holder, until: noon() + 1h } }
@@ -86,6 +86,12 @@ test "a lobby isn't put in a zone that's only an offset" {
     state => _ = state.lobbies.update("main", lobby => lobby.time_zone = "EST"),
   )
   expect broken == "a lobby is put in a place's zone, or UTC"
+}
+
+test "a task isn't put with a stray language, or with none that every step has" {
+  task = json.decode<Task>(each(upload_in([[["en", "sp"]]]), upload_in([[["en"]], [["es"]]])))
+  expect broken_rule(:manager, state => state.tasks.put("upload", Frozen.of(task)))
+    == "a task is put with steps that fit its title"
 }
 
 test "a removed kiosk leaves no rows behind" {

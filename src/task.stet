@@ -1,6 +1,8 @@
 // What a visitor can do at a kiosk, as a manager describes it.
 import json { Json }
-import ./promises { can_finish, is_best_method, method_works }
+import ./promises {
+  can_finish, is_best_method, is_fully_working, method_works, title_has_every_method_language,
+}
 import ./report { Device, Parts }
 import ./words { Language, Phrase, Translations, max_languages }
 
@@ -24,11 +26,40 @@ pub Task is Json
 // The county's tasks, by id. They're frozen so that each menu shares them, and doesn't copy them.
 pub type Catalog = Map<Text, Frozen<Task>>
 
+fn Method.comes_in(self, language: Str) -> Bool { @languages?.has(language) else true }
+
 fn Method.works(self, parts: Parts, language: Str) -> Bool {
   claim result == method_works(self, parts, language)
 
-  @needs.all(device => parts.condition(device) is :working)
-    and (@languages?.has(language) else true)
+  @needs.all(device => parts.condition(device) is :working) and @comes_in(language)
+}
+
+// The first language that a method lists and the title lacks.
+pub fn Task.stray_language(self) -> Text? {
+  claim (result is none) == title_has_every_method_language(self)
+
+  for step in @steps {
+    for method in step.methods {
+      for language in method.languages else continue {
+        if not @title.has(language) { return language }
+      }
+    }
+  }
+
+  none
+}
+
+// Whether a kiosk with nothing wrong could do it, in some language.
+pub fn Task.is_doable(self) -> Bool {
+  claim every parts: Parts {
+    if is_fully_working(parts, self) {
+      result == any language, _ in @title { can_finish(self, parts, language) }
+    }
+  }
+
+  @title.any((language, _) => {
+    @steps.all(step => step.methods.any(method => method.comes_in(language)))
+  })
 }
 
 // For each step, the position of the method to use. Any but 0 is a substitute.

@@ -1,6 +1,8 @@
+import random
 import server/scenarios { anonymous }
 import ../main { with_server }
-import ../office { install, office_with_four_tasks, signed_in, upload_in, upload_task }
+import ../office { install, main_lobby, office_with_four_tasks, signed_in, upload_in, upload_task }
+import ../words { Language }
 
 with scenarios
 
@@ -53,6 +55,43 @@ test "a title may have a language that the steps don't serve, which translates t
     shown = install(root, "a").get("/kiosk/menu?language=es")
     expect shown.text_at("elsewhere.0.title.text") == "Subir documentos"
     expect shown.text_at("elsewhere.0.go_to.type") == "desk"
+  })
+}
+
+const listings: List<List<Language>> = [[], ["en"], ["en"], ["es"], ["es"], ["es", "en"]]
+
+// One method in ten has a slip.
+fn some_languages(edit rng: random.Rng) -> List<Language> {
+  var listed = copy listings[rng.below(listings.size)]
+  if rng.below(10) == 0 { listed.insert(rng.below(listed.size + 1), "sp") }
+  listed
+}
+
+test "a task is either refused for good reason, or offered in each language that its steps share" {
+  with_server(() => {
+    root = signed_in("root")
+    expect root.put("/lobbies/main", main_lobby).status() == 201
+    a = install(root, "a")
+    for seed in 0..200 {
+      var rng = random.new(seed)
+      steps = List.filled_by(1 + rng.below(3), _ => {
+        List.filled_by(1 + rng.below(2), _ => some_languages(edit rng))
+      })
+
+      shared = ["en", "es"].filter(language => {
+        steps.all(methods => methods.any(listed => listed.is_empty() or listed.has(language)))
+      })
+
+      is_right = not shared.is_empty() and not upload_in(steps).contains(`"sp"`)
+      expect root.put("/tasks/upload", upload_in(steps)).status()
+        == if is_right { 201 } else { 400 }
+      offered = ["en", "es"].filter(language => {
+        a.get("/kiosk/menu?language={language}").int_at("tasks.size") == 1
+      })
+
+      if is_right { expect offered == shared }
+      expect root.delete("/tasks/upload").status() == if is_right { 204 } else { 404 }
+    }
   })
 }
 
