@@ -18,6 +18,7 @@
 12. I'm never offered a task at a kiosk that shows `closing`, or sent to one.
 13. A kiosk's menus and the lobby's list of kiosks agree on its status.
 14. A start that adds no admin never changes whom a later start adds.
+15. Every newly accepted task is offered, in at least one language, by a kiosk in service that has every part and pack working.
 
 ## Other rules
 Menus

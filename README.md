@@ -67,7 +67,9 @@ Send a login's token, or a kiosk's key, as a bearer token. An admin may do all t
 
 **A lobby's `time_zone` must be `UTC`, or a known name that has a `/` and doesn't begin with `Etc/`,** such as `America/New_York`. Any other gets a 400 that names `time_zone`. That includes `EST`, which has no summer time.
 
-A refused lobby saves nothing. One that was saved before this rule loads and works as it did, and has to meet it when it's next put.
+**A task's steps must fit its title.** If a method lists a language that the title lacks, the 400 names it, as in `title.sp`. If no one language of the title has a method in every step, the 400 names `steps`. A title may still have languages that the steps don't serve, so that referrals are translated.
+
+A refused lobby or task saves nothing. One that was saved before these rules loads and works as it did, and has to meet them when it's next put. So to check an old one, put it again unchanged.
 
 ### For technicians
 
@@ -135,6 +137,7 @@ Jobs
 Saved data
 - A saved report is replaced only by one whose sequence is higher.
 - No lobby is added or changed unless its zone is `UTC`, or has a `/` and doesn't begin with `Etc/`. That every such zone is accepted is only tested.
+- No task is added or changed unless its title has every language that its methods list, and a kiosk in service with every part and pack working would offer it in at least one language. That every such task is accepted is only tested.
 - Every kiosk has a lobby. Removing a kiosk removes its report, outage and bookings.
 
 **Where the proofs stop.** They cover the functions that work out the answers, and the rules on what may be saved. They don't cover reading the request, signing in, reading the clock or writing the reply. Nor do they show that a route calls the right function, with the right lobby and hours, and acts on its answer, as by refusing a booking. They trust the store and the time zone database, and cover opening hours from 1970 until the last days of 9999. They say nothing of a request that panics or runs out of time.

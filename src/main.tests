@@ -5,7 +5,7 @@ import server/request_search
 import server/scenarios { Reply, TestClient, kill, start }
 import ./office {
   book_for, hire, install, kiosk_setup, main_lobby, open_office, report_body, signed_in, take_job,
-  upload_task,
+  upload_in, upload_task,
 }
 
 // Runs the real server on a simulated network, disk and clock, which starts just after 09:00 UTC on
@@ -82,6 +82,7 @@ fn set_up_lobby(name: Str) -> Customer {
   _ = hire("{name}-spare", "technician").post("/password", change.finish())
   _ = manager.put("/lobbies/main", main_lobby)
   _ = manager.put("/tasks/{name}", upload_task)
+  _ = manager.put("/tasks/{name}-listed", upload_in([[["en", "es"]]]))
 
   // The access test replaces the key of a kiosk that it sees in the work list. That mustn't be the
   // one that it signs in as, so another has the best job.

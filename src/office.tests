@@ -3,7 +3,7 @@ import json
 import server/scenarios { Reply, TestClient, anonymous, as_user, wait }
 import ./hours { Weekday, opening }
 import ./lobby { Lobby }
-import ./task { Method, Step, Task }
+import ./task { Method, Step, Task, upload }
 import ./words { Language }
 
 pub fn signed_in(name: Str) -> TestClient {
@@ -51,7 +51,7 @@ pub fn task_needing(devices: [Text]) -> Text {
 // each of its lists of languages. An empty list stands for a method that lists none.
 pub fn upload_in(steps: [List<List<Language>>]) -> Text {
   described = steps.map(lists => Step { name: "Scan", methods: lists.map(scanning_in) })
-  json.encode(Task { ..json.decode<Task>(upload_task), steps: described })
+  json.encode(Task { ..upload(), steps: described })
 }
 
 fn scanning_in(listed: List<Language>) -> Method {

@@ -21,8 +21,7 @@ const writers = 32
 
 fn set_up(url: Url, staff: web.Client, sizes: Sizes) -> County {
   for number in 0..sizes.tasks {
-    var task = largest_task(number)
-    task.title.retain((language, _) => languages[..sizes.languages].has(language))
+    task = largest_task(number, languages[..sizes.languages])
     _ = send(staff, "PUT", "/tasks/t{number}", json.encode(task))
   }
 

@@ -25,6 +25,14 @@ fn main() {
   var server = start()
   staff = log_in(url)
 
+  timed("putting tasks whose methods all list every language", () => {
+    for number in 0..task_count {
+      var task = largest_task(number)
+      for edit step in task.steps { step.methods = List.filled(5, step.methods[4]) }
+      _ = send(staff, "PUT", "/tasks/t{number}", json.encode(task))
+    }
+  })
+
   _ = send(staff, "PUT", "/lobbies/main", lobby())
   for number in 0..task_count {
     _ = send(staff, "PUT", "/tasks/t{number}", json.encode(largest_task(number)))

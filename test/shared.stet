@@ -51,21 +51,17 @@ pub data Step { name: Text = longest_phrase, methods: List<Method> }
 pub data Task { title: Map<Text, Text>, steps: List<Step> }
 pub Task is json.Json
 
-// It's as slow as can be to judge: only each step's last method is in any of the task's languages,
-// and it takes the last step to find that a device is needed.
-pub fn largest_task(number: Int) -> Task {
-  foreign = Method {
-    needs: ["audio"],
-    languages: languages.map(language => language.replace("lang", "lung")),
-  }
-
-  needs: List<List<Text>> = [["scanner"], ["printer"], ["scanner", "printer"]]
+// It's as slow as can be to judge: in all but the last of its languages, only each step's last
+// method will do, and it takes the last step to find that a device is needed.
+pub fn largest_task(number: Int, spoken: [Text] = languages) -> Task {
+  last_needs: List<List<Text>> = [["scanner"], ["printer"], ["scanner", "printer"]]
   steps = List.filled_by(20, step => {
-    last = Method { needs: if step == 19 { needs[number % 3] } else { [] }, languages }
-    Step { methods: List.filled(4, foreign) + [last] }
+    needs: List<Text> = if step == 19 { last_needs[number % 3] } else { [] }
+    narrow = Method { needs: needs + ["audio"], languages: spoken.last_items(1) }
+    Step { methods: List.filled(4, narrow) + [Method { needs, languages: spoken }] }
   })
 
-  Task { title: translations(), steps }
+  Task { title: Map.of(spoken, language => (language, longest_phrase)), steps }
 }
 
 pub fn lobby() -> Text {

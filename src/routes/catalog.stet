@@ -18,6 +18,16 @@ pub fn add_routes(edit router: http.Router<Text>) {
 
 fn save(manager: Manager, request: Request, id: Id, task: Task) -> Response {
   database.write(request, manager.caller, (state, _) => {
+    if task.stray_language() is some(language) {
+      refusal = error.bad_request("a method lists this language, but the title lacks it")
+      fail error.with_field(refusal, "title.{language}")
+    }
+
+    if not task.is_doable() {
+      refusal = error.bad_request("no one language of the title has a method in every step")
+      fail error.with_field(refusal, "steps")
+    }
+
     status: u16 = if state.tasks.has(id) { 200 } else { 201 }
     state.tasks.put(id, Frozen.of(task))
     http.json_of(status, task)
