@@ -3,7 +3,7 @@ part closing_proof
 
 import ./cover { Verdicts, are_right }
 import ./kiosk { Kiosk }
-import ./promises { does_accessibly, is_due, serves_accessibly }
+import ./promises { does_accessibly, is_booked_soon, serves_accessibly }
 import ./task { Catalog }
 
 const time_to_finish = 10m
@@ -30,7 +30,7 @@ pub fn choose(
   claim every at, kiosk in kiosks {
     result.has(kiosk.id)
       == (is_up[at]
-        and is_due(kiosk, now)
+        and is_booked_soon(kiosk, now)
         and if is_open and kiosk.setup.accessible {
           is_relieved(kiosk, kiosks, is_up, result, tasks, now)
         })
@@ -42,7 +42,7 @@ pub fn choose(
     invariant every position, kiosk in kiosks {
       if closing.has(kiosk.id) {
         is_up[position]
-          and is_due(kiosk, now)
+          and is_booked_soon(kiosk, now)
           and if is_open and kiosk.setup.accessible {
             is_relieved(kiosk, kiosks, is_up, closing, tasks, now)
           }
@@ -90,12 +90,12 @@ pub fn choose(
 // that referrals prefer comes last.
 fn due_in_order(kiosks: [Kiosk], now: Moment) -> List<Size> {
   claim every at in result { at < kiosks.size }
-  claim every at, kiosk in kiosks { result.has(at) == is_due(kiosk, now) }
+  claim every at, kiosk in kiosks { result.has(at) == is_booked_soon(kiosk, now) }
 
   var due = List<(Moment, Size)>()
   for at, kiosk in kiosks {
     invariant every done in 0..at {
-      if is_due(kiosks[done], now) {
+      if is_booked_soon(kiosks[done], now) {
         any entry in due { entry.1 == done }
       }
     }
@@ -108,7 +108,7 @@ fn due_in_order(kiosks: [Kiosk], now: Moment) -> List<Size> {
 }
 
 fn imminent_start(kiosk: Kiosk, now: Moment) -> Moment? {
-  claim (result is not none) == is_due(kiosk, now)
+  claim (result is not none) == is_booked_soon(kiosk, now)
 
   kiosk.windows
     .map(window => window.starts)

@@ -3,7 +3,7 @@ import ./closing
 import ./cover { Findings }
 import ./kiosk { Kiosk }
 import ./promises {
-  can_be_spared, is_due, is_up, should_close, does_accessibly, has_booking, is_best_kiosk,
+  can_be_spared, is_booked_soon, is_up, should_close, does_accessibly, has_booking, is_best_kiosk,
   is_covered, is_fully_working, is_in_maintenance, is_in_service, is_on_floor, is_ready_for,
   is_reporting, serves_accessibly, substitutes_at,
 }
@@ -26,7 +26,7 @@ pub type Floor {
   claim every kiosk in @kiosks {
     @closing_ids.has(kiosk.id)
       == (is_running(kiosk, @needed, @now)
-        and is_due(kiosk, @now)
+        and is_booked_soon(kiosk, @now)
         and if @is_open and kiosk.setup.accessible {
           closing.is_relieved(
             kiosk,

@@ -150,6 +150,10 @@ pub fn is_free(kiosk: Kiosk, at: Moment) -> Bool {
   kiosk.windows.all(window => at < window.starts or window.ends <= at)
 }
 
+fn is_due(kiosk: Kiosk) -> Bool {
+  kiosk.windows.any(window => window.starts - 10m <= noon() < window.ends)
+}
+
 fn status_unless_closing(world: World, kiosk: Kiosk) -> Status {
   can_be_spared = not world.is_open
     or not kiosk.setup.accessible
@@ -196,7 +200,8 @@ fn place_for(world: World, desk: Desk, id: Text, visitor: Visitor) -> Destinatio
   Visitor { language, needs_accessible } = visitor
   able = world.kiosks.filter(other => offers(world, other, needs_accessible).has((id, language)))
   best = able.min_by(other => {
-    (steps_at(other, world.tasks[id], language).count(step => step.substitute), other.id)
+    substitutes = steps_at(other, world.tasks[id], language).count(step => step.substitute)
+    (is_due(other), substitutes, other.id)
   })
 
   if best is some(to) {

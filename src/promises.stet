@@ -115,8 +115,13 @@ pub spec fn has_booking(kiosk: Kiosk, at: Moment) -> Bool {
 }
 
 // One of its bookings has yet to start, and will within ten minutes.
-pub spec fn is_due(kiosk: Kiosk, now: Moment) -> Bool {
+pub spec fn is_booked_soon(kiosk: Kiosk, now: Moment) -> Bool {
   any window in kiosk.windows { now < window.starts and window.starts - now <= 600s }
+}
+
+// It may be switched off before a visitor has finished, even if its maintenance is suspended now.
+pub spec fn is_due(kiosk: Kiosk, now: Moment) -> Bool {
+  has_booking(kiosk, now) or is_booked_soon(kiosk, now)
 }
 
 // Maintenance aside, a visitor who needs an accessible kiosk could finish some task at this one.
@@ -221,7 +226,7 @@ pub spec fn can_be_spared(floor: Floor, kiosk: Kiosk) -> Bool {
 
 pub spec fn should_close(floor: Floor, kiosk: Kiosk) -> Bool {
   is_up(floor, kiosk)
-    and is_due(kiosk, floor.now)
+    and is_booked_soon(kiosk, floor.now)
     and (if kiosk.setup.accessible and floor.is_open { can_be_spared(floor, kiosk) })
 }
 
@@ -239,16 +244,22 @@ pub spec fn substitutes_at(kiosk: Kiosk, task: Task, language: Str) -> Int {
   task.steps.count(step => not method_works(step.methods[0], report.parts, language))
 }
 
-// The kiosk at this position is ready, and any other that is needs more substitutes, or needs as
-// many and comes later.
+// Of the kiosks at these positions, one that isn't due comes first, then the one that needs fewer
+// substitutes, and then the earlier.
+pub spec fn is_as_good(floor: Floor, one: Int, other: Int, task: Task, language: Str) -> Bool {
+  (a, b) = (floor.kiosks[one], floor.kiosks[other])
+  if is_due(a, floor.now) != is_due(b, floor.now) { return is_due(b, floor.now) }
+  (at_a, at_b) = (substitutes_at(a, task, language), substitutes_at(b, task, language))
+  at_a < at_b or (at_a == at_b and one <= other)
+}
+
+// The kiosk at this position is ready, and is as good as any other that is.
 pub spec fn is_best_kiosk(floor: Floor, best: Int, task: Task, visitor: Visitor) -> Bool {
   0 <= best < floor.kiosks.size
     and is_ready_for(floor, floor.kiosks[best], task, visitor)
     and every at, other in floor.kiosks {
-      fewest = substitutes_at(floor.kiosks[best], task, visitor.language)
-      needed = substitutes_at(other, task, visitor.language)
       if is_ready_for(floor, other, task, visitor) {
-        fewest < needed or (fewest == needed and best <= at)
+        is_as_good(floor, best, at, task, visitor.language)
       }
     }
 }
@@ -308,6 +319,17 @@ pub spec fn is_right_referral(
     and is_translation(referral.title, task.title, visitor.language)
     and not is_ready_for(floor, kiosk, task, visitor)
     and is_right_place(referral.go_to, floor, desk, task, visitor)
+}
+
+// If it's to a kiosk that's due, then every kiosk that offers the visitor the task is due.
+pub spec fn avoids_due_kiosks(referral: Referral, floor: Floor, visitor: Visitor) -> Bool {
+  floor.tasks.get(referral.id) is some(task) and every kiosk in floor.kiosks {
+    if referral.go_to is :kiosk(to) and to.id == kiosk.id and is_due(kiosk, floor.now) {
+      every other in floor.kiosks {
+        if is_ready_for(floor, other, task, visitor) { is_due(other, floor.now) }
+      }
+    }
+  }
 }
 
 // ## What's saved

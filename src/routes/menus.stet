@@ -5,7 +5,8 @@ import server/verbs { Verbs }
 import ../floor { Visitor }
 import ../menu { Menu }
 import ../promises {
-  is_on_floor, is_right_offer, is_right_referral, is_worth_the_walk, times_listed,
+  avoids_due_kiosks, is_on_floor, is_right_offer, is_right_referral, is_worth_the_walk,
+  times_listed,
 }
 import ../roles { Technician }
 import ../state { State, database }
@@ -81,6 +82,13 @@ fn saved_menu(state: State, id: Str, visitor: Visitor, now: Moment) -> Menu? {
           }
         }
       }
+  }
+
+  // Nobody is sent to a kiosk that's about to be switched off, if another would do.
+  claim if result is some(menu) {
+    state.kiosk(id) is some(kiosk)
+      and state.floor(kiosk.setup.lobby, now) is some(floor)
+      and every referral in menu.elsewhere { avoids_due_kiosks(referral, floor, visitor) }
   }
 
   kiosk = try state.kiosk(id)
