@@ -1,7 +1,7 @@
 # Notes
 
 ## Open questions
-- **Should an accessible kiosk that the lobby can't spare be `closing` too?** Here it isn't, since that would break rule 4: the only accessible kiosk, booked from closing time, would turn visitors away for the last ten minutes of the day. So it stays `in_service`, and someone who begins a task there can still lose it when the maintenance starts.
+None.
 
 ## What must always hold
 1. A kiosk offers me a task only if every step has a working method in my language.
@@ -19,6 +19,7 @@
 13. A kiosk's menus and the lobby's list of kiosks agree on its status.
 14. A start that adds no admin never changes whom a later start adds.
 15. Every newly accepted task is offered, in at least one language, by a kiosk in service that has every part and pack working.
+16. I'm never sent to a kiosk that's due if one that isn't offers me the task.
 
 ## Other rules
 Menus
@@ -28,7 +29,7 @@ Menus
 - A title or directions that lack the visitor's language come in the first one listed, and say which that is.
 - A kiosk that is silent, closing or closed offers nothing, but still gets directions for every task.
 - A kiosk is accessible if a manager marks it so. It's then protected from routine maintenance, but it takes visitors who need it only while its audio works.
-- A referral stays within the lobby, and goes to the kiosk that needs the fewest substitutes, and then to the lowest id.
+- A referral stays within the lobby. It prefers a kiosk that isn't due, then the fewest substitutes, and then the lowest id. A due kiosk still comes before the desk.
 - A lobby has one desk, which takes every task. Menus work outside opening hours, and then say that the desk isn't open.
 - Opening hours are weekly, on the lobby's own clock, with no holidays. Hours that pass midnight are two entries, the first closing at `24:00`.
 

@@ -75,7 +75,9 @@ A refused lobby or task saves nothing. One that was saved before these rules loa
 
 **Switch a kiosk off, or mark it out of order, before you open it.** If its cover fails, its maintenance is `suspended` without warning, and it takes visitors again if it's reporting.
 
-**Book at least ten minutes ahead if you can.** For the ten minutes before a booking starts, its kiosk is `closing`: it offers nothing and nobody is sent to it, so visitors have time to finish. But an open lobby keeps an accessible kiosk `in_service` if the others don't cover it, as when the only one is booked from closing time. Check that nobody is using that one before you switch it off.
+**Book at least ten minutes ahead if you can.** For the ten minutes before a booking starts, its kiosk is `closing`: it offers nothing and nobody is sent to it, so visitors have time to finish. But an open lobby keeps an accessible kiosk `in_service` if the others don't cover it, as when the only one is booked from closing time.
+
+**Always check that a kiosk is free before you switch it off,** whatever status you last saw. A kiosk is *due* while one of its bookings is under way, even if suspended, or starts within ten minutes. That isn't a status. Visitors can still walk up to a due kiosk that's `in_service`, and they're sent to one if only due kiosks offer them the task.
 
 A job is one visit to one kiosk, to put right all that's wrong with it. Each row of the list is scored for what's left to bring back to its lobby after the assigned jobs and the rows above it, so a lobby's second broken scanner ranks low. This round goes on from the example above:
 
@@ -109,7 +111,8 @@ A report whose `sequence` isn't higher than the saved one gets 409 `stale_report
 
 Menus
 - A menu lists each task once. It offers a task just when the kiosk is in service, is accessible if the visitor needs that, and has a working method for every step in their language. Each step shows the first of its methods that works.
-- For any other task, it gives the id, name and directions of one other kiosk in the same lobby that would offer it. That's the one that needs the fewest substitutes, and then the one with the lowest id. If there's none, it gives the lobby's own desk.
+- For any other task, it gives the id, name and directions of one other kiosk in the same lobby that would offer it. It prefers one that isn't due, then the fewest substitutes, and then the lowest id. If there's none, it gives the lobby's own desk.
+- Nobody is sent to a kiosk that's due if one that isn't offers them the task.
 - Titles and directions are in the visitor's language if they come in it, and otherwise in the first one listed.
 - At any one moment, a kiosk's menus and its lobby's list of kiosks give it the same status.
 - A lobby is judged by all of its own kiosks and no others, each with its own report, outage and bookings. It counts as open just when the clock in its time zone is within one of its openings.

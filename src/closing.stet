@@ -2,11 +2,9 @@
 part closing_proof
 
 import ./cover { Verdicts, are_right }
-import ./kiosk { Kiosk }
+import ./kiosk { Kiosk, time_to_finish }
 import ./promises { does_accessibly, is_booked_soon, serves_accessibly }
 import ./task { Catalog }
-
-const time_to_finish = 10m
 
 // Returns their ids. `is_up` says which would otherwise be in service. An open lobby keeps any
 // accessible kiosk that the rest don't cover, so they close in turn, each judged by those left.

@@ -4,8 +4,8 @@ import ./cover { Findings }
 import ./kiosk { Kiosk }
 import ./promises {
   can_be_spared, is_booked_soon, is_up, should_close, does_accessibly, has_booking, is_best_kiosk,
-  is_covered, is_fully_working, is_in_maintenance, is_in_service, is_on_floor, is_ready_for,
-  is_reporting, serves_accessibly, substitutes_at,
+  is_covered, is_due, is_as_good, is_fully_working, is_in_maintenance, is_in_service, is_on_floor,
+  is_ready_for, is_reporting, serves_accessibly, substitutes_at,
 }
 import ./task { Catalog, Plan, Task }
 
@@ -197,35 +197,36 @@ pub proof fn a_doable_task_is_offered(floor: Floor, kiosk: Kiosk, task: Task) {
   claim any language, _ in task.title { is_ready_for(floor, kiosk, task, Visitor { language }) }
 }
 
-// Returns the position of the kiosk that does the task with the fewest substitutes, and the first
-// if they tie. Returns none if the visitor has to go to the desk.
+// Returns the position of a kiosk that offers the task. It prefers one that isn't due, then the
+// fewest substitutes, and then the first. Returns none if the visitor has to go to the desk.
 pub fn Floor.best_kiosk(self, task: Task, visitor: Visitor) -> Size? {
   claim if result is some(at) { is_best_kiosk(self, at, task, visitor) }
   claim if result is none {
     every kiosk in @kiosks { not is_ready_for(self, kiosk, task, visitor) }
   }
 
-  var best: Size? = none, fewest = 0
+  var best: Size? = none, least = (false, 0)
   for at, kiosk in @kiosks {
     invariant if best is some(leader) {
       leader < at
         and is_ready_for(self, @kiosks[leader], task, visitor)
-        and fewest == substitutes_at(@kiosks[leader], task, visitor.language)
+        and least.0 == is_due(@kiosks[leader], @now)
+        and least.1 == substitutes_at(@kiosks[leader], task, visitor.language)
     }
 
     invariant every earlier in 0..at {
       if is_ready_for(self, @kiosks[earlier], task, visitor) {
-        needed = substitutes_at(@kiosks[earlier], task, visitor.language)
-        best is some(leader) and (fewest < needed or (fewest == needed and leader <= earlier))
+        best is some(leader) and is_as_good(self, leader, earlier, task, visitor.language)
       }
     }
 
     plan = @offer(kiosk, task, visitor) else continue
     substitutes = plan.count(chosen => chosen > 0)
     prove substitutes == substitutes_at(kiosk, task, visitor.language)
-    if best is none or substitutes < fewest {
+    drawbacks = (kiosk.is_due(@now), substitutes)
+    if best is none or drawbacks < least {
       best = at
-      fewest = substitutes
+      least = drawbacks
     }
   }
 

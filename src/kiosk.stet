@@ -1,5 +1,6 @@
 // One kiosk.
 import json { Json }
+import ./promises
 import ./report { Report }
 import ./task { Plan, Task }
 import ./words { Id, Phrase, Translations }
@@ -29,6 +30,16 @@ pub data Kiosk {
 pub fn Kiosk.is_silent(self, now: Moment) -> Bool { not (@report?.is_fresh(now) else false) }
 
 pub fn Kiosk.is_booked(self, at: Moment) -> Bool { @windows.any(window => window.has(at)) }
+
+pub const time_to_finish = 10m
+
+// One of its bookings is under way, even if it's suspended, or starts too soon for a visitor to be
+// sure of finishing.
+pub fn Kiosk.is_due(self, now: Moment) -> Bool {
+  claim result == promises.is_due(self, now)
+
+  @is_booked(now) or @windows.any(window => 0s < window.starts - now <= time_to_finish)
+}
 
 // Without its audio, a kiosk is no use to a visitor who can't see the screen.
 pub fn Kiosk.is_accessible(self) -> Bool {
