@@ -1,12 +1,12 @@
 import json
 import tasks
 import server/scenarios { TestClient, kill, start, wait }
-import ./hours { moment }
+import ./hours { Weekday, moment }
 import ./main { with_server }
 import ./menu { Menu }
 import ./office {
-  book_from, install, main_lobby, office_with_four_tasks, open_office, send_report, take_job,
-  upload_task,
+  book_from, install, lobby_open_all_day, main_lobby, office_with_four_tasks, open_office,
+  send_report, take_job, upload_task,
 }
 import ./repairs { Ranking, Score }
 import ./routes/closures { is_first_booking_suspended, statuses }
@@ -244,5 +244,33 @@ test "a kiosk that needs a substitute comes before one whose maintenance is susp
 
     expect root.delete("/kiosks/a/maintenance/{booked.text_at("id")}").status() == 204
     expect shown(b, accessible: each(false, true)) == "in_service: here here a a a"
+  })
+}
+
+test "of two repairs that bring back as much, the one at a kiosk that's due comes second" {
+  with_server(() => {
+    root = office_with_four_tasks()
+    (_, b) = (install(root, "a", broken: ["scanner"]), install(root, "b", broken: ["scanner"]))
+    booked = book_from(root, "a", Clock.now(), 144h)
+    expect scores(root) == ["b (2, 4, 0, 4)", "a (0, 0, 0, 4)"]
+    expect repair_scores(root) == ["b [scanner] (2, 4, 0, 4)", "a [scanner] (2, 4, 0, 4)"]
+
+    send_report(b, broken: ["scanner", "audio"])
+    expect scores(root) == ["b (2, 4, 0, 4)", "a (0, 0, 0, 4)"]
+    expect root.delete("/kiosks/a/maintenance/{booked.text_at("id")}").status() == 204
+    expect scores(root) == ["a (2, 4, 0, 4)", "b (0, 0, 0, 4)"]
+  })
+}
+
+test "a due kiosk's job follows an equal one in another lobby, and leads one that scores less" {
+  with_server(() => {
+    root = office_with_four_tasks()
+    for (id, part) in [("a", "scanner"), ("b", "scanner"), ("c", "printer")] {
+      expect root.put("/lobbies/{id}", lobby_open_all_day(Weekday.all)).status() == 201
+      _ = install(root, id, broken: [part], lobby: id)
+    }
+
+    expect book_from(root, "a", Clock.now() + 5m).status() == 201
+    expect scores(root) == ["b (2, 4, 0, 4)", "a (2, 4, 0, 4)", "c (1, 2, 0, 2)"]
   })
 }
