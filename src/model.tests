@@ -332,9 +332,10 @@ fn gained(world: World, kiosk: Kiosk, accessibly: Bool, fix: [Text]) -> Set<(Tex
 }
 
 // More is better, and the first matters most.
-fn merits(score: Score, fix: [Text]) -> List<Int> {
+fn merits(county: [World], id: Str, score: Score, fix: [Text]) -> List<Int> {
   Score { tasks, services, accessible_services, kiosk_services } = score
-  [tasks, services, accessible_services, -fix.size, kiosk_services]
+  serves_at_once = county.any(world => world.kiosks.any(own => own.id == id and not is_due(own)))
+  [tasks, services, accessible_services, Int(serves_at_once), -fix.size, kiosk_services]
 }
 
 test "a limit cuts off the end of the list, and changes nothing else" {
@@ -366,7 +367,8 @@ test "repairs are listed, scored and ordered as trying each one would have it" {
   for seed in 0..3_000 {
     world = World(seed)
     ranked = repairs.rank(world.floor(), 1_000).repairs
-    expect ranked.map(repair => merits(repair.score, repair.fix)).reversed().is_sorted()
+    listed_merits = ranked.map(repair => merits([world], repair.kiosk, repair.score, repair.fix))
+    expect listed_merits.reversed().is_sorted()
 
     for kiosk in world.kiosks.map(kiosk => after_maintenance(world, kiosk)) {
       own = ranked.filter(repair => repair.kiosk == kiosk.id)
@@ -450,8 +452,9 @@ pub fn jobs_in(county: [World], assigned: [Text]) -> List<Row> {
     remaining = county
       .flat_map(world => world.kiosks.map(kiosk => row_for(world, kiosk, others)))
       .filter(row => row.fix.size > 0 and not others.has(row.kiosk))
-    most = remaining.map(row => merits(row.score, row.fix)).max() else return rows
-    best = remaining.filter(row => merits(row.score, row.fix) == most)
+    most =
+      remaining.map(row => merits(county, row.kiosk, row.score, row.fix)).max() else return rows
+    best = remaining.filter(row => merits(county, row.kiosk, row.score, row.fix) == most)
     rows.push(best.sorted_by(row => row.kiosk)[0])
   }
 }

@@ -8,7 +8,7 @@ import ./hours { Hours, Opening, Weekday }
 import ./kiosk { Kiosk }
 import ./lobby { Desk, Lobby }
 import ./menu { Destination, Menu, Offer, OfferedStep, Referral }
-import ./repairs { Repair, Restores }
+import ./repairs { Repair, Restores, Score }
 import ./report { Condition, Parts }
 import ./state { State }
 import ./task { Catalog, Method, Step, Task }
@@ -509,8 +509,11 @@ pub spec fn is_listed_or_beaten(
       and every repair in listed { repair.score.tasks >= tasks_brought_back(fix, kiosk, floor) })
 }
 
+// All that decides a repair's place in its list, or a job's.
+pub spec data Standing { score: Score, is_due: Bool, to_fix: Int }
+
 // The first thing in which they differ decides.
-pub spec fn may_come_before(upper: Repair, lower: Repair) -> Bool {
+pub spec fn may_come_before(upper: Standing, lower: Standing) -> Bool {
   (a, b) = (upper.score, lower.score)
   if a.tasks != b.tasks { return a.tasks > b.tasks }
   if a.services != b.services { return a.services > b.services }
@@ -518,11 +521,36 @@ pub spec fn may_come_before(upper: Repair, lower: Repair) -> Bool {
     return a.accessible_services > b.accessible_services
   }
 
-  if upper.fix.size != lower.fix.size { return upper.fix.size < lower.fix.size }
+  if upper.is_due != lower.is_due { return lower.is_due }
+  if upper.to_fix != lower.to_fix { return upper.to_fix < lower.to_fix }
   a.kiosk_services >= b.kiosk_services
 }
 
+pub spec fn repair_standing(repair: Repair, floor: Floor) -> Standing {
+  Standing {
+    score: repair.score,
+    is_due: any kiosk in floor.kiosks { kiosk.id == repair.kiosk and is_due(kiosk, floor.now) },
+    to_fix: repair.fix.size,
+  }
+}
+
 // ## Jobs
+
+pub spec fn job_standing(row: Row, state: State, now: Moment) -> Standing {
+  Standing {
+    score: row.score,
+    is_due: is_due_as_saved(state, row.kiosk, now),
+    to_fix: row.fix.size,
+  }
+}
+
+pub spec fn is_due_as_saved(state: State, kiosk_id: Text, now: Moment) -> Bool {
+  any key: (Text, Text) {
+    key.0 == kiosk_id
+      and state.windows.row(key) is some(window)
+      and if window.starts <= now { now < window.ends } else { window.starts - now <= 600s }
+  }
+}
 
 pub spec fn has_a_fault(kiosk: Kiosk, floor: Floor) -> Bool {
   kiosk.outage is not none or is_cut_off(floor, kiosk) or any name: Text { is_broken(kiosk, name) }

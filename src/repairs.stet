@@ -7,7 +7,7 @@ import ./kiosk { Kiosk, Setup }
 import ./promises {
   all_mended, job_brings_back, is_promised, names_all_faults, brings_back, fixes_pack, is_broken,
   is_cut_off, is_listed_or_beaten, is_on_floor, mends_just, names_pack, may_come_before,
-  names_only_faults, tasks_brought_back, with_devices_fixed,
+  names_only_faults, repair_standing, tasks_brought_back, with_devices_fixed,
 }
 import ./report { Condition, Device, Parts }
 import ./services {
@@ -42,7 +42,10 @@ pub fn rank(floor: Floor, limit: Size) -> Ranking {
   claim result.repairs.size == min(limit, result.total)
   claim every lower in 0..result.repairs.size {
     every upper in 0..lower {
-      may_come_before(result.repairs[upper], result.repairs[lower])
+      may_come_before(
+        repair_standing(result.repairs[upper], floor),
+        repair_standing(result.repairs[lower], floor),
+      )
     }
   }
 

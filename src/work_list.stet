@@ -7,7 +7,8 @@ import ./cover { Findings }
 import ./floor { Floor }
 import ./kiosk { Kiosk }
 import ./promises {
-  is_assigned, is_promised, is_floor_of, is_on_floor, is_worth_the_trip, promise_nothing_twice,
+  is_assigned, is_promised, is_floor_of, is_on_floor, is_worth_the_trip, job_standing,
+  may_come_before, promise_nothing_twice,
 }
 import ./repairs {
   Job, Restores, Score, faults, is_sound, is_wanted, is_whole, wants_nothing_from, whole_job,
@@ -37,6 +38,12 @@ pub fn WorkList.new(state: State, now: Moment, limit: Size) -> WorkList {
   claim result.jobs.size == min(limit, result.total)
   claim every at, lower in result.jobs {
     every above in 0..at { result.jobs[above].score.tasks >= lower.score.tasks }
+  }
+
+  claim every at, lower in result.jobs {
+    every above in 0..at {
+      may_come_before(job_standing(result.jobs[above], state, now), job_standing(lower, state, now))
+    }
   }
 
   claim promise_nothing_twice(result.jobs)
