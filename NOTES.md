@@ -54,7 +54,7 @@ Closing
 - Being closing changes no booking and suspends no maintenance, so a kiosk stays open rather than call another back.
 
 Repairs
-- They're ranked within a lobby. A service is one task in one language. The order is: most `tasks` brought back to the lobby, most `services`, most `accessible_services`, least to fix, and then most `kiosk_services`, which counts what other kiosks still offer.
+- They're ranked within a lobby. A service is one task in one language. The order is: most `tasks` brought back to the lobby, most `services`, most `accessible_services`, a kiosk that isn't due, least to fix, and then most `kiosk_services`, which counts what other kiosks still offer.
 - A task is unavailable if no kiosk in the lobby offers it in one of its languages. So a language pack that brings back ten tasks in one language outranks a scanner that brings back three in all of them.
 - Every broken part is a repair, and so is a group of them that some service needs all of. At an accessible kiosk that includes the audio, since some visitors need it for every service. Absent parts aren't.
 - A kiosk that is silent or out of order is judged by its last report, and each of its repairs includes `connection` or `out_of_order`. One in routine maintenance is judged as it will be afterward, and since it may be switched off, it needs no `connection` until then, even if it was silent before.

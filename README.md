@@ -79,6 +79,8 @@ A refused lobby or task saves nothing. One that was saved before these rules loa
 
 **Always check that a kiosk is free before you switch it off,** whatever status you last saw. A kiosk is *due* while one of its bookings is under way, even if suspended, or starts within ten minutes. That isn't a status. Visitors can still walk up to a due kiosk that's `in_service`, and they're sent to one if only due kiosks offer them the task.
 
+**A due kiosk loses only ties.** In the work list and in a lobby's repairs, when `tasks`, `services` and `accessible_services` tie, a kiosk that isn't due comes first. A due kiosk that scores higher still leads, though mending it may help nobody until its maintenance is over.
+
 A job is one visit to one kiosk, to put right all that's wrong with it. Each row of the list is scored for what's left to bring back to its lobby after the assigned jobs and the rows above it, so a lobby's second broken scanner ranks low. This round goes on from the example above:
 
 ```sh
@@ -125,14 +127,14 @@ Maintenance
 - The check on a new booking finds any whole minute of opening hours in which it would leave an accessible kiosk without cover, going by the kiosks as they are now. At the time that `last_accessible_kiosk` gives, the lobby really would be open without cover.
 
 Repairs
-- Repairs are sorted by their scores, in the order that NOTES.md gives. Of the four scores, only `tasks` is proved right: it's how many tasks the `fix` would bring back to the lobby, in at least one language, once any maintenance on that kiosk is over.
+- Repairs are sorted by their scores and by whether their kiosks are due, in the order that NOTES.md gives. Of the four scores, only `tasks` is proved right: it's how many tasks the `fix` would bring back to the lobby, in at least one language, once any maintenance on that kiosk is over.
 - Every broken part has a repair in the list, unless the list is full of others that bring back at least as many tasks.
 - A repair names only what's wrong with its kiosk: a broken part, being out of order, or being silent while it isn't in maintenance.
 
 Jobs
 - The work list's `restores` never promise a lobby the same service twice, or one that an assigned job would bring back. Each service in them is one that the lobby lacks, and that the row's job would bring back.
 - Each row is for a kiosk in its `lobby` that nobody holds, and its `fix` names all that's wrong there and nothing else. That every such kiosk gets one row, up to the `limit`, is only tested.
-- No row shows a higher `tasks` than one above it. That the number is right is only tested.
+- Rows are sorted as repairs are, so none shows a higher `tasks` than one above it, and a due kiosk loses a tie. That the numbers are right is only tested, and so is which of two kiosks is credited with a service.
 - A job can be taken only for oneself, and not while someone else holds it. Who may release one is only tested.
 - Moving a kiosk to another lobby, or removing it, ends its assignment.
 - The check that follows a report or a reopening ends the kiosk's assignment just when there's nothing to fix.

@@ -18,6 +18,9 @@ pub type Floor {
   pub readonly needed: Set<Text>,       // The ids of those whose maintenance is suspended.
   pub readonly closing_ids: Set<Text>,  // Those that have stopped taking visitors ahead of it.
 }
+  claim every later, kiosk in @kiosks {
+    every at in 0..later { @kiosks[at].id != kiosk.id }
+  }
   claim every kiosk in @kiosks {
     @needed.has(kiosk.id) == (@is_open and lacks_cover(kiosk, @kiosks, @tasks, @now))
   }

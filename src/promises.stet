@@ -536,7 +536,15 @@ pub spec fn repair_standing(repair: Repair, floor: Floor) -> Standing {
 
 // ## Jobs
 
-pub spec fn job_standing(row: Row, state: State, now: Moment) -> Standing {
+pub spec fn are_in_order(rows: [Row], state: State, now: Moment) -> Bool {
+  every at, lower in rows {
+    every above in 0..at {
+      may_come_before(job_standing(rows[above], state, now), job_standing(lower, state, now))
+    }
+  }
+}
+
+spec fn job_standing(row: Row, state: State, now: Moment) -> Standing {
   Standing {
     score: row.score,
     is_due: is_due_as_saved(state, row.kiosk, now),

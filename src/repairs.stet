@@ -23,10 +23,10 @@ pub data Score {
   kiosk_services: Int = 0,       // Services that this kiosk lacks, even if another has them.
 }
 
-// The lowest is the best. Of two repairs that give the lobby as much, the one with less to fix is
-// better, whatever they give their own kiosks.
-pub fn Score.order(self, fix: [Text]) -> (Int, Int, Int, Int, Int) {
-  (-@tasks, -@services, -@accessible_services, fix.size, -@kiosk_services)
+// The lowest is the best. Of two repairs that give the lobby as much, one at a kiosk that isn't due
+// is better, and then the one with less to fix, whatever they give their own kiosks.
+pub fn Score.order(self, is_due: Bool, fix: [Text]) -> (Int, Int, Int, Bool, Int, Int) {
+  (-@tasks, -@services, -@accessible_services, is_due, fix.size, -@kiosk_services)
 }
 
 // The languages in which each task would come back to the lobby.
@@ -78,7 +78,7 @@ pub fn rank(floor: Floor, limit: Size) -> Ranking {
 
   services = services_of(floor, all_services(floor.tasks))
   var scored = all_jobs(floor, services).map(job => (job, job.score(floor, services)))
-  scored.sort_by(((job, score)) => score.order(job.fix))
+  scored.sort_by(((job, score)) => score.order(floor.kiosks[job.kiosk].is_due(floor.now), job.fix))
 
   repairs = scored.first_items(limit).map(((job, score)) => Repair {
     kiosk: floor.kiosks[job.kiosk].id,

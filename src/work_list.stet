@@ -7,8 +7,8 @@ import ./cover { Findings }
 import ./floor { Floor }
 import ./kiosk { Kiosk }
 import ./promises {
-  is_assigned, is_promised, is_floor_of, is_on_floor, is_worth_the_trip, job_standing,
-  may_come_before, promise_nothing_twice,
+  are_in_order, is_assigned, is_due_as_saved, is_promised, is_floor_of, is_on_floor,
+  is_worth_the_trip, promise_nothing_twice,
 }
 import ./repairs {
   Job, Restores, Score, faults, is_sound, is_wanted, is_whole, wants_nothing_from, whole_job,
@@ -16,7 +16,17 @@ import ./repairs {
 import ./services { Services, all_services, are_all_services, services_of }
 import ./state { State }
 
-pub data Row { lobby: Text, kiosk: Text, fix: List<Text>, score: Score, restores: Restores }
+// `is_due` is only for sorting.
+pub data Row {
+  lobby: Text,
+  kiosk: Text,
+  fix: List<Text>,
+  score: Score,
+  restores: Restores,
+  is_due: Bool = false,
+}
+
+pub Row is Json { skip is_due }
 
 pub data Assigned { lobby: Text, kiosk: Text, fix: List<Text>, by: Text, until: Moment }
 pub Assigned is Json
@@ -40,12 +50,7 @@ pub fn WorkList.new(state: State, now: Moment, limit: Size) -> WorkList {
     every above in 0..at { result.jobs[above].score.tasks >= lower.score.tasks }
   }
 
-  claim every at, lower in result.jobs {
-    every above in 0..at {
-      may_come_before(job_standing(result.jobs[above], state, now), job_standing(lower, state, now))
-    }
-  }
-
+  claim are_in_order(result.jobs, state, now)
   claim promise_nothing_twice(result.jobs)
   claim every row in result.jobs {
     any floor: Floor {
@@ -59,16 +64,22 @@ pub fn WorkList.new(state: State, now: Moment, limit: Size) -> WorkList {
   ids = state.lobbies.all().keys()
   for done, id in ids {
     invariant every row in list.jobs { ids[..done].has(row.lobby) }
+    invariant every row in list.jobs { row.is_due == is_due_as_saved(state, row.kiosk, now) }
+    invariant are_in_order(list.jobs, state, now)
     invariant promise_nothing_twice(list.jobs)
 
     floor = state.floor_with(id, now, tasks, edit findings) else panic("that lobby was just listed")
     assigned =
       floor.kiosks.filter_map(kiosk => Assigned(floor, kiosk, try state.assignment(kiosk.id, now)))
     rows = rank_jobs(floor, all, state)
+    prove every row in rows { row.is_due == is_due_as_saved(state, row.kiosk, now) } by {
+      saved_bookings_decide(row, floor, state, id)
+    }
+
     list.assigned.append(assigned)
     list.total += rows.size
     list.jobs.append(rows)
-    list.jobs.sort_by(row => (row.score.order(row.fix), row.kiosk[..]))
+    list.jobs.sort_by(row => (row.score.order(row.is_due, row.fix), row.kiosk[..]))
     list.jobs.truncate(limit)
   }
 
@@ -77,13 +88,14 @@ pub fn WorkList.new(state: State, now: Moment, limit: Size) -> WorkList {
 }
 
 // A job that has no row yet, and what it scored when it was last looked at.
-data Waiting { job: Job, score: Score }
+data Waiting { job: Job, is_due: Bool, score: Score }
 
 // A row for each of a lobby's unassigned jobs. Each is the best of those left, given the assigned
 // ones and the rows above it.
 fn rank_jobs(floor: Floor, all: Services, state: State) -> List<Row> {
   proved require are_all_services(all, floor.tasks)
   claim every row in result { is_worth_the_trip(row, floor, state) }
+  claim every row in result { says_if_due(row, floor) }
   claim promise_nothing_twice(result)
 
   var services = services_of(floor, all), unassigned = List<Job>()
@@ -99,7 +111,11 @@ fn rank_jobs(floor: Floor, all: Services, state: State) -> List<Row> {
     }
   }
 
-  var waiting = unassigned.map(job => Waiting { job, score: job.score(floor, services) })
+  var waiting = unassigned.map(job => Waiting {
+    job,
+    is_due: floor.kiosks[job.kiosk].is_due(floor.now),
+    score: job.score(floor, services),
+  })
 
   // Scores only fall, so a leader whose score still stands is the best, with no need to score the
   // rest again. A tie goes to the first, which has the lowest id.
@@ -108,20 +124,32 @@ fn rank_jobs(floor: Floor, all: Services, state: State) -> List<Row> {
     invariant is_sound(services, floor)
       and leaves_out_assigned(services, floor, state, floor.kiosks.size)
     invariant every next in waiting { is_unassigned(next.job, floor, state) }
+    invariant every next in waiting {
+      next.is_due == promises.is_due(floor.kiosks[next.job.kiosk], floor.now)
+    }
+
+    invariant every row in rows { says_if_due(row, floor) }
     invariant every row in rows { is_worth_the_trip(row, floor, state) }
     invariant every row in rows { leaves_out(services, floor, row.restores) }
 
-    leader = waiting.find_min_by(next => next.score.order(next.job.fix)) else break
+    leader = waiting.find_min_by(next => next.score.order(next.is_due, next.job.fix)) else break
     score = waiting[leader].job.score(floor, services)
     if score != waiting[leader].score {
       waiting[leader].score = score
       continue
     }
 
-    job = waiting.remove(leader).job
+    Waiting { job, is_due, .. } = waiting.remove(leader)
     kiosk = floor.kiosks[job.kiosk]
     restores = job.cross_off(floor, edit services)
-    rows.push(Row { lobby: kiosk.setup.lobby, kiosk: kiosk.id, fix: job.fix, score, restores })
+    rows.push(Row {
+      lobby: kiosk.setup.lobby,
+      kiosk: kiosk.id,
+      fix: job.fix,
+      score,
+      restores,
+      is_due,
+    })
   }
 
   rows

@@ -23,3 +23,14 @@ spec fn leaves_out(services: Services, floor: Floor, restores: Restores) -> Bool
     }
   }
 }
+
+spec fn says_if_due(row: Row, floor: Floor) -> Bool {
+  any kiosk in floor.kiosks {
+    kiosk.id == row.kiosk and row.is_due == promises.is_due(kiosk, floor.now)
+  }
+}
+
+proof fn saved_bookings_decide(row: Row, floor: Floor, state: State, lobby_id: Text) {
+  require says_if_due(row, floor) and promises.are_kiosks_of(floor.kiosks, state, lobby_id)
+  claim row.is_due == is_due_as_saved(state, row.kiosk, floor.now)
+}
