@@ -159,6 +159,7 @@ Saved data
 - The reply to a stale report, and that a kiosk's count is cleared only along with its key.
 - That a start which adds an admin shuts out all earlier ones, and that no start, even one that crashes, takes away the only admin without adding another.
 - That a start which adds no admin doesn't change whom a later one adds.
+- That lobbies and tasks which would now be refused still load and work, and the replies that refuse them.
 - That a menu or the work list refuses a query name that it doesn't know.
 - That keys and passwords aren't shown again, saved or logged.
 - Each role on each route, races, crashes, disk faults, and the largest lobby and county that the limits allow.
