@@ -303,7 +303,6 @@ pub fn Job.score(self, floor: Floor, services: Services) -> Score {
 
   var score = Score {}, is_back = List.filled(floor.tasks.size, false)
   for language, condition in parts.languages {
-    invariant is_back.size == floor.tasks.size
     invariant not is_repair or every at, back in is_back {
       back == any done, _ in parts.languages {
         not _rest.has(done) and @brings_back_at(floor, at, done)
@@ -314,7 +313,6 @@ pub fn Job.score(self, floor: Floor, services: Services) -> Score {
     listed = services.get(language) else continue
     spec earlier = is_back
     for seen, service in listed {
-      invariant is_back.size == floor.tasks.size
       invariant not is_repair or every at, back in is_back {
         back
           == (earlier[at]

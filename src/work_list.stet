@@ -128,7 +128,6 @@ fn rank_jobs(floor: Floor, all: Services, state: State) -> List<Row> {
       next.is_due == promises.is_due(floor.kiosks[next.job.kiosk], floor.now)
     }
 
-    invariant every row in rows { says_if_due(row, floor) }
     invariant every row in rows { is_worth_the_trip(row, floor, state) }
     invariant every row in rows { leaves_out(services, floor, row.restores) }
 
