@@ -40,10 +40,10 @@ fn sign_in(request: http.SignInRequest) -> auth.SignIn<Text> {
 fn replace_admin_from_env() {
   role = Role.admin.rank
 
-  // The library would refuse a member's name too, but would mark it as used for good. It trims the
-  // name, and counts an address as taken even if it's unconfirmed.
+  // The library would refuse a member's name too, but would mark it as used for good. An address
+  // is taken even if it's unconfirmed, which `by_name` would miss.
   name = settings.text("ADMIN_NAME") else ""
-  if database.members().any_by_name(name.trim()) is some(holder) {
+  if database.members().any_by_name(name) is some(holder) {
     if holder.role != role {
       Log.line("WARNING: no admin is added, since a member of staff has the name in ADMIN_NAME")
     }

@@ -167,7 +167,7 @@ table Person | login: Str {
   address    | "ann@county.example"
 }
 
-// These all give the same name.
+// Each finds the same member, but nobody can be added under a padded name.
 type Spelling = plain | capitals | padded
 
 fn Spelling.of(self, name: Str) -> Text {
@@ -192,11 +192,7 @@ fn Given.password(self, name: Str) -> Text {
 data Attempt { person: Person, is_manager: Bool, spelling: Spelling, given: Given }
 type Attempts = List<Attempt> where it.size <= 4
 
-test "whom a start adds depends only on the staff now, and on who has been admin" (
-  attempts: Attempts,
-) {
-  set_time_limit(2m)
-
+fn check_starts(attempts: [Attempt]) {
   // These show up any name that an earlier start has spoiled.
   last =
     Person.all.map(person => Attempt { person, is_manager: false, spelling: :plain, given: :right })
@@ -212,7 +208,8 @@ test "whom a start adds depends only on the staff now, and on who has been admin
       }
 
       start(["ADMIN_NAME={spelling.of(name)}", "ADMIN_PASSWORD={given.password(name)}"])
-      if given is :right and not managers.has(person) and not admins.has(person) {
+      is_valid = given is :right and spelling is not :padded
+      if is_valid and not managers.has(person) and not admins.has(person) {
         expect admin.get("/staff").status() == 401
         admin = signed_in(name)
         admins.push(person)
@@ -221,6 +218,22 @@ test "whom a start adds depends only on the staff now, and on who has been admin
       expect staff_names(admin).size == 1 + managers.size
     }
   })
+}
+
+test "whom a start adds depends only on the staff now, and on who has been admin" (
+  attempts: Attempts,
+) {
+  set_time_limit(2m)
+  check_starts(attempts)
+}
+
+test "no way of giving a member's name uses it up" {
+  (person, spelling) = (each(Person.word, Person.address), each(Spelling.all))
+  check_starts([Attempt { person, is_manager: true, spelling, given: each(Given.all) }])
+}
+
+test "a padded name adds nobody, and leaves the name free" {
+  check_starts([Attempt { person: :word, is_manager: false, spelling: :padded, given: :right }])
 }
 
 test "whatever fails as an admin is replaced, there's just one afterward" {
