@@ -79,7 +79,7 @@ A refused lobby or task saves nothing. One that was saved before these rules loa
 
 **Always check that a kiosk is free before you switch it off,** whatever status you last saw. A kiosk is *due* while one of its bookings is under way, even if suspended, or starts within ten minutes. That isn't a status. Visitors can still walk up to a due kiosk that's `in_service`, and they're sent to one if only due kiosks offer them the task.
 
-**A due kiosk loses only ties.** In the work list and in a lobby's repairs, when `tasks`, `services` and `accessible_services` tie, a kiosk that isn't due comes first. A due kiosk that scores higher still leads, though mending it may help nobody until its maintenance is over.
+**Being due only breaks ties between repairs.** In the work list and in a lobby's repairs, when `tasks`, `services` and `accessible_services` tie, a kiosk that isn't due comes first. A due kiosk that scores higher still leads, though mending it may help nobody until its maintenance is over.
 
 A job is one visit to one kiosk, to put right all that's wrong with it. Each row of the list is scored for what's left to bring back to its lobby after the assigned jobs and the rows above it, so a lobby's second broken scanner ranks low. This round goes on from the example above:
 

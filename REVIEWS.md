@@ -50,3 +50,6 @@ Each of these was seen, and none breaks a rule in NOTES.md.
 3. **`EST` is accepted as a time zone, and has no summer time.** A New York lobby that's given it, and opens at 08:00, let its only accessible kiosk be booked from 08:00 to 09:00 on 1 July. With `America/New_York` that gets 409. Should such names be refused?
 4. **Any technician can undo another's closure.** One marked a kiosk out of order for "Exposed wiring", and held its job. Another replaced the reason with "Paper jam" and reopened it, and it took visitors again. They could cancel the first one's maintenance too. Should that need the same person or a manager, as releasing a job does?
 5. **A task can be lost with nothing in any list.** A method whose `languages` has `sp` for `es` is accepted, and Spanish speakers go to the desk. So do all uploads if the lobby's broken scanners are then reported `absent`, as unplugged ones might be, and that ends their assignments too. Neither has a repair or a job. Should staff see the tasks that no repair would bring back?
+
+## Since those reviews
+The bug is fixed. The owner asked for changes for the first review's questions 1 and 3, and for the second's 2, 3 and the misspelt language in 5, and those are made. The other questions call for no change.
