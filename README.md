@@ -99,7 +99,7 @@ call $tech GET /jobs                        # k1 is in neither list
 
 An assignment ends by itself when a report or a reopening leaves nothing to fix, at its `until`, when its kiosk is removed or moved to another lobby, or when its holder is removed. It survives restarts, a new key, further faults and maintenance.
 
-**The list takes about 2 seconds in the largest county:** 500 lobbies of 50 faulty kiosks, and 200 of the largest tasks in 30 languages. With 100 lobbies of 10 kiosks, and 50 tasks in 10 languages, it takes about 50 ms. test/county.stet measured both, on a machine with 4 cores. Other requests are served meanwhile, but asking for many slow lists at once can get a 429.
+**The list takes up to about 4 seconds in the largest county:** 500 lobbies of 50 faulty kiosks, and 200 of the largest tasks in 30 languages. With 100 lobbies of 10 kiosks, and 50 tasks in 10 languages, it takes about 100 ms. test/county.stet measured both, on a machine with 4 cores. Other requests are served meanwhile, but asking for many slow lists at once can get a 429.
 
 ### For kiosk makers
 
