@@ -49,6 +49,14 @@ proof fn names_what_it_mends(job: Job, floor: Floor, blocked_by: [Text], mended:
 
   prove are_names_of(job.fix, job.devices, job.packs)
   prove every name in mended { is_broken(floor.kiosks[job.kiosk], name) }
+
+  // Without this, the proof needs the longer search.
+  prove if floor.kiosks[job.kiosk].report is some(report) {
+    set_of(with_devices_fixed(report.parts, job.fix), :working)
+      == (set_of(report.parts, :working) | job.devices)
+  } by {
+    cases job.devices
+  }
 }
 
 // The same as `brings_back`, for the task at this position.
