@@ -4,38 +4,34 @@
 None.
 
 ## What must always hold
-1. A kiosk offers me a task only if every step has a working method in my language.
-2. I'm never sent to a kiosk that is silent, closed or can't do my task, or to one that isn't accessible if I need that.
+1. A kiosk offers me a task only if it's in service, and so not `closing`, and every step has a working method in my language.
+2. I'm never sent to a kiosk that is silent, closing or closed, that can't do my task, or that isn't accessible if I need that. Nor am I sent to one that's due, if one that isn't offers me the task.
 3. I'm never left with nowhere to go: each task is offered here, or at another kiosk, or else at the desk.
 4. Routine maintenance never closes my lobby's last accessible kiosk during opening hours. While the lobby is open, it never takes away a task that I, needing an accessible kiosk, could otherwise do at one in my language.
-5. No repair in my list brings back more of the tasks that are unavailable now than the one above it.
+5. No repair or job in my list brings back more of the tasks that are unavailable now than the one above it.
 6. Only a kiosk reports its own condition, only managers describe tasks, lobbies and kiosks, and only staff close a kiosk.
 7. An older report never replaces a newer one under the same key, however late it comes.
-8. Once I've replaced an admin, they can do nothing, and no start takes away our only admin without adding another.
-9. The work list never promises a lobby the same service twice, or one that an assigned job will bring back, and no row brings back more tasks than the one above it.
+8. Once I've replaced an admin, they can do nothing. A start that adds no admin removes none, and never changes whom a later start adds.
+9. The work list never promises a lobby the same service twice, or one that an assigned job will bring back.
 10. A job has one holder at most, who is still on our staff.
 11. Taking a job never changes what visitors are offered, or where they're sent.
-12. I'm never offered a task at a kiosk that shows `closing`, or sent to one.
-13. A kiosk's menus and the lobby's list of kiosks agree on its status.
-14. A start that adds no admin never changes whom a later start adds.
-15. Every newly accepted task is offered, in at least one language, by a kiosk in service that has every part and pack working.
-16. I'm never sent to a kiosk that's due if one that isn't offers me the task.
+12. A kiosk's menus and the lobby's list of kiosks agree on its status.
+13. Every newly accepted task is offered, in at least one language, by a kiosk in service that has every part and pack working.
 
 ## Other rules
 Menus
 - All lobbies share the tasks. A task comes in the languages of its title, and needs the kiosk's pack for that language. A method comes in all of them unless it lists its own.
-- Ids and language tags are lower-case, and match exactly: `es-mx` isn't `es`.
+- Ids and language tags are lower-case, and match exactly: `es-mx` isn't `es`. Ids are ordered as text, so `k10` is lower than `k2`.
 - If the query of a menu or the work list has several unknown names, the 400 names the first. Other routes ignore unknown query names.
-- A title or directions that lack the visitor's language come in the first one listed, and say which that is.
+- A title or directions say which language they're in, since it may not be the visitor's.
 - A kiosk that is silent, closing or closed offers nothing, but still gets directions for every task.
 - A kiosk is accessible if a manager marks it so. It's then protected from routine maintenance, but it takes visitors who need it only while its audio works.
-- A referral stays within the lobby. It prefers a kiosk that isn't due, then the fewest substitutes, and then the lowest id. A due kiosk still comes before the desk.
 - A lobby has one desk, which takes every task. Menus work outside opening hours, and then say that the desk isn't open.
 - Opening hours are weekly, on the lobby's own clock, with no holidays. Hours that pass midnight are two entries, the first closing at `24:00`.
 
 Reports
 - A report replaces the last one whole, and a language pack that it leaves out is absent.
-- A report whose sequence isn't higher than the saved one changes nothing, so a silent kiosk stays silent.
+- A report that's refused changes nothing, so a silent kiosk stays silent, and no assignment ends.
 - A kiosk is silent until its first report, and after two minutes without one. A new key discards its report.
 
 Maintenance
@@ -45,16 +41,18 @@ Maintenance
 - That one test decides whether a booking is refused, going by the kiosks as they are when it's made, and whether maintenance is suspended on the day. Closed hours, and kiosks that aren't accessible, need no cover.
 - A kiosk that's booked covers for no other's maintenance, even while its own is suspended.
 - A kiosk whose maintenance is suspended takes visitors if it's reporting, until there's cover again. Nobody is notified, though the lobby's list of kiosks shows it.
-- A booking that starts in the past starts now. It ends by itself, but a kiosk stays out of order until it's reopened.
+- A booking that starts in the past starts now, and its length counts from then. It ends by itself.
+- A kiosk's bookings may overlap, and are listed in the order of their starts. Only one that's under way is shown as `suspended`.
+- A kiosk stays out of order until it's reopened. Marking it again meanwhile replaces the `reason`, and keeps the first `since`.
 
 Closing
-- From exactly ten minutes before one of its bookings starts, and until it does, a kiosk that would be `in_service` is `closing`. Making or cancelling a booking counts at once.
-- While the lobby is open, an accessible kiosk is `closing` only if the kiosks that stay in service cover it, and that includes any whose maintenance is suspended. Otherwise it stays `in_service`, and its booking isn't shown as `suspended` before it starts.
+- A kiosk can be `closing` from exactly ten minutes before a booking starts. Making or cancelling a booking counts at once.
+- Any kiosk that stays in service can cover for a closing one, even if its own maintenance is suspended.
 - If the lobby can spare only some of them, the one whose booking starts first closes first, and then the one with the highest id.
 - Being closing changes no booking and suspends no maintenance, so a kiosk stays open rather than call another back.
 
 Repairs
-- They're ranked within a lobby. A service is one task in one language. The order is: most `tasks` brought back to the lobby, most `services`, most `accessible_services`, a kiosk that isn't due, least to fix, and then most `kiosk_services`, which counts what other kiosks still offer.
+- They're ranked within a lobby. A service is one task in one language. The order is: most `tasks` brought back to the lobby, most `services`, most `accessible_services`, a kiosk that isn't due, least to fix, most `kiosk_services`, which counts what other kiosks still offer, and then the lowest kiosk id.
 - A task is unavailable if no kiosk in the lobby offers it in one of its languages. So a language pack that brings back ten tasks in one language outranks a scanner that brings back three in all of them.
 - Every broken part is a repair, and so is a group of them that some service needs all of. At an accessible kiosk that includes the audio, since some visitors need it for every service. Absent parts aren't.
 - A kiosk that is silent or out of order is judged by its last report, and each of its repairs includes `connection` or `out_of_order`. One in routine maintenance is judged as it will be afterward, and since it may be switched off, it needs no `connection` until then, even if it was silent before.
@@ -67,7 +65,6 @@ Jobs
 - `assigned` is a list in the order of the kiosks' ids, and `limit` doesn't cut it.
 - A bad `until` gets its 400 even if the kiosk is unknown. The 8 hours count from each request, so a holder can keep extending.
 - An assignment whose `fix` is empty still counts toward its holder's 10.
-- A report that's refused ends no assignment.
 - Reopening a silent kiosk during its maintenance ends its assignment if no part is broken. If it's still silent afterward, that's an unassigned job.
 
 Accounts and limits
