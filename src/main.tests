@@ -81,6 +81,7 @@ fn set_up_lobby(name: Str) -> Customer {
     json.object().put("password", "{name}-spare password").put("new_password", "a new password")
   _ = hire("{name}-spare", "technician").post("/password", change.finish())
   _ = manager.put("/lobbies/main", main_lobby)
+  _ = manager.put("/lobbies/{name}", main_lobby)  // It has no kiosks, so it can be removed.
   _ = manager.put("/tasks/{name}", upload_task)
   _ = manager.put("/tasks/{name}-listed", upload_in([[["en", "es"]]]))
 
@@ -111,6 +112,10 @@ test "each route refuses guests, and roles that may not use it" with scenarios {
   access_test.run(with_server, set_up_lobby, [:shared("/*")])
 }
 
+// This is the slowest test. A plain run tries 4 seeds, and `--thorough` tries 128. Each seed starts
+// about 100 servers and sends `set_up_lobby` to each twice, which is most of its requests, so keep
+// that short. But let it leave every write a way to succeed: with no lobby that can be removed, the
+// search starts three times as many servers, and tests no more.
 test "no sequence of requests breaks a rule or gets a 500" (seed: request_search.Seed)
     with scenarios {
   set_time_limit(5m)
