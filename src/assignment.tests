@@ -1,4 +1,4 @@
-import ./floor { noon }
+import ./samples { noon }
 
 test "an assignment lasts from a millisecond to 8 hours" {
   for length in [1ms, 8h, 8h + 999us] { expect may_last_until(noon() + length, noon()) }

@@ -1,5 +1,4 @@
-import ./floor { floor_at_noon, noon, sample }
-import ./hours { moment, opening }
+import ./samples { floor_at_noon, moment, noon, opening, sample }
 
 fn office_hours() -> Hours {
   Hours("UTC", [opening(:monday, "08:00", "17:00"), opening(:tuesday, "08:00", "17:00")])

@@ -1,16 +1,17 @@
 import json
 import tasks
 import server/scenarios { TestClient, kill, start, wait }
-import ./hours { Weekday, moment }
+import ./hours { Weekday }
 import ./main { with_server }
 import ./menu { Menu }
 import ./office {
   book_from, install, lobby_open_all_day, main_lobby, office_with_four_tasks, open_office,
-  send_report, take_job, upload_task,
+  send_report, take_job,
 }
 import ./repairs { Ranking, Score }
 import ./routes/closures { is_first_booking_suspended, statuses }
 import ./routes/jobs { scores }
+import ./samples { moment, upload_task }
 
 with scenarios
 

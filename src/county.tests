@@ -2,8 +2,7 @@
 // compares their replies after each event. The proofs stop short of the routes, and this doesn't.
 import json
 import server/scenarios { TestClient, kill, start, wait }
-import ./floor { Visitor, noon }
-import ./hours { moment }
+import ./floor { Visitor }
 import ./kiosk { Kiosk, Outage, Setup, Window }
 import ./lobby { Lobby }
 import ./main { with_server }
@@ -13,7 +12,7 @@ import ./office {
 }
 import ./repairs
 import ./report { Report }
-import ./task { parts_with, upload }
+import ./samples { moment, noon, parts_with, upload }
 import ./work_list { Assigned, WorkList }
 
 // Its clock is 5:30 ahead of the main lobby's, and it has a desk of its own.

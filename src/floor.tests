@@ -1,36 +1,5 @@
-import ./hours { moment }
-import ./kiosk { Outage, Setup, Window }
-import ./report { Report }
-import ./task { parts_with, upload }
-import ./words { Translations }
-
-// A Monday.
-pub fn noon() -> Moment { moment("2027-03-01T12:00:00Z") }
-
-// It reported at noon.
-pub fn sample(
-  id: Str,
-  accessible: Bool = true,
-  broken: [Str] = [],
-  windows: [Window] = [],
-) -> Kiosk {
-  directions: Translations = Map.of_pairs([("en", "By the door")])
-  Kiosk {
-    id,
-    setup: Setup { lobby: "main", name: "A kiosk", accessible, directions },
-    report: Report { sequence: 1, heard: noon(), parts: parts_with(broken) },
-    windows,
-  }
-}
-
-pub fn floor_with(kiosks: [Kiosk], tasks: Catalog, is_open: Bool = true) -> Floor {
-  var findings = Findings {}
-  Floor(kiosks, tasks, noon(), is_open, edit findings)
-}
-
-pub fn floor_at_noon(kiosks: [Kiosk], is_open: Bool = true) -> Floor {
-  floor_with(kiosks, Map.of_pairs([("upload", Frozen.of(upload()))]), is_open)
-}
+import ./kiosk { Outage, Window }
+import ./samples { floor_at_noon, noon, sample }
 
 fn booked(id: Str, accessible: Bool = true) -> Kiosk {
   sample(id, accessible, windows: [Window { starts: noon(), ends: noon() + 1h }])

@@ -1,10 +1,4 @@
-pub fn moment(text: Str) -> Moment { time.parse(text) else panic("that's a time") }
-
-fn clock(text: Str) -> ClockTime { ClockTime.read(text) else panic("that's a time of day") }
-
-pub fn opening(day: Weekday, opens: Str, closes: Str) -> Opening {
-  Opening { day, opens: clock(opens), closes: clock(closes) }
-}
+import ./samples { moment, opening }
 
 test "a time of day reads back" (written: ClockTime) {
   expect ClockTime.read("{written}") == written

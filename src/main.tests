@@ -5,8 +5,9 @@ import server/request_search
 import server/scenarios { Reply, TestClient, kill, start }
 import ./office {
   book_for, hire, install, kiosk_setup, main_lobby, open_office, report_body, signed_in, take_job,
-  upload_in, upload_task,
+  upload_in,
 }
+import ./samples { upload_task }
 
 // Runs the real server on a simulated network, disk and clock, which starts just after 09:00 UTC on
 // Monday 2027-03-01.

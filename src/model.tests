@@ -2,13 +2,14 @@
 // shares the program's data types, and none of its functions.
 import random { Rng }
 import ./booking
-import ./floor { Floor, Status, Visitor, floor_with, noon, sample }
-import ./hours { Hours, opening }
+import ./floor { Floor, Status, Visitor }
+import ./hours { Hours }
 import ./kiosk { Kiosk, Outage, Window }
 import ./lobby { Desk }
 import ./menu { Destination, Menu, Offer, OfferedStep, Referral, ToDesk, ToKiosk }
 import ./repairs { Repair, Restores, Score }
 import ./report { Condition, Device, Parts, Report }
+import ./samples { floor_with, noon, opening, sample }
 import ./task { Catalog, Method, Step, Task }
 import ./words { Translated, Translations }
 import ./work_list { Row }

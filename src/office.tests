@@ -1,9 +1,10 @@
 // The people and things that scenes share.
 import json
 import server/scenarios { Reply, TestClient, anonymous, as_user, wait }
-import ./hours { Weekday, opening }
+import ./hours { Weekday }
 import ./lobby { Lobby }
-import ./task { Method, Step, Task, upload }
+import ./samples { condition, opening, task_needing, upload, upload_task }
+import ./task { Method, Step, Task }
 import ./words { Language }
 
 pub fn signed_in(name: Str) -> TestClient {
@@ -20,12 +21,6 @@ pub fn hire(name: Str, role: Str) -> TestClient {
   signed_in(name)
 }
 
-// It needs a scanner, and its receipt is printed if that's possible.
-pub const upload_task = `{"title":{"en":"Upload documents","es":"Subir documentos"},"steps":[`
-  + `{"name":"Scan","methods":[{"name":"scanner","needs":["scanner"]}]},`
-  + `{"name":"Receipt","methods":[{"name":"paper","needs":["printer"]},`
-  + `{"name":"on-screen","needs":[]}]}]}`
-
 // A scene starts an hour after it opens.
 pub const main_lobby = `{"name":"Main lobby","time_zone":"UTC","hours":[`
   + `{"day":"monday","opens":"08:00","closes":"17:00"},`
@@ -38,13 +33,6 @@ pub fn open_office() -> TestClient {
   expect root.put("/lobbies/main", main_lobby).status() == 201
   expect root.put("/tasks/upload", upload_task).status() == 201
   root
-}
-
-// A task in English and Spanish, which has no substitutes.
-pub fn task_needing(devices: [Text]) -> Text {
-  `{"title":{"en":"A task","es":"Una tarea"},"steps":[{"name":"Step","methods":[`
-    + json.object().put("name", "Method").put("needs", devices).finish()
-    + `]}]}`
 }
 
 // Upload, with its title in English and Spanish. Each step has a method that needs the scanner for
@@ -69,15 +57,15 @@ pub fn lobby_open_all_day(days: [Weekday]) -> Text {
 pub fn open_nonstop_office() -> TestClient {
   root = signed_in("root")
   expect root.put("/lobbies/main", lobby_open_all_day(Weekday.all)).status() == 201
-  expect root.put("/tasks/check-in", task_needing([])).status() == 201
-  expect root.put("/tasks/upload", task_needing(["scanner"])).status() == 201
-  expect root.put("/tasks/letter", task_needing(["printer"])).status() == 201
+  expect root.put("/tasks/check-in", json.encode(task_needing([]))).status() == 201
+  expect root.put("/tasks/upload", json.encode(task_needing([:scanner]))).status() == 201
+  expect root.put("/tasks/letter", json.encode(task_needing([:printer]))).status() == 201
   root
 }
 
 pub fn office_with_four_tasks() -> TestClient {
   root = open_nonstop_office()
-  expect root.put("/tasks/renew", task_needing(["scanner"])).status() == 201
+  expect root.put("/tasks/renew", json.encode(task_needing([:scanner]))).status() == 201
   root
 }
 
@@ -98,13 +86,12 @@ pub fn with_new_key(manager: TestClient, id: Str) -> TestClient {
 // A kiosk with English and Spanish, in which everything works that isn't listed.
 pub fn report_body(sequence: Int, broken: [Str] = []) -> Text {
   var parts = json.object(), packs = json.object()
-  for name in ["scanner", "printer", "audio"] { parts = parts.put(name, condition(name, broken)) }
-  for name in ["en", "es"] { packs = packs.put(name, condition(name, broken)) }
-  json.object().put("sequence", sequence).object("parts", parts.object("languages", packs)).finish()
-}
+  for name in ["scanner", "printer", "audio"] {
+    parts = parts.put(name, condition(name, broken).name)
+  }
 
-fn condition(part: Str, broken: [Str]) -> Text {
-  if broken.has(part) { "broken" } else { "working" }
+  for name in ["en", "es"] { packs = packs.put(name, condition(name, broken).name) }
+  json.object().put("sequence", sequence).object("parts", parts.object("languages", packs)).finish()
 }
 
 pub fn send_report(kiosk: TestClient, broken: [Str] = []) {

@@ -1,18 +1,10 @@
-import ./floor { floor_at_noon, floor_with, noon, sample }
 import ./kiosk { Outage, Window }
-import ./task { Catalog, Method, Step, Task }
-
-// A task in English and Spanish, which has no substitutes.
-fn needing(devices: [Device]) -> Task {
-  Task {
-    title: Map.of_pairs([("en", "A task"), ("es", "Una tarea")]),
-    steps: [Step { name: "step", methods: [Method { name: "method", needs: devices }] }],
-  }
-}
+import ./samples { floor_at_noon, floor_with, noon, sample, task_needing }
+import ./task { Catalog }
 
 fn ranked(kiosks: [Kiosk], needs: [List<Device>]) -> List<Repair> {
   var tasks = Catalog()
-  for at, devices in needs { tasks["t{at}"] = Frozen.of(needing(devices)) }
+  for at, devices in needs { tasks["t{at}"] = Frozen.of(task_needing(devices)) }
   rank(floor_with(kiosks, tasks), 100).repairs
 }
 

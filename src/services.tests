@@ -1,4 +1,4 @@
-import ./floor { floor_at_noon, sample }
+import ./samples { floor_at_noon, sample }
 
 test "the table says what each service needs, and who lacks it" {
   kiosks = [sample("a", accessible: false, broken: ["es"]), sample("b", broken: ["scanner"])]

@@ -1,9 +1,8 @@
 // These tests break each rule in `State.rules` on purpose. The routes never do, so nothing else
 // would notice if a rule were weakened or removed.
 import json
-import ./floor { noon, sample }
 import ./office { main_lobby, upload_in }
-import ./task { parts_with, upload }
+import ./samples { noon, parts_with, sample, upload }
 
 fn held_by(holder: Str) -> Assignment { Assignment { holder, by: holder, until: noon() + 1h } }
 

@@ -1,23 +1,4 @@
-import ./office { upload_task }
-import ./report { Condition }
-
-pub fn upload() -> Task {
-  json.try_decode<Task>(upload_task) else panic("that's a task")
-}
-
-// English and Spanish are installed, and everything works that isn't listed.
-pub fn parts_with(broken: [Str]) -> Parts {
-  Parts {
-    scanner: condition("scanner", broken),
-    printer: condition("printer", broken),
-    audio: condition("audio", broken),
-    languages: Map.of_pairs([("en", condition("en", broken)), ("es", condition("es", broken))]),
-  }
-}
-
-fn condition(part: Str, broken: [Str]) -> Condition {
-  if broken.has(part) { :broken } else { :working }
-}
+import ./samples { parts_with, upload, upload_task }
 
 test "a step uses its preferred method, or else a substitute, or else the task is off" {
   expect upload().plan(parts_with([]), "en") == [0, 0]

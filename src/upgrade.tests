@@ -6,8 +6,9 @@ import server/scenarios { start }
 import server/store
 import ./lobby { Lobby }
 import ./main
-import ./office { book_for, install, main_lobby, signed_in, upload_in, upload_task }
+import ./office { book_for, install, main_lobby, signed_in, upload_in }
 import ./routes/menus { sent_to }
+import ./samples { upload_task }
 import ./task { Task }
 
 // Two of the real State's tables, without its rules.

@@ -1,10 +1,10 @@
 // Compares the work list with the plain model, in thousands of small counties.
 import random
-import ./floor { noon }
 import ./hours { Weekday }
 import ./lobby { Lobby }
 import ./model { World, jobs_in, some_county }
 import ./office { lobby_open_all_day }
+import ./samples { noon }
 
 // Their ids, in order.
 fn some_assigned(county: [World], seed: Int) -> List<Text> {

@@ -1,7 +1,8 @@
 import random
 import server/scenarios { anonymous }
 import ../main { with_server }
-import ../office { install, main_lobby, office_with_four_tasks, signed_in, upload_in, upload_task }
+import ../office { install, main_lobby, office_with_four_tasks, signed_in, upload_in }
+import ../samples { upload_task }
 import ../words { Language }
 
 with scenarios

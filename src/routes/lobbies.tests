@@ -1,10 +1,11 @@
 import tzdata
 import server/scenarios { wait }
-import ../hours { Weekday, moment, opening }
+import ../hours { Weekday }
 import ../main { with_server }
 import ../office {
   book_for, book_from, hire, install, main_lobby, open_office, send_report, signed_in,
 }
+import ../samples { moment, opening }
 
 with scenarios
 

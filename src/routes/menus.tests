@@ -1,8 +1,7 @@
 import server/scenarios { TestClient, kill, start, wait }
 import ../main { with_server }
-import ../office {
-  install, kiosk_setup, main_lobby, open_office, send_report, upload_task, with_new_key,
-}
+import ../office { install, kiosk_setup, main_lobby, open_office, send_report, with_new_key }
+import ../samples { upload_task }
 
 with scenarios
 
