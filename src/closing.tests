@@ -1,42 +1,14 @@
-import json
 import tasks
 import server/scenarios { TestClient, kill, start, wait }
 import ./hours { Weekday }
-import ./main { with_server }
-import ./menu { Menu }
 import ./office {
   book_from, install, lobby_open_all_day, main_lobby, office_with_four_tasks, open_office,
-  send_report, take_job,
+  send_report, take_job, today, wait_until, with_server,
 }
-import ./repairs { Ranking, Score }
-import ./routes/closures { is_first_booking_suspended, statuses }
-import ./routes/jobs { scores }
-import ./samples { moment, upload_task }
+import ./replies { is_first_booking_suspended, job_scores, repair_scores, shown, statuses }
+import ./samples { upload_task }
 
 with scenarios
-
-// A time on the scene's Monday.
-fn today(time: Str) -> Moment { moment("2027-03-01T{time}Z") }
-
-// Waits until that millisecond. These kiosks report just before it, with these parts broken.
-fn wait_until(time: Str, reporting: [(TestClient, Str)]) {
-  wait(today(time) - Clock.now() - 500ms)
-  for (kiosk, broken) in reporting { send_report(kiosk, [broken]) }
-  wait(Duration.from_ms(today(time).ms() - Clock.now().ms()))  // It would round a fraction down.
-  expect Clock.now().ms() == today(time).ms()
-}
-
-// The menu's status, and then where check-in, letter, renew and upload can be done.
-fn shown(kiosk: TestClient, path: Str = "/kiosk/menu", accessible: Bool = false) -> Text {
-  menu = json.decode<Menu>(kiosk.get("{path}?language=en&accessible={accessible}").body)
-  places = menu.tasks.map(offer => (offer.id, "here"))
-    + menu.elsewhere.map(referral => match referral.go_to {
-      :kiosk(to) => (referral.id, to.id)
-      :desk(_) => (referral.id, "desk")
-    })
-
-  "{menu.status}: {places.sorted().map(place => place.1).join(" ")}"
-}
 
 test "a kiosk takes no visitors from exactly ten minutes before its maintenance" {
   with_server(() => {
@@ -85,25 +57,16 @@ test "a booking at short notice closes a kiosk at once, with nothing to fix, unt
   })
 }
 
-// Each repair's kiosk, fix and score.
-fn repair_scores(staff: TestClient) -> List<Text> {
-  json.decode<Ranking>(staff.get("/lobbies/main/repairs").body).repairs.map(repair => {
-    Score { tasks, services, accessible_services, kiosk_services } = repair.score
-    score = (tasks, services, accessible_services, kiosk_services)
-    "{repair.kiosk} [{repair.fix.join(" ")}] {score}"
-  })
-}
-
 test "what only a closing kiosk could do counts as unavailable" {
   with_server(() => {
     root = office_with_four_tasks()
     (a, b) = (install(root, "a"), install(root, "b", accessible: true, broken: ["scanner"]))
     expect repair_scores(root) == ["b [scanner] (0, 0, 4, 4)"]
-      and scores(root) == ["b (0, 0, 4, 4)"]
+      and job_scores(root) == ["b (0, 0, 4, 4)"]
     expect book_from(root, "a", Clock.now() + 5m).status() == 201
     expect shown(a) == "closing: b b desk desk" and shown(b) == "in_service: here here desk desk"
     expect repair_scores(root) == ["b [scanner] (2, 4, 4, 4)"]
-      and scores(root) == ["b (2, 4, 4, 4)"]
+      and job_scores(root) == ["b (2, 4, 4, 4)"]
   })
 }
 
@@ -115,7 +78,7 @@ test "a closing kiosk's own repair and job are scored as they are during its mai
     for status in ["closing", "maintenance"] {
       expect shown(a) == "{status}: desk desk desk desk"
       expect repair_scores(root) == ["a [printer] (1, 2, 0, 2)"]
-        and scores(root) == ["a (1, 2, 0, 2)"]
+        and job_scores(root) == ["a (1, 2, 0, 2)"]
       expect root.get("/jobs").json_at("jobs.0.fix") == `["printer"]`
       wait(5m)
     }
@@ -138,10 +101,10 @@ test "being out of order, silent or in maintenance shows ahead of closing" {
 
     wait_until("09:53:00", both)
     wait_until("09:56:00", [(b, "")])
-    expect statuses(root)[0] == "silent" and scores(root) == ["a (0, 0, 0, 8)"]
+    expect statuses(root)[0] == "silent" and job_scores(root) == ["a (0, 0, 0, 8)"]
     expect root.get("/jobs").json_at("jobs.0.fix") == `["connection"]`
     wait_until("10:00:00", [(b, "")])
-    expect statuses(root)[0] == "maintenance" and scores(root).is_empty()
+    expect statuses(root)[0] == "maintenance" and job_scores(root).is_empty()
   })
 }
 
@@ -253,13 +216,13 @@ test "of two repairs that bring back as much, the one at a kiosk that's due come
     root = office_with_four_tasks()
     (_, b) = (install(root, "a", broken: ["scanner"]), install(root, "b", broken: ["scanner"]))
     booked = book_from(root, "a", Clock.now(), 144h)
-    expect scores(root) == ["b (2, 4, 0, 4)", "a (0, 0, 0, 4)"]
+    expect job_scores(root) == ["b (2, 4, 0, 4)", "a (0, 0, 0, 4)"]
     expect repair_scores(root) == ["b [scanner] (2, 4, 0, 4)", "a [scanner] (2, 4, 0, 4)"]
 
     send_report(b, broken: ["scanner", "audio"])
-    expect scores(root) == ["b (2, 4, 0, 4)", "a (0, 0, 0, 4)"]
+    expect job_scores(root) == ["b (2, 4, 0, 4)", "a (0, 0, 0, 4)"]
     expect root.delete("/kiosks/a/maintenance/{booked.text_at("id")}").status() == 204
-    expect scores(root) == ["a (2, 4, 0, 4)", "b (0, 0, 0, 4)"]
+    expect job_scores(root) == ["a (2, 4, 0, 4)", "b (0, 0, 0, 4)"]
   })
 }
 
@@ -272,6 +235,6 @@ test "a due kiosk's job follows an equal one in another lobby, and leads one tha
     }
 
     expect book_from(root, "a", Clock.now() + 5m).status() == 201
-    expect scores(root) == ["b (2, 4, 0, 4)", "a (2, 4, 0, 4)", "c (1, 2, 0, 2)"]
+    expect job_scores(root) == ["b (2, 4, 0, 4)", "a (2, 4, 0, 4)", "c (1, 2, 0, 2)"]
   })
 }

@@ -5,10 +5,10 @@ import server/scenarios { TestClient, kill, start, wait }
 import ./floor { Visitor }
 import ./kiosk { Kiosk, Outage, Setup, Window }
 import ./lobby { Lobby }
-import ./main { with_server }
 import ./model { World, faults_in, is_covered_by, is_free, jobs_in, menu_in, status_in }
 import ./office {
   book_from, hire, kiosk_setup, main_lobby, open_office, send_report, take_job, with_new_key,
+  with_server,
 }
 import ./repairs
 import ./report { Report }

@@ -5,15 +5,9 @@ import server/request_search
 import server/scenarios { Reply, TestClient, kill, start }
 import ./office {
   book_for, hire, install, kiosk_setup, main_lobby, open_office, report_body, signed_in, take_job,
-  upload_in,
+  upload_in, with_server,
 }
 import ./samples { upload_task }
-
-// Runs the real server on a simulated network, disk and clock, which starts just after 09:00 UTC on
-// Monday 2027-03-01.
-pub fn with_server(scene: fn()) {
-  scenarios.run(main, settings: ["ADMIN_NAME=root", "ADMIN_PASSWORD=root password"], scene)
-}
 
 test "keys, reports and closures outlast a crash" with scenarios {
   with_server(() => {

@@ -1,11 +1,18 @@
-// The people and things that scenes share.
+// What scenes share: the server, its people, and the things that they do.
 import json
 import server/scenarios { Reply, TestClient, anonymous, as_user, wait }
 import ./hours { Weekday }
 import ./lobby { Lobby }
-import ./samples { condition, opening, task_needing, upload, upload_task }
+import ./main
+import ./samples { condition, moment, opening, task_needing, upload, upload_task }
 import ./task { Method, Step, Task }
 import ./words { Language }
+
+// Runs the real server on a simulated network, disk and clock, which starts just after 09:00 UTC on
+// Monday 2027-03-01.
+pub fn with_server(scene: fn()) {
+  scenarios.run(main.main, settings: ["ADMIN_NAME=root", "ADMIN_PASSWORD=root password"], scene)
+}
 
 pub fn signed_in(name: Str) -> TestClient {
   as_user(name)
@@ -97,6 +104,17 @@ pub fn report_body(sequence: Int, broken: [Str] = []) -> Text {
 pub fn send_report(kiosk: TestClient, broken: [Str] = []) {
   wait(1ms)  // The time is the report's sequence.
   expect kiosk.put("/kiosk/report", report_body(Clock.now().ms(), broken)).status() == 204
+}
+
+// A time on the scene's Monday.
+pub fn today(time: Str) -> Moment { moment("2027-03-01T{time}Z") }
+
+// Waits until that millisecond. These kiosks report just before it, with these parts broken.
+pub fn wait_until(time: Str, reporting: [(TestClient, Str)]) {
+  wait(today(time) - Clock.now() - 500ms)
+  for (kiosk, broken) in reporting { send_report(kiosk, [broken]) }
+  wait(Duration.from_ms(today(time).ms() - Clock.now().ms()))  // It would round a fraction down.
+  expect Clock.now().ms() == today(time).ms()
 }
 
 // Returns a kiosk that has just reported.

@@ -7,7 +7,7 @@ import server/store
 import ./lobby { Lobby }
 import ./main
 import ./office { book_for, install, main_lobby, signed_in, upload_in }
-import ./routes/menus { sent_to }
+import ./replies { sent_to }
 import ./samples { upload_task }
 import ./task { Task }
 

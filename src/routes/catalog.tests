@@ -1,7 +1,6 @@
 import random
 import server/scenarios { anonymous }
-import ../main { with_server }
-import ../office { install, main_lobby, office_with_four_tasks, signed_in, upload_in }
+import ../office { install, main_lobby, office_with_four_tasks, signed_in, upload_in, with_server }
 import ../samples { upload_task }
 import ../words { Language }
 

@@ -1,18 +1,12 @@
 import tasks
 import server/scenarios { TestClient, wait }
-import ../main { with_server }
 import ../office {
   book_for, hire, install, kiosk_setup, lobby_open_all_day, main_lobby, open_nonstop_office,
-  open_office, send_report,
+  open_office, send_report, with_server,
 }
-import ./menus { sent_to }
+import ../replies { is_first_booking_suspended, sent_to, statuses }
 
 with scenarios
-
-pub fn statuses(staff: TestClient) -> List<Text> {
-  listing = staff.get("/lobbies/main/kiosks")
-  List.filled_by(listing.int_at("kiosks.size"), at => listing.text_at("kiosks.{at}.status"))
-}
 
 test "a kiosk that's out of order offers nothing and gets nobody, whatever it reports" {
   with_server(() => {
@@ -129,10 +123,6 @@ test "two kiosks cover for a third between them, but only while neither is booke
     refused = root.post("/kiosks/a/maintenance", morning)
     expect refused.status() == 409 and refused.text_at("at") == "2027-03-02T10:00:00.000Z"
   })
-}
-
-pub fn is_first_booking_suspended(staff: TestClient) -> Bool {
-  staff.get("/lobbies/main/kiosks").json_at("kiosks.0.maintenance.0.suspended") == "true"
 }
 
 test "maintenance is suspended while its cover lacks one task, and resumes afterward" {

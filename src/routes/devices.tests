@@ -2,12 +2,11 @@ import tasks
 import server/scenarios {
   TestClient, as_user, checkpoint, count_writes_containing, fill_in_path, served_routes, wait,
 }
-import ../main { with_server }
 import ../office {
   hire, install, kiosk_setup, open_nonstop_office, open_office, report_body, send_report,
-  with_new_key,
+  with_new_key, with_server,
 }
-import ./menus { sent_to }
+import ../replies { sent_to }
 
 with scenarios
 

@@ -1,13 +1,11 @@
-import json
 import tasks
 import server/scenarios { TestClient, kill, move_clock, start, wait }
 import ../hours { Weekday }
-import ../main { with_server }
 import ../office {
   book_for, hire, install, kiosk_setup, lobby_open_all_day, office_with_four_tasks,
-  open_nonstop_office, report_body, send_report, take_job, signed_in, with_new_key,
+  open_nonstop_office, report_body, send_report, signed_in, take_job, with_new_key, with_server,
 }
-import ../repairs { Score }
+import ../replies { holders, job_scores, unassigned, work_list_for }
 
 with scenarios
 
@@ -31,21 +29,11 @@ fn County.new() -> County {
 
 const county_jobs: List<Text> = ["n1 (2, 4, 4, 4)", "s1 (1, 2, 2, 2)", "n2 (0, 0, 0, 4)"]
 
-fn fetch(staff: TestClient) -> WorkList { json.decode<WorkList>(staff.get("/jobs").body) }
-
-// Each job's kiosk and score.
-pub fn scores(staff: TestClient) -> List<Text> {
-  fetch(staff).jobs.map(row => {
-    Score { tasks, services, accessible_services, kiosk_services } = row.score
-    "{row.kiosk} {(tasks, services, accessible_services, kiosk_services)}"
-  })
-}
-
 test "a lobby's second broken scanner brings nothing back, so another lobby's job comes first" {
   with_server(() => {
     _ = County()
     tech = hire("tech1", "technician")
-    expect scores(tech) == county_jobs
+    expect job_scores(tech) == county_jobs
     expect tech.get("/jobs").json_at("jobs.2.restores") == `{}`
     expect tech.get("/jobs?limit=1").body
       == `{"total":3,"jobs":[{"lobby":"north","kiosk":"n1","fix":["scanner"],`
@@ -65,8 +53,8 @@ test "a job at a kiosk that isn't accessible leaves the accessible services to a
     faults = report_body(Clock.now().ms() + 1, ["scanner", "printer"])
     _ = a.put("/kiosk/report", faults.replace(`,"es":"working"`, ""))
     _ = b.put("/kiosk/report", faults.replace(`"printer":"broken"`, `"printer":"absent"`))
-    expect scores(root) == ["a (3, 3, 0, 3)", "b (2, 2, 4, 4)"]
-    expect fetch(root).jobs.map(row => row.fix) == [["scanner", "printer"], ["scanner"]]
+    expect job_scores(root) == ["a (3, 3, 0, 3)", "b (2, 2, 4, 4)"]
+    expect work_list_for(root).jobs.map(row => row.fix) == [["scanner", "printer"], ["scanner"]]
     expect root.get("/jobs").json_at("jobs.1.restores") == `{"renew":["es"],"upload":["es"]}`
   })
 }
@@ -78,8 +66,8 @@ test "a kiosk has one job for all of its faults, even if it has never reported" 
     _ = root.put("/kiosks/a/out-of-order", `{"reason":"Flooded"}`)
     _ = root.put("/kiosks/b", kiosk_setup("b", accessible: true))
     wait(121s)
-    expect scores(root) == ["a (4, 8, 8, 8)", "b (0, 0, 0, 0)"]
-    expect fetch(root).jobs.map(row => row.fix)
+    expect job_scores(root) == ["a (4, 8, 8, 8)", "b (0, 0, 0, 0)"]
+    expect work_list_for(root).jobs.map(row => row.fix)
       == [["out_of_order", "connection", "scanner", "language:es"], ["connection"]]
   })
 }
@@ -96,11 +84,6 @@ test "the work list refuses a bad limit, and names any other query name" {
   })
 }
 
-// Each assignment's kiosk, holder and fix.
-fn holders(staff: TestClient) -> List<Text> {
-  fetch(staff).assigned.map(row => "{row.kiosk} {row.by} [{row.fix.join(" ")}]")
-}
-
 test "a job that's taken counts as done, until its holder or a manager releases it" {
   with_server(() => {
     county = County()
@@ -112,7 +95,8 @@ test "a job that's taken counts as done, until its holder or a manager releases 
     expect taken.body
       == `{"lobby":"north","kiosk":"n2","fix":["scanner"],"by":"tech1",`
         + `"until":"2027-03-01T10:00:00.000Z"}`
-    expect scores(tech2) == ["s1 (1, 2, 2, 2)", "n1 (0, 0, 0, 4)"] and fetch(tech2).total == 2
+    expect job_scores(tech2) == ["s1 (1, 2, 2, 2)", "n1 (0, 0, 0, 4)"]
+      and work_list_for(tech2).total == 2
     expect tech2.get("/jobs").json_at("assigned") == "[{taken.body}]"
     for kiosk in [county.n1, county.n2] {
       menu = kiosk.get("/kiosk/menu?language=en")
@@ -135,7 +119,7 @@ test "a job that's taken counts as done, until its holder or a manager releases 
 
     releaser = [mia, tech1, county.root][each(0..3)]
     expect releaser.delete("/kiosks/n2/assignment").status() == 204
-    expect scores(tech2) == county_jobs and holders(tech2).is_empty()
+    expect job_scores(tech2) == county_jobs and holders(tech2).is_empty()
     expect releaser.delete("/kiosks/n2/assignment").status() == 404
   })
 }
@@ -146,7 +130,8 @@ test "an assignment stays while maintenance excuses its kiosk's silence" {
     (tech1, tech2) = (hire("tech1", "technician"), hire("tech2", "technician"))
     _ = install(root, "a")
     wait(121s)
-    expect scores(root) == ["a (4, 8, 0, 8)"] and fetch(root).jobs[0].fix == ["connection"]
+    expect job_scores(root) == ["a (4, 8, 0, 8)"]
+      and work_list_for(root).jobs[0].fix == ["connection"]
     expect take_job(tech1, "a").status() == 201
     window = book_for(tech1, "a", 1h).text_at("id")
     expect holders(root) == ["a tech1 []"]
@@ -210,8 +195,6 @@ test "when three technicians race for a job, one gets it and the others are told
     }
   })
 }
-
-fn unassigned(staff: TestClient) -> List<Text> { fetch(staff).jobs.map(row => row.kiosk) }
 
 test "an assignment ends once there's nothing to fix, and the next fault is a new job" {
   with_server(() => {
@@ -282,7 +265,7 @@ test "an assignment outlasts a restart, a key and a name, but not a move, its ho
     start(["ADMIN_NAME=root2", "ADMIN_PASSWORD=root2 password"])
     expect holders(signed_in("root2")) == ["s1 tech2 [printer]"]
 
-    wait(fetch(tech2).assigned[0].until - Clock.now() - 1s)
+    wait(work_list_for(tech2).assigned[0].until - Clock.now() - 1s)
     expect holders(tech2).size == 1 and not unassigned(tech2).has("s1")
     wait(1s)
     expect holders(tech2).is_empty() and unassigned(tech2).has("s1")
@@ -296,7 +279,7 @@ test "a new kiosk doesn't inherit the assignment of one that had its id" {
     expect take_job(root, "s1").status() == 201
     expect root.delete("/kiosks/s1").status() == 204
     _ = install(root, "s1", true, ["printer"], "south")
-    expect holders(root).is_empty() and scores(root) == county_jobs
+    expect holders(root).is_empty() and job_scores(root) == county_jobs
   })
 }
 

@@ -1,6 +1,5 @@
 import server/scenarios
-import ../main { with_server }
-import ../office { kiosk_setup, main_lobby, open_office }
+import ../office { kiosk_setup, main_lobby, open_office, with_server }
 
 with scenarios
 

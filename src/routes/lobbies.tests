@@ -1,9 +1,8 @@
 import tzdata
 import server/scenarios { wait }
 import ../hours { Weekday }
-import ../main { with_server }
 import ../office {
-  book_for, book_from, hire, install, main_lobby, open_office, send_report, signed_in,
+  book_for, book_from, hire, install, main_lobby, open_office, send_report, signed_in, with_server,
 }
 import ../samples { moment, opening }
 

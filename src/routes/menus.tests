@@ -1,6 +1,8 @@
 import server/scenarios { TestClient, kill, start, wait }
-import ../main { with_server }
-import ../office { install, kiosk_setup, main_lobby, open_office, send_report, with_new_key }
+import ../office {
+  install, kiosk_setup, main_lobby, open_office, send_report, with_new_key, with_server,
+}
+import ../replies { sent_to }
 import ../samples { upload_task }
 
 with scenarios
@@ -89,13 +91,6 @@ test "a kiosk offers nothing before its first report, or while it's silent" {
     expect offered_count(a, "en") == 0
     expect a.get("/kiosk/menu?language=en").text_at("status") == "silent"
   })
-}
-
-// Where the kiosk sends a visitor for the upload task: a kiosk's id, or "desk".
-pub fn sent_to(kiosk: TestClient, query: Str = "language=en") -> Text {
-  shown = kiosk.get("/kiosk/menu?{query}")
-  if shown.text_at("elsewhere.0.go_to.type") == "desk" { return "desk" }
-  shown.text_at("elsewhere.0.go_to.id")
 }
 
 test "a visitor is sent to the kiosk with the fewest substitutes that has their language" {

@@ -1,6 +1,5 @@
 import server/scenarios { Reply, TestClient, anonymous, checkpoint, count_writes_containing, start }
-import ../main { with_server }
-import ../office { hire, install, new_member, open_office, send_report, signed_in }
+import ../office { hire, install, new_member, open_office, send_report, signed_in, with_server }
 import ../samples { upload_task }
 
 with scenarios
