@@ -1,12 +1,10 @@
 import tasks
 import server/scenarios { TestClient, kill, start, wait }
-import ./hours { Weekday }
 import ./office {
-  book_from, install, lobby_open_all_day, main_lobby, office_with_four_tasks, open_office,
-  send_report, take_job, today, wait_until, with_server,
+  book_from, install, office_with_four_tasks, open_office, send_report, take_job, today, wait_until,
+  with_server,
 }
 import ./replies { is_first_booking_suspended, job_scores, repair_scores, shown, statuses }
-import ./samples { upload_task }
 
 with scenarios
 
@@ -168,73 +166,5 @@ test "when both accessible kiosks are booked at once from closing time, just one
     expect replies == [201, 201] and statuses(root) == ["in_service", "closing"]
     send_report(a, broken: ["scanner"])
     expect statuses(root) == ["closing", "in_service"]
-  })
-}
-
-test "a kiosk that stays open until its maintenance is sent only those who need it" {
-  with_server(() => {
-    root = office_with_four_tasks()
-    expect root.put("/lobbies/main", main_lobby).status() == 200
-    (a, b) = (install(root, "a", accessible: true), install(root, "b"))
-    c = install(root, "c", broken: ["scanner"])
-    everyone = [(a, ""), (b, ""), (c, "scanner")]
-    expect book_from(root, "a", today("17:00:00")).status() == 201
-
-    wait_until("16:49:59", everyone)
-    expect shown(c) == "in_service: here here a a"
-    wait_until("16:50:00", everyone)
-    expect shown(c) == "in_service: here here b b"
-    expect shown(c, accessible: true) == "in_service: a a a a"
-    expect shown(a) == "in_service: here here here here"
-
-    send_report(b, broken: ["scanner"])
-    expect shown(c) == "in_service: here here a a"
-    expect shown(c, accessible: true) == "in_service: a a a a"
-  })
-}
-
-test "a kiosk that needs a substitute comes before one whose maintenance is suspended" {
-  with_server(() => {
-    root = office_with_four_tasks()
-    expect root.put("/tasks/with-receipt", upload_task).status() == 201
-    (_, b) = (install(root, "a", accessible: true), install(root, "b", accessible: true))
-    _ = install(root, "c", broken: ["printer"])
-    booked = book_from(root, "a", Clock.now())
-    expect statuses(root)[0] == "maintenance"
-
-    send_report(b, broken: ["scanner"])
-    expect statuses(root)[0] == "in_service" and shown(b) == "in_service: here here c c c"
-    expect shown(b, accessible: true) == "in_service: here here a a a"
-
-    expect root.delete("/kiosks/a/maintenance/{booked.text_at("id")}").status() == 204
-    expect shown(b, accessible: each(false, true)) == "in_service: here here a a a"
-  })
-}
-
-test "of two repairs that bring back as much, the one at a kiosk that's due comes second" {
-  with_server(() => {
-    root = office_with_four_tasks()
-    (_, b) = (install(root, "a", broken: ["scanner"]), install(root, "b", broken: ["scanner"]))
-    booked = book_from(root, "a", Clock.now(), 144h)
-    expect job_scores(root) == ["b (2, 4, 0, 4)", "a (0, 0, 0, 4)"]
-    expect repair_scores(root) == ["b [scanner] (2, 4, 0, 4)", "a [scanner] (2, 4, 0, 4)"]
-
-    send_report(b, broken: ["scanner", "audio"])
-    expect job_scores(root) == ["b (2, 4, 0, 4)", "a (0, 0, 0, 4)"]
-    expect root.delete("/kiosks/a/maintenance/{booked.text_at("id")}").status() == 204
-    expect job_scores(root) == ["a (2, 4, 0, 4)", "b (0, 0, 0, 4)"]
-  })
-}
-
-test "a due kiosk's job follows an equal one in another lobby, and leads one that scores less" {
-  with_server(() => {
-    root = office_with_four_tasks()
-    for (id, part) in [("a", "scanner"), ("b", "scanner"), ("c", "printer")] {
-      expect root.put("/lobbies/{id}", lobby_open_all_day(Weekday.all)).status() == 201
-      _ = install(root, id, broken: [part], lobby: id)
-    }
-
-    expect book_from(root, "a", Clock.now() + 5m).status() == 201
-    expect job_scores(root) == ["b (2, 4, 0, 4)", "a (2, 4, 0, 4)", "c (1, 2, 0, 2)"]
   })
 }

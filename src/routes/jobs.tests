@@ -2,10 +2,10 @@ import tasks
 import server/scenarios { TestClient, kill, move_clock, start, wait }
 import ../hours { Weekday }
 import ../office {
-  book_for, hire, install, kiosk_setup, lobby_open_all_day, office_with_four_tasks,
+  book_for, book_from, hire, install, kiosk_setup, lobby_open_all_day, office_with_four_tasks,
   open_nonstop_office, report_body, send_report, signed_in, take_job, with_new_key, with_server,
 }
-import ../replies { holders, job_scores, unassigned, work_list_for }
+import ../replies { holders, job_scores, repair_scores, unassigned, work_list_for }
 
 with scenarios
 
@@ -69,6 +69,34 @@ test "a kiosk has one job for all of its faults, even if it has never reported" 
     expect job_scores(root) == ["a (4, 8, 8, 8)", "b (0, 0, 0, 0)"]
     expect work_list_for(root).jobs.map(row => row.fix)
       == [["out_of_order", "connection", "scanner", "language:es"], ["connection"]]
+  })
+}
+
+test "of two repairs that bring back as much, the one at a kiosk that's due comes second" {
+  with_server(() => {
+    root = office_with_four_tasks()
+    (_, b) = (install(root, "a", broken: ["scanner"]), install(root, "b", broken: ["scanner"]))
+    booked = book_from(root, "a", Clock.now(), 144h)
+    expect job_scores(root) == ["b (2, 4, 0, 4)", "a (0, 0, 0, 4)"]
+    expect repair_scores(root) == ["b [scanner] (2, 4, 0, 4)", "a [scanner] (2, 4, 0, 4)"]
+
+    send_report(b, broken: ["scanner", "audio"])
+    expect job_scores(root) == ["b (2, 4, 0, 4)", "a (0, 0, 0, 4)"]
+    expect root.delete("/kiosks/a/maintenance/{booked.text_at("id")}").status() == 204
+    expect job_scores(root) == ["a (2, 4, 0, 4)", "b (0, 0, 0, 4)"]
+  })
+}
+
+test "a due kiosk's job follows an equal one in another lobby, and leads one that scores less" {
+  with_server(() => {
+    root = office_with_four_tasks()
+    for (id, part) in [("a", "scanner"), ("b", "scanner"), ("c", "printer")] {
+      expect root.put("/lobbies/{id}", lobby_open_all_day(Weekday.all)).status() == 201
+      _ = install(root, id, broken: [part], lobby: id)
+    }
+
+    expect book_from(root, "a", Clock.now() + 5m).status() == 201
+    expect job_scores(root) == ["b (2, 4, 0, 4)", "a (2, 4, 0, 4)", "c (1, 2, 0, 2)"]
   })
 }
 

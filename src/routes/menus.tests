@@ -1,8 +1,9 @@
 import server/scenarios { TestClient, kill, start, wait }
 import ../office {
-  install, kiosk_setup, main_lobby, open_office, send_report, with_new_key, with_server,
+  book_from, install, kiosk_setup, main_lobby, office_with_four_tasks, open_office, send_report,
+  today, wait_until, with_new_key, with_server,
 }
-import ../replies { sent_to }
+import ../replies { sent_to, shown, statuses }
 import ../samples { upload_task }
 
 with scenarios
@@ -14,13 +15,13 @@ fn offered_count(kiosk: TestClient, language: Str) -> Int {
 test "a kiosk with a broken printer offers the receipt on screen" {
   with_server(() => {
     root = open_office()
-    shown = install(root, "a", broken: ["printer"]).get("/kiosk/menu?language=es")
-    expect shown.body
+    reply = install(root, "a", broken: ["printer"]).get("/kiosk/menu?language=es")
+    expect reply.body
       == `{"status":"in_service","tasks":[{"id":"upload",`
         + `"title":{"language":"es","text":"Subir documentos"},"steps":[`
         + `{"name":"Scan","method":"scanner","substitute":false},`
         + `{"name":"Receipt","method":"on-screen","substitute":true}]}],"elsewhere":[]}`
-    expect root.get("/kiosks/a/menu?language=es").body == shown.body
+    expect root.get("/kiosks/a/menu?language=es").body == reply.body
   })
 }
 
@@ -30,8 +31,8 @@ test "a step shows its third method when the first two are broken" {
     spoken = `{"name":"read aloud","needs":["audio"]},{"name":"on-screen"`
     expect root.put("/tasks/upload", upload_task.replace(`{"name":"on-screen"`, spoken)).status()
       == 200
-    shown = install(root, "a", broken: ["printer", "audio"]).get("/kiosk/menu?language=en")
-    expect shown.text_at("tasks.0.steps.1.method") == "on-screen"
+    reply = install(root, "a", broken: ["printer", "audio"]).get("/kiosk/menu?language=en")
+    expect reply.text_at("tasks.0.steps.1.method") == "on-screen"
   })
 }
 
@@ -184,5 +185,45 @@ test "a menu refuses and names any query name that it doesn't know, wherever it 
 
     // Neither an escape nor a spare & makes a name unknown.
     expect client.get("{path}?%61ccessible=true&&language=en&").int_at("elsewhere.size") == 1
+  })
+}
+
+test "a kiosk that stays open until its maintenance is sent only those who need it" {
+  with_server(() => {
+    root = office_with_four_tasks()
+    expect root.put("/lobbies/main", main_lobby).status() == 200
+    (a, b) = (install(root, "a", accessible: true), install(root, "b"))
+    c = install(root, "c", broken: ["scanner"])
+    everyone = [(a, ""), (b, ""), (c, "scanner")]
+    expect book_from(root, "a", today("17:00:00")).status() == 201
+
+    wait_until("16:49:59", everyone)
+    expect shown(c) == "in_service: here here a a"
+    wait_until("16:50:00", everyone)
+    expect shown(c) == "in_service: here here b b"
+    expect shown(c, accessible: true) == "in_service: a a a a"
+    expect shown(a) == "in_service: here here here here"
+
+    send_report(b, broken: ["scanner"])
+    expect shown(c) == "in_service: here here a a"
+    expect shown(c, accessible: true) == "in_service: a a a a"
+  })
+}
+
+test "a kiosk that needs a substitute comes before one whose maintenance is suspended" {
+  with_server(() => {
+    root = office_with_four_tasks()
+    expect root.put("/tasks/with-receipt", upload_task).status() == 201
+    (_, b) = (install(root, "a", accessible: true), install(root, "b", accessible: true))
+    _ = install(root, "c", broken: ["printer"])
+    booked = book_from(root, "a", Clock.now())
+    expect statuses(root)[0] == "maintenance"
+
+    send_report(b, broken: ["scanner"])
+    expect statuses(root)[0] == "in_service" and shown(b) == "in_service: here here c c c"
+    expect shown(b, accessible: true) == "in_service: here here a a a"
+
+    expect root.delete("/kiosks/a/maintenance/{booked.text_at("id")}").status() == 204
+    expect shown(b, accessible: each(false, true)) == "in_service: here here a a a"
   })
 }
