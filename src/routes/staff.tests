@@ -131,56 +131,29 @@ test "a name that was refused while a member of staff had it replaces the admin 
   })
 }
 
-// The first admin is root, and mia is a manager.
-type Name = root | mia | ann | bob
-type Start = unnamed | named(Name) | with_weak_password(Name) | with_no_password(Name)
-type Starts = List<Start> where it.size <= 6
-
-test "after any starts, the last admin to be added is the only one" (starts: Starts) {
-  with_server(() => {
-    mia = hire("mia", "manager")
-    var admins: List<(Name, TestClient)> = [(:root, signed_in("root"))]
-    for next in starts {
-      match next {
-        :unnamed => start(["ADMIN_NAME=", "ADMIN_PASSWORD=a long password"])
-        :with_weak_password(name) => start(["ADMIN_NAME={name}", "ADMIN_PASSWORD=x"])
-        :with_no_password(name) => start(["ADMIN_NAME={name}", "ADMIN_PASSWORD="])
-        :named(name) => {
-          start_with_admin(name.name)
-          is_new = name is not :mia and admins.all(admin => admin.0 != name)
-          if is_new { admins.push((name, signed_in(name.name))) }
-        }
-      }
-
-      (latest, admin) = admins[admins.size - 1]
-      expect staff_names(admin).filter(name => name != "mia") == [latest.name]
-      expect mia.get("/tasks").status() == 200 and mia.get("/staff").status() == 403
-      for (_, former) in admins[..admins.size - 1] { expect former.get("/tasks").status() == 401 }
-    }
-  })
-}
-
-// The library treats a name that looks like an address differently.
+// The first admin is root. The library treats a name that looks like an address differently.
 table Person | login: Str {
   root       | "root"
-  word       | "maría"
+  mia        | "mia"
+  accented   | "maría"
   address    | "ann@county.example"
 }
 
-// Each finds the same member, but nobody can be added under a padded name.
-type Spelling = plain | capitals | padded
+// All but a blank name find the same member, but nobody can be added under a padded one.
+type Spelling = plain | capitals | padded | blank
 
 fn Spelling.of(self, name: Str) -> Text {
   match self {
     :plain => name
     :capitals => name.upper_ascii()
     :padded => " {name}\t"
+    :blank => ""
   }
 }
 
-type Given = right | weak | missing
+type Password = right | weak | missing
 
-fn Given.password(self, name: Str) -> Text {
+fn Password.of(self, name: Str) -> Text {
   match self {
     :right => "{name} password"
     :weak => "x"
@@ -188,18 +161,48 @@ fn Given.password(self, name: Str) -> Text {
   }
 }
 
-// A start with this person's name. Unless they're the admin, they're first hired or removed.
-data Attempt { person: Person, is_manager: Bool, spelling: Spelling, given: Given }
-type Attempts = List<Attempt> where it.size <= 4
+// One start of the server, with its ADMIN_NAME and ADMIN_PASSWORD.
+data Start { person: Person, spelling: Spelling = :plain, password: Password = :right }
 
-fn check_starts(attempts: [Attempt]) {
+fn Start.name(self) -> Text { @spelling.of(@person.login) }
+
+fn Start.run(self) {
+  start(["ADMIN_NAME={@name()}", "ADMIN_PASSWORD={@password.of(@person.login)}"])
+}
+
+// It adds its person, unless they're on the staff or have been admin.
+fn Start.is_valid(self) -> Bool { @password is :right and @spelling is :plain | :capitals }
+
+type Starts = List<Start> where it.size <= 6
+
+test "after any starts, the last admin to be added is the only one" (starts: Starts) {
+  with_server(() => {
+    mia = hire("mia", "manager")
+    var admins: List<(Start, TestClient)> = [(Start { person: :root }, signed_in("root"))]
+    for next in starts {
+      next.run()
+      is_new = next.person is not :mia and admins.all(admin => admin.0.person != next.person)
+      if next.is_valid() and is_new { admins.push((next, signed_in(next.person.login))) }
+
+      (latest, admin) = admins[admins.size - 1]
+      expect staff_names(admin).filter(name => name != "mia") == [latest.name()]
+      expect mia.get("/tasks").status() == 200 and mia.get("/staff").status() == 403
+      for (_, former) in admins[..admins.size - 1] { expect former.get("/tasks").status() == 401 }
+    }
+  })
+}
+
+// Before each start, its person is made a manager if the Bool is true, and otherwise is removed
+// from the staff. The admin is left alone.
+type StartsAfterHiring = List<(Bool, Start)> where it.size <= 4
+
+fn check_starts(starts: [(Bool, Start)]) {
   // These show up any name that an earlier start has spoiled.
-  last =
-    Person.all.map(person => Attempt { person, is_manager: false, spelling: :plain, given: :right })
+  last = Person.all.map(person => (false, Start { person }))
   with_server(() => {
     var admin = signed_in("root"), admins: List<Person> = [:root], managers = Set<Person>()
-    for Attempt { person, is_manager, spelling, given } in attempts + last {
-      name = person.login
+    for (is_manager, next) in starts + last {
+      (person, name) = (next.person, next.person.login)
       if managers.has(person) { remove_named(admin, name) }
       managers.retain(other => other != person)
       if is_manager and admins.last() != person {
@@ -207,9 +210,8 @@ fn check_starts(attempts: [Attempt]) {
         managers.add(person)
       }
 
-      start(["ADMIN_NAME={spelling.of(name)}", "ADMIN_PASSWORD={given.password(name)}"])
-      is_valid = given is :right and spelling is not :padded
-      if is_valid and not managers.has(person) and not admins.has(person) {
+      next.run()
+      if next.is_valid() and not managers.has(person) and not admins.has(person) {
         expect admin.get("/staff").status() == 401
         admin = signed_in(name)
         admins.push(person)
@@ -221,19 +223,19 @@ fn check_starts(attempts: [Attempt]) {
 }
 
 test "whom a start adds depends only on the staff now, and on who has been admin" (
-  attempts: Attempts,
+  starts: StartsAfterHiring,
 ) {
   set_time_limit(2m)
-  check_starts(attempts)
+  check_starts(starts)
 }
 
 test "no way of giving a member's name uses it up" {
-  (person, spelling) = (each(Person.word, Person.address), each(Spelling.all))
-  check_starts([Attempt { person, is_manager: true, spelling, given: each(Given.all) }])
+  (person, spelling) = (each(Person.accented, Person.address), each(Spelling.all))
+  check_starts([(true, Start { person, spelling, password: each(Password.all) })])
 }
 
 test "a padded name adds nobody, and leaves the name free" {
-  check_starts([Attempt { person: :word, is_manager: false, spelling: :padded, given: :right }])
+  check_starts([(false, Start { person: :accented, spelling: :padded })])
 }
 
 test "whatever fails as an admin is replaced, there's just one afterward" {
