@@ -4,9 +4,10 @@ import server/access_test { Customer }
 import server/request_search
 import server/scenarios { Reply, TestClient, kill, start }
 import ./office {
-  book_for, hire, install, kiosk_setup, main_lobby, open_office, report_body, signed_in, take_job,
-  upload_in, with_server,
+  book_for, hire, install, kiosk_setup, main_lobby, office_with_four_tasks, open_office, signed_in,
+  take_job, upload_in, with_server,
 }
+import ./replies { statuses }
 import ./samples { upload_task }
 
 test "keys, reports and closures outlast a crash" with scenarios {
@@ -19,6 +20,31 @@ test "keys, reports and closures outlast a crash" with scenarios {
     kill()
     start([])
     expect a.get("/kiosk/menu?language=en").text_at("elsewhere.0.go_to.id") == "d"
+  })
+}
+
+test "after a restart, tokens and keys work, and every list and menu is as it was" with scenarios {
+  with_server(() => {
+    (root, tom) = (office_with_four_tasks(), hire("tom", "technician"))
+    var reads = List<(TestClient, Text)>()
+    for path in ["/jobs", "/lobbies/main/kiosks", "/lobbies/main/repairs"] {
+      reads.push((tom, path))
+    }
+
+    for (id, broken) in [("a", "scanner"), ("b", ""), ("c", "es"), ("d", "")] {
+      reads.push((install(root, id, accessible: true, broken: [broken]), "/kiosk/menu?language=es"))
+    }
+
+    expect take_job(tom, "a").status() == 201 and book_for(tom, "d", 1h).status() == 201
+    expect tom.put("/kiosks/c/out-of-order", `{"reason":"Wet"}`).status() == 204
+    before = reads.map(((client, path)) => client.get(path))
+
+    start([])
+    expect statuses(root) == ["in_service", "in_service", "out_of_order", "maintenance"]
+    for at, (client, path) in reads {
+      after = client.get(path)
+      expect after.status() == 200 and after.body == before[at].body
+    }
   })
 }
 

@@ -1,8 +1,8 @@
 import tasks
 import server/scenarios { TestClient, wait }
 import ../office {
-  book_for, hire, install, kiosk_setup, lobby_open_all_day, main_lobby, open_nonstop_office,
-  open_office, send_report, with_server,
+  book_for, book_from, hire, install, kiosk_setup, lobby_open_all_day, main_lobby,
+  office_with_four_tasks, open_nonstop_office, open_office, send_report, with_server,
 }
 import ../replies { is_first_booking_suspended, sent_to, statuses }
 
@@ -19,6 +19,32 @@ test "a kiosk that's out of order offers nothing and gets nobody, whatever it re
 
     expect tom.delete("/kiosks/b/out-of-order").status() == 204
     expect sent_to(a) == "b"
+  })
+}
+
+// Marks kiosk a out of order, and returns what the lobby's list of kiosks then says of that.
+fn mark(staff: TestClient, reason: Str) -> Outage {
+  body = json.object().put("reason", reason).finish()
+  expect staff.put("/kiosks/a/out-of-order", body).status() == 204
+  first_listed(staff).out_of_order else panic("it isn't out of order")
+}
+
+fn first_listed(staff: TestClient) -> Listed {
+  json.decode<Listing>(staff.get("/lobbies/main/kiosks").body).kiosks[0]
+}
+
+test "marking a kiosk again changes the reason, and keeps the time until it has been reopened" {
+  with_server(() => {
+    _ = install(office_with_four_tasks(), "a")
+    (tom, ann) = (hire("tom", "technician"), hire("ann", "technician"))
+    first = mark(tom, "Wet")
+    wait(1s)
+    expect mark(ann, "Cracked glass") == Outage { reason: "Cracked glass", since: first.since }
+
+    expect tom.delete("/kiosks/a/out-of-order").status() == 204
+    sent = Clock.now()
+    again = mark(tom, "Wet")
+    expect sent.ms() <= again.since.ms() <= Clock.now().ms()
   })
 }
 
@@ -141,6 +167,20 @@ test "maintenance is suspended while its cover lacks one task, and resumes after
   })
 }
 
+test "bookings are listed by their starts, and only one that's under way is suspended" {
+  with_server(() => {
+    root = office_with_four_tasks()
+    (_, b) = (install(root, "a", accessible: true), install(root, "b", accessible: true))
+    ids = [4h, 0s, 2h].map(ahead => book_from(root, "a", Clock.now() + ahead).text_at("id"))
+    send_report(b, broken: ["scanner"])
+
+    listed = first_listed(root)
+    expect listed.status is :in_service
+    expect listed.maintenance.map(booked => booked.id) == [ids[1], ids[2], ids[0]]
+    expect listed.maintenance.map(booked => booked.suspended) == [true, false, false]
+  })
+}
+
 test "a kiosk that's switched off for maintenance is wanted back when its cover loses a task" {
   with_server(() => {
     root = open_nonstop_office()
@@ -195,6 +235,25 @@ test "a window can't be over, backward or longer than a week, but may be far awa
 
     last_hour = `{"starts":"9999-12-31T23:00:00Z","ends":"9999-12-31T23:59:59.999Z"}`
     expect root.post("/kiosks/a/maintenance", last_hour).status() == 201
+  })
+}
+
+test "a booking from the past starts now, and bookings may overlap or last exactly a week" {
+  with_server(() => {
+    root = office_with_four_tasks()
+    _ = install(root, "a")
+    sent = Clock.now()
+    first = book_from(root, "a", sent - 24h * 30, 24h * 30 + 1h)
+    expect first.status() == 201
+    expect sent.ms() <= json.decode<Booked>(first.body).starts.ms() <= Clock.now().ms()
+    expect book_from(root, "a", Clock.now() + 24h, 24h * 7).status() == 201
+    third = book_for(root, "a", 2h)
+    expect third.status() == 201
+
+    for (booked, status) in [(first, "maintenance"), (third, "in_service")] {
+      expect root.delete("/kiosks/a/maintenance/{booked.text_at("id")}").status() == 204
+      expect statuses(root) == [status]
+    }
   })
 }
 

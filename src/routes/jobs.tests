@@ -193,6 +193,21 @@ test "nobody holds more than ten jobs, or takes a kiosk that has none" {
   })
 }
 
+test "an assignment with nothing to fix still counts toward its holder's ten" {
+  with_server(() => {
+    (root, tech1) = (office_with_four_tasks(), hire("tech1", "technician"))
+    expect root.put("/kiosks/n", kiosk_setup("n")).status() == 201
+    for number in 1..=10 { _ = install(root, "k{number}", broken: ["printer"]) }
+    expect take_job(tech1, "n").status() == 201
+    for number in 1..=9 { expect take_job(tech1, "k{number}").status() == 201 }
+
+    expect book_for(tech1, "n", 1h).status() == 201
+    expect holders(root).has("n tech1 []")
+    refused = take_job(tech1, "k10")
+    expect refused.status() == 409 and refused.text_at("error") == "too_many_jobs"
+  })
+}
+
 test "a job is taken for up to 8 hours, at a kiosk that exists, and not by a kiosk" {
   with_server(() => {
     County { root, n1, .. } = County()
@@ -240,6 +255,20 @@ test "an assignment ends once there's nothing to fix, and the next fault is a ne
     expect take_job(tech2, "s1").status() == 201
     send_report(s1)
     expect holders(root).is_empty() and not unassigned(root).has("s1")
+  })
+}
+
+test "a broken pack that's then left out has no job or repair, though its tasks are still lost" {
+  with_server(() => {
+    (root, tech1) = (office_with_four_tasks(), hire("tech1", "technician"))
+    a = install(root, "a", broken: ["es"])
+    expect take_job(tech1, "a").status() == 201
+    english_only = report_body(Clock.now().ms() + 1).replace(`,"es":"working"`, "")
+    expect a.put("/kiosk/report", english_only).status() == 204
+
+    expect work_list_for(root) == WorkList {} and repair_scores(root).is_empty()
+    menu = a.get("/kiosk/menu?language=es")
+    for at in 0..4 { expect menu.text_at("elsewhere.{at}.go_to.type") == "desk" }
   })
 }
 

@@ -2,8 +2,10 @@ import tzdata
 import server/scenarios { wait }
 import ../hours { Weekday }
 import ../office {
-  book_for, book_from, hire, install, main_lobby, open_office, send_report, signed_in, with_server,
+  book_for, book_from, hire, install, main_lobby, office_with_four_tasks, open_office, send_report,
+  signed_in, with_server,
 }
+import ../replies { repair_scores }
 import ../samples { moment, opening }
 
 with scenarios
@@ -88,6 +90,24 @@ test "a technician sees the best repair first, until the kiosk reports that it's
     send_report(b)
     expect tom.get("/lobbies/main/repairs").int_at("repairs.0.score.tasks") == 0
     expect tom.get("/lobbies/annex/repairs").status() == 404
+  })
+}
+
+test "repairs that tie are in the order of their kiosks' ids, whichever was added first" {
+  with_server(() => {
+    root = office_with_four_tasks()
+    for id in ["k2", "k10", "k3"] { _ = install(root, id, broken: ["scanner"]) }
+    expect repair_scores(root) == ["k10", "k2", "k3"].map(id => "{id} [scanner] (2, 4, 0, 4)")
+  })
+}
+
+test "a lobby's repairs ignore an unknown query name, but not a bad limit" {
+  with_server(() => {
+    (root, path) = (office_with_four_tasks(), "/lobbies/main/repairs")
+    _ = install(root, "a", broken: ["scanner"])
+    expect root.get("{path}?zone=1").body == root.get(path).body
+    for limit in [0, 201] { expect root.get("{path}?limit={limit}").status() == 400 }
+    expect root.get("{path}?limit=200").status() == 200
   })
 }
 

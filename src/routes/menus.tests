@@ -154,6 +154,17 @@ test "a misspelt need for an accessible kiosk is refused, and not ignored" {
   })
 }
 
+test "of several unknown query names, a menu and the work list name the first" {
+  with_server(() => {
+    root = office_with_four_tasks()
+    _ = install(root, "a")
+    for path in ["/jobs?zone=1&area=2", "/kiosks/a/menu?language=en&zone=1&area=2"] {
+      refused = root.get(path)
+      expect refused.status() == 400 and refused.text_at("field") == "zone"
+    }
+  })
+}
+
 // Each way to drop, double or capitalize one letter.
 fn misspellings(name: Str) -> List<Text> {
   var found = List<Text>()
