@@ -2,7 +2,7 @@
 part closing_proof
 
 import ./cover { Verdicts, are_right }
-import ./kiosk { Kiosk, time_to_finish }
+import ./kiosk { Kiosk }
 import ./promises { does_accessibly, is_booked_soon, serves_accessibly }
 import ./task { Catalog }
 
@@ -35,8 +35,8 @@ pub fn choose(
   }
 
   var closing = Set<Text>()
-  due = due_in_order(kiosks, now)
-  for done, at in due {
+  queue = booked_soon_in_order(kiosks, now)
+  for done, at in queue {
     invariant every position, kiosk in kiosks {
       if closing.has(kiosk.id) {
         is_up[position]
@@ -48,7 +48,7 @@ pub fn choose(
     }
 
     invariant every position, kiosk in kiosks {
-      if due[..done].has(position) and is_up[position] and not closing.has(kiosk.id) {
+      if queue[..done].has(position) and is_up[position] and not closing.has(kiosk.id) {
         is_open
           and kiosk.setup.accessible
           and not is_relieved(kiosk, kiosks, is_up, closing, tasks, now)
@@ -84,34 +84,25 @@ pub fn choose(
   closing
 }
 
-// The positions of the kiosks whose maintenance is about to start, soonest first. In a tie, the one
-// that referrals prefer comes last.
-fn due_in_order(kiosks: [Kiosk], now: Moment) -> List<Size> {
+// The positions of the kiosks that are booked soon, soonest first. In a tie, the one that
+// referrals prefer comes last.
+fn booked_soon_in_order(kiosks: [Kiosk], now: Moment) -> List<Size> {
   claim every at in result { at < kiosks.size }
   claim every at, kiosk in kiosks { result.has(at) == is_booked_soon(kiosk, now) }
 
-  var due = List<(Moment, Size)>()
+  var queue = List<(Moment, Size)>()
   for at, kiosk in kiosks {
     invariant every done in 0..at {
       if is_booked_soon(kiosks[done], now) {
-        any entry in due { entry.1 == done }
+        any entry in queue { entry.1 == done }
       }
     }
 
-    if imminent_start(kiosk, now) is some(starts) { due.push((starts, at)) }
+    if kiosk.booked_soon_at(now) is some(starts) { queue.push((starts, at)) }
   }
 
-  due.sort_by(((starts, at)) => (starts, -at))
-  due.map(((_, at)) => at)
-}
-
-fn imminent_start(kiosk: Kiosk, now: Moment) -> Moment? {
-  claim (result is not none) == is_booked_soon(kiosk, now)
-
-  kiosk.windows
-    .map(window => window.starts)
-    .filter(starts => now < starts and starts - now <= time_to_finish)
-    .min()
+  queue.sort_by(((starts, at)) => (starts, -at))
+  queue.map(((_, at)) => at)
 }
 
 // The positions of the other standbys that are still taking visitors.

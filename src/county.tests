@@ -336,7 +336,7 @@ test "a lobby's maintenance follows its own hours and its own kiosks" with scena
   ])
 }
 
-test "a kiosk that's due for maintenance closes and opens again as its cover comes and goes"
+test "a kiosk that's booked soon closes and opens again as its cover comes and goes"
     with scenarios {
   play_all([
     :book_ahead(:k1),

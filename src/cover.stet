@@ -29,8 +29,8 @@ pub fn standbys(kiosks: [Kiosk], tasks: Catalog, now: Moment, edit known: Known)
     invariant is_right(known, tasks) and found.size == done
     invariant every at in 0..done { found[at] == serves_accessibly(kiosks[at], tasks, now) }
 
-    is_up = kiosk.is_accessible() and kiosk.outage is none and not kiosk.is_silent(now)
-    if is_up and kiosk.report is some(report) {
+    is_eligible = kiosk.is_accessible() and kiosk.outage is none and not kiosk.is_silent(now)
+    if is_eligible and kiosk.report is some(report) {
       found.push(offers_a_task(report.parts, tasks, edit known))
     } else {
       found.push(false)

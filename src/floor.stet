@@ -28,13 +28,13 @@ pub type Floor {
     and every at, kiosk in @kiosks { @is_standby[at] == serves_accessibly(kiosk, @tasks, @now) }
   claim every kiosk in @kiosks {
     @closing_ids.has(kiosk.id)
-      == (is_running(kiosk, @needed, @now)
+      == (is_up_given(kiosk, @needed, @now)
         and is_booked_soon(kiosk, @now)
         and if @is_open and kiosk.setup.accessible {
           closing.is_relieved(
             kiosk,
             @kiosks,
-            which_run(@kiosks, @needed, @now),
+            which_are_up(@kiosks, @needed, @now),
             @closing_ids,
             @tasks,
             @now,
@@ -42,14 +42,15 @@ pub type Floor {
         })
   }
 
-spec fn is_running(kiosk: Kiosk, needed: Set<Text>, now: Moment) -> Bool {
+// The same as `is_up`, before there's a Floor to ask.
+spec fn is_up_given(kiosk: Kiosk, needed: Set<Text>, now: Moment) -> Bool {
   kiosk.outage is none
     and is_reporting(kiosk, now)
     and (needed.has(kiosk.id) or not has_booking(kiosk, now))
 }
 
-spec fn which_run(kiosks: [Kiosk], needed: Set<Text>, now: Moment) -> [Bool] {
-  kiosks.map(kiosk => is_running(kiosk, needed, now))
+spec fn which_are_up(kiosks: [Kiosk], needed: Set<Text>, now: Moment) -> [Bool] {
+  kiosks.map(kiosk => is_up_given(kiosk, needed, now))
 }
 
 spec fn lacks_cover(kiosk: Kiosk, kiosks: [Kiosk], tasks: Catalog, now: Moment) -> Bool {
@@ -95,7 +96,7 @@ pub fn Floor.new(
       and (needed.has(kiosk.id) or not kiosk.is_booked(now))
   })
 
-  prove are_up == which_run(kiosks, needed, now)
+  prove are_up == which_are_up(kiosks, needed, now)
   closing_ids =
     closing.choose(kiosks, are_up, is_standby, tasks, now, is_open, edit findings.verdicts)
   Floor { kiosks, tasks, now, is_open, is_standby, needed, closing_ids }

@@ -41,7 +41,12 @@ test "a window is over at its end" {
 }
 
 // Its booking starts this long after noon.
-fn due(id: Str, ahead: Duration = 5m, accessible: Bool = true, broken: [Str] = []) -> Kiosk {
+fn booked_soon(
+  id: Str,
+  ahead: Duration = 5m,
+  accessible: Bool = true,
+  broken: [Str] = [],
+) -> Kiosk {
   sample(id, accessible, broken, [Window { starts: noon() + ahead, ends: noon() + ahead + 1h }])
 }
 
@@ -53,9 +58,9 @@ test "a kiosk is closing from exactly ten minutes before its booking, until that
     (1us, Status.closing),
     (0s, Status.maintenance),
   ] {
-    expect statuses([due("a", ahead), sample("b")]) == [status, :in_service]
-    expect statuses([due("a", ahead, accessible: false)]) == [status]
-    expect statuses([due("a", ahead)], is_open: false) == [status]
+    expect statuses([booked_soon("a", ahead), sample("b")]) == [status, :in_service]
+    expect statuses([booked_soon("a", ahead, accessible: false)]) == [status]
+    expect statuses([booked_soon("a", ahead)], is_open: false) == [status]
   }
 }
 
@@ -68,29 +73,33 @@ test "an open lobby's accessible kiosk isn't closing unless those that stay cove
     Kiosk { ..sample("b"), report: none },
     Kiosk { ..sample("b"), outage: Outage { reason: "Flooded", since: noon() } },
   ] {
-    expect statuses([due("a"), other])[0] is :in_service
+    expect statuses([booked_soon("a"), other])[0] is :in_service
   }
 
-  expect statuses([due("a", broken: ["audio"])]) == [:in_service]
-  expect statuses([due("a"), sample("b", broken: ["en"]), sample("c", broken: ["es"])])[0]
+  expect statuses([booked_soon("a", broken: ["audio"])]) == [:in_service]
+  expect statuses([booked_soon("a"), sample("b", broken: ["en"]), sample("c", broken: ["es"])])[0]
     is :closing
 }
 
 test "a kiosk that covers another's maintenance stays open, and that maintenance goes on" {
-  expect statuses([due("a"), booked("b")]) == [:in_service, :maintenance]
-  expect statuses([due("a"), booked("b"), sample("c")]) == [:closing, :maintenance, :in_service]
+  expect statuses([booked_soon("a"), booked("b")]) == [:in_service, :maintenance]
+  expect statuses([booked_soon("a"), booked("b"), sample("c")])
+    == [:closing, :maintenance, :in_service]
 }
 
 test "a kiosk whose maintenance is suspended covers for a closing one, and isn't closed itself" {
-  expect statuses([due("a", broken: ["es"]), booked("b")]) == [:closing, :in_service]
-  expect statuses([Kiosk { ..due("a"), windows: due("a").windows + booked("a").windows }])
-    == [:in_service]
+  expect statuses([booked_soon("a", broken: ["es"]), booked("b")]) == [:closing, :in_service]
+  expect statuses([
+    Kiosk { ..booked_soon("a"), windows: booked_soon("a").windows + booked("a").windows },
+  ]) == [:in_service]
 }
 
-test "of several that are due, only those that are needed stay, and the soonest closes first" {
-  expect statuses([due("a"), due("b"), due("c")]) == [:in_service, :closing, :closing]
-  expect statuses([due("a", 4m), due("b", 5m)]) == [:closing, :in_service]
-  expect statuses([due("a", 4m), due("b", 5m, broken: ["es"])]) == [:in_service, :closing]
-  expect statuses([due("a", broken: ["en"]), due("b", broken: ["es"])])
+test "of several that are booked soon, only those needed stay, and the soonest closes first" {
+  expect statuses([booked_soon("a"), booked_soon("b"), booked_soon("c")])
+    == [:in_service, :closing, :closing]
+  expect statuses([booked_soon("a", 4m), booked_soon("b", 5m)]) == [:closing, :in_service]
+  expect statuses([booked_soon("a", 4m), booked_soon("b", 5m, broken: ["es"])])
+    == [:in_service, :closing]
+  expect statuses([booked_soon("a", broken: ["en"]), booked_soon("b", broken: ["es"])])
     == [:in_service, :in_service]
 }

@@ -31,14 +31,27 @@ pub fn Kiosk.is_silent(self, now: Moment) -> Bool { not (@report?.is_fresh(now) 
 
 pub fn Kiosk.is_booked(self, at: Moment) -> Bool { @windows.any(window => window.has(at)) }
 
-pub const time_to_finish = 10m
+const time_to_finish = 10m
 
-// One of its bookings is under way, even if it's suspended, or starts too soon for a visitor to be
-// sure of finishing.
+// When its next booking starts, if that's too soon for a visitor to be sure of finishing.
+pub fn Kiosk.booked_soon_at(self, now: Moment) -> Moment? {
+  claim (result is not none) == promises.is_booked_soon(self, now)
+
+  var soonest: Moment? = none
+  for window in @windows {
+    if 0s < window.starts - now <= time_to_finish {
+      soonest = min(window.starts, soonest else window.starts)
+    }
+  }
+
+  soonest
+}
+
+// It's booked soon, or one of its bookings is under way, even if that's suspended.
 pub fn Kiosk.is_due(self, now: Moment) -> Bool {
   claim result == promises.is_due(self, now)
 
-  @is_booked(now) or @windows.any(window => 0s < window.starts - now <= time_to_finish)
+  @is_booked(now) or @booked_soon_at(now) is not none
 }
 
 // Without its audio, a kiosk is no use to a visitor who can't see the screen.

@@ -260,7 +260,7 @@ fn Job.is_needed_whole(self, setup: Setup, parts: Parts, services: Services) -> 
 data Change {
   before: Devices,
   after: Devices,
-  was_up: Bool,
+  was_blocked: Bool,
   was_accessible: Bool,
   is_accessible: Bool,
 }
@@ -273,7 +273,7 @@ fn Job.change(self, floor: Floor, parts: Parts) -> Change {
   Change {
     before,
     after,
-    was_up: blockers(floor, kiosk).is_empty(),
+    was_blocked: not blockers(floor, kiosk).is_empty(),
     was_accessible: kiosk.is_accessible(),
     is_accessible: kiosk.setup.accessible and includes(after, :audio),
   }
@@ -281,7 +281,7 @@ fn Job.change(self, floor: Floor, parts: Parts) -> Change {
 
 // In these three, the service's language pack was in this condition before, and works afterward.
 fn Change.had(self, service: Service, pack: Condition) -> Bool {
-  @was_up and pack is :working and service.works_with[@before]
+  not @was_blocked and pack is :working and service.works_with[@before]
 }
 
 fn Change.adds(self, service: Service, pack: Condition) -> Bool {
