@@ -52,7 +52,7 @@ fn first_without_cover(floor: Floor, kiosk: Kiosk, moments: [Moment]) -> Moment?
   claim result == moments.first_where(at => not would_be_covered(floor, kiosk, at))
 
   // From one minute to the next the same kiosks are usually on hand, and needn't be judged again.
-  var enough: List<Size>? = none, verdicts = cover.Verdicts()
+  var enough: List<Size>? = none, handover_cache = cover.HandoverCache()
   for done, at in moments {
     invariant if enough is some(known) {
       cover.cover_it_all(known, kiosk, floor.kiosks, floor.tasks)
@@ -63,7 +63,10 @@ fn first_without_cover(floor: Floor, kiosk: Kiosk, moments: [Moment]) -> Moment?
     others = cover.on_hand(kiosk, floor.kiosks, floor.is_standby, at)
     proof cover.those_on_hand_decide(others, kiosk, floor.kiosks, floor.tasks, floor.now, at)
     if enough == others { continue }
-    if not cover.is_enough(others, kiosk, floor.kiosks, floor.tasks, edit verdicts) { return at }
+    if not cover.is_enough(others, kiosk, floor.kiosks, floor.tasks, edit handover_cache) {
+      return at
+    }
+
     enough = others
   }
 

@@ -1,7 +1,7 @@
 // Which kiosks stop taking visitors ahead of their maintenance, so that those there can finish.
 part closing_proof
 
-import ./cover { Verdicts, are_right }
+import ./cover { HandoverCache, handover_cache_fits }
 import ./kiosk { Kiosk }
 import ./promises { does_accessibly, is_booked_soon, serves_accessibly }
 import ./task { Catalog }
@@ -15,16 +15,16 @@ pub fn choose(
   tasks: Catalog,
   now: Moment,
   is_open: Bool,
-  edit verdicts: Verdicts,
+  edit handover_cache: HandoverCache,
 ) -> Set<Text> {
-  proved require are_right(verdicts, tasks) and is_up.size == kiosks.size
+  proved require handover_cache_fits(handover_cache, tasks) and is_up.size == kiosks.size
   proved require is_standby.size == kiosks.size
     and every at, kiosk in kiosks { is_standby[at] == serves_accessibly(kiosk, tasks, now) }
   proved require every later, kiosk in kiosks {
     every at in 0..later { kiosks[at].id != kiosk.id }
   }
 
-  claim are_right(verdicts, tasks)
+  claim handover_cache_fits(handover_cache, tasks)
   claim every at, kiosk in kiosks {
     result.has(kiosk.id)
       == (is_up[at]
@@ -60,7 +60,7 @@ pub fn choose(
     if is_open and kiosk.setup.accessible {
       others = staying(kiosk, kiosks, is_up, is_standby, closing)
       proof those_staying_decide(others, kiosk, kiosks, is_up, closing, tasks, now)
-      if not cover.is_enough(others, kiosk, kiosks, tasks, edit verdicts) { continue }
+      if not cover.is_enough(others, kiosk, kiosks, tasks, edit handover_cache) { continue }
     }
 
     spec before = closing

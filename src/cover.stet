@@ -10,28 +10,36 @@ import ./task { Catalog, Task }
 import ./words { Language }
 
 // What's been learned by reading the tasks. It holds in any lobby that has the same ones.
-pub data Findings { known: Known = Known(), verdicts: Verdicts = Verdicts() }
+pub data Findings {
+  outfit_cache: OutfitCache = OutfitCache(),
+  handover_cache: HandoverCache = HandoverCache(),
+}
 
 pub spec fn Findings.hold_for(self, tasks: Catalog) -> Bool {
-  is_right(@known, tasks) and are_right(@verdicts, tasks)
+  outfit_cache_fits(@outfit_cache, tasks) and handover_cache_fits(@handover_cache, tasks)
 }
 
 // For each kiosk, whether it's serving visitors who need an accessible one, leaving aside its own
 // maintenance.
-pub fn standbys(kiosks: [Kiosk], tasks: Catalog, now: Moment, edit known: Known) -> List<Bool> {
-  proved require is_right(known, tasks)
-  claim is_right(known, tasks)
+pub fn standbys(
+  kiosks: [Kiosk],
+  tasks: Catalog,
+  now: Moment,
+  edit outfit_cache: OutfitCache,
+) -> List<Bool> {
+  proved require outfit_cache_fits(outfit_cache, tasks)
+  claim outfit_cache_fits(outfit_cache, tasks)
   claim result.size == kiosks.size
   claim every at, kiosk in kiosks { result[at] == serves_accessibly(kiosk, tasks, now) }
 
   var found = List<Bool>()
   for done, kiosk in kiosks {
-    invariant is_right(known, tasks) and found.size == done
+    invariant outfit_cache_fits(outfit_cache, tasks) and found.size == done
     invariant every at in 0..done { found[at] == serves_accessibly(kiosks[at], tasks, now) }
 
     is_eligible = kiosk.is_accessible() and kiosk.outage is none and not kiosk.is_silent(now)
     if is_eligible and kiosk.report is some(report) {
-      found.push(offers_a_task(report.parts, tasks, edit known))
+      found.push(offers_a_task(report.parts, tasks, edit outfit_cache))
     } else {
       found.push(false)
     }
@@ -44,7 +52,8 @@ pub fn standbys(kiosks: [Kiosk], tasks: Catalog, now: Moment, edit known: Known)
 // has none means reading every step of every task, so kiosks that are alike share the answer.
 pub type Outfit { has_scanner: Bool, has_printer: Bool, language: Language }
 
-pub type Known = Map<Outfit, Bool>
+// Whether each outfit that's been tried has a task.
+pub type OutfitCache = Map<Outfit, Bool>
 
 fn Outfit.new(parts: Parts, language: Language) -> Outfit {
   Outfit {
@@ -65,29 +74,29 @@ fn Outfit.parts(self) -> Parts {
   }
 }
 
-pub spec fn is_right(known: Known, tasks: Catalog) -> Bool {
-  every outfit, has_task in known {
+pub spec fn outfit_cache_fits(outfit_cache: OutfitCache, tasks: Catalog) -> Bool {
+  every outfit, has_task in outfit_cache {
     has_task == any _, task in tasks { can_finish(task, outfit.parts(), outfit.language) }
   }
 }
 
-fn offers_a_task(parts: Parts, tasks: Catalog, edit known: Known) -> Bool {
-  proved require parts.audio is :working and is_right(known, tasks)
-  claim is_right(known, tasks)
+fn offers_a_task(parts: Parts, tasks: Catalog, edit outfit_cache: OutfitCache) -> Bool {
+  proved require parts.audio is :working and outfit_cache_fits(outfit_cache, tasks)
+  claim outfit_cache_fits(outfit_cache, tasks)
   claim result == any _, task in tasks {
     any language, _ in task.title { can_finish(task, parts, language) }
   }
 
   for language, condition in parts.languages {
-    invariant is_right(known, tasks)
+    invariant outfit_cache_fits(outfit_cache, tasks)
     invariant every tried, _ in parts.languages {
       _rest.has(tried) or every _, task in tasks { not can_finish(task, parts, tried) }
     }
 
     if condition is not :working { continue }
     outfit = Outfit(parts, language)
-    if not known.has(outfit) { known[outfit] = has_a_task(outfit, tasks) }
-    if known.get(outfit) == true { return true }
+    if not outfit_cache.has(outfit) { outfit_cache[outfit] = has_a_task(outfit, tasks) }
+    if outfit_cache.get(outfit) == true { return true }
   }
 
   false
@@ -121,7 +130,7 @@ pub fn on_hand(kiosk: Kiosk, kiosks: [Kiosk], is_standby: [Bool], at: Moment) ->
 pub type Handover { from: Outfit, to: List<Outfit> }
 
 // Whether each handover that's been tried keeps every task.
-pub type Verdicts = Map<Handover, Bool>
+pub type HandoverCache = Map<Handover, Bool>
 
 // Whether the standbys at these positions, between them, offer all that the kiosk could to visitors
 // who need an accessible one. There has to be one even if it could offer nothing.
@@ -130,17 +139,17 @@ pub fn is_enough(
   kiosk: Kiosk,
   kiosks: [Kiosk],
   tasks: Catalog,
-  edit verdicts: Verdicts,
+  edit handover_cache: HandoverCache,
 ) -> Bool {
-  proved require are_accessible(others, kiosks) and are_right(verdicts, tasks)
-  claim are_right(verdicts, tasks)
+  proved require are_accessible(others, kiosks) and handover_cache_fits(handover_cache, tasks)
+  claim handover_cache_fits(handover_cache, tasks)
   claim result == cover_it_all(others, kiosk, kiosks, tasks)
 
   if others.is_empty() { return false }
   if not kiosk.is_accessible() { return true }
   report = kiosk.report else return true
   for language, condition in report.parts.languages {
-    invariant are_right(verdicts, tasks)
+    invariant handover_cache_fits(handover_cache, tasks)
     invariant every done, _ in report.parts.languages {
       _rest.has(done) or cover_language(others, kiosk, kiosks, tasks, done)
     }
@@ -152,8 +161,11 @@ pub fn is_enough(
     }
 
     prove loses_no_task(handover, tasks) == cover_language(others, kiosk, kiosks, tasks, language)
-    if not verdicts.has(handover) { verdicts[handover] = handover.keeps_every_task(tasks) }
-    if verdicts.get(handover) == false { return false }
+    if not handover_cache.has(handover) {
+      handover_cache[handover] = handover.keeps_every_task(tasks)
+    }
+
+    if handover_cache.get(handover) == false { return false }
   }
 
   true

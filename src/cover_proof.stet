@@ -67,6 +67,8 @@ spec fn loses_no_task(handover: Handover, tasks: Catalog) -> Bool {
   }
 }
 
-pub spec fn are_right(verdicts: Verdicts, tasks: Catalog) -> Bool {
-  every handover, verdict in verdicts { verdict == loses_no_task(handover, tasks) }
+pub spec fn handover_cache_fits(handover_cache: HandoverCache, tasks: Catalog) -> Bool {
+  every handover, keeps_every_task in handover_cache {
+    keeps_every_task == loses_no_task(handover, tasks)
+  }
 }

@@ -75,7 +75,7 @@ pub fn Floor.new(
   claim result.now == now and result.is_open == is_open
   claim findings.hold_for(old tasks)
 
-  is_standby = cover.standbys(kiosks, tasks, now, edit findings.known)
+  is_standby = cover.standbys(kiosks, tasks, now, edit findings.outfit_cache)
   var needed = Set<Text>()
   for done, kiosk in kiosks {
     invariant every at, listed in kiosks {
@@ -85,7 +85,7 @@ pub fn Floor.new(
     if not (is_open and kiosk.setup.accessible and kiosk.is_booked(now)) { continue }
     others = cover.on_hand(kiosk, kiosks, is_standby, now)
     proof cover.those_on_hand_decide(others, kiosk, kiosks, tasks, now, now)
-    if not cover.is_enough(others, kiosk, kiosks, tasks, edit findings.verdicts) {
+    if not cover.is_enough(others, kiosk, kiosks, tasks, edit findings.handover_cache) {
       needed.add(kiosk.id)
     }
   }
@@ -98,7 +98,7 @@ pub fn Floor.new(
 
   prove are_up == which_are_up(kiosks, needed, now)
   closing_ids =
-    closing.choose(kiosks, are_up, is_standby, tasks, now, is_open, edit findings.verdicts)
+    closing.choose(kiosks, are_up, is_standby, tasks, now, is_open, edit findings.handover_cache)
   Floor { kiosks, tasks, now, is_open, is_standby, needed, closing_ids }
 }
 
