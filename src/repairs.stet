@@ -2,12 +2,16 @@
 part repairs_proof
 
 import json { Json }
+import ./faults {
+  are_blockers_of, are_names_of, blockers, broken_packs, faults_of, has_only_parts, is_one_part,
+  part_names,
+}
 import ./floor { Floor }
 import ./kiosk { Kiosk, Setup }
 import ./promises {
   all_mended, job_brings_back, is_promised, names_all_faults, brings_back, fixes_pack, is_broken,
-  is_cut_off, is_listed_or_beaten, is_on_floor, mends_just, names_pack, may_come_before,
-  names_only_faults, repair_standing, tasks_brought_back, with_devices_fixed,
+  is_cut_off, is_listed_or_beaten, is_on_floor, mends_just, may_come_before, names_only_faults,
+  repair_standing, tasks_brought_back, with_devices_fixed,
 }
 import ./report { Condition, Device, Parts }
 import ./services {
@@ -98,27 +102,12 @@ pub fn rank(floor: Floor, limit: Size) -> Ranking {
 // off or out of order, each of its jobs puts that right too.
 pub data Job { kiosk: Size, devices: Devices = 0, packs: List<Text> = [], fix: List<Text> }
 
-// The names of all that's wrong with the kiosk.
-pub fn faults(floor: Floor, kiosk: Kiosk) -> List<Text> {
-  proved require is_on_floor(floor, kiosk)
-  claim names_all_faults(result, kiosk, floor)
-
-  blockers(floor, kiosk) + broken_parts(kiosk)
-}
-
-pub fn broken_parts(kiosk: Kiosk) -> List<Text> {
-  claim every name: Text { result.has(name) == is_broken(kiosk, name) }
-
-  report = kiosk.report else return []
-  part_names(devices_in(report.parts, :broken), broken_packs(report.parts))
-}
-
 // Puts right all that's wrong with the kiosk. Its `fix` is empty if nothing is.
 pub fn whole_job(floor: Floor, at: Size) -> Job {
   claim result.kiosk == at and is_whole(result, floor)
 
   kiosk = floor.kiosks[at]
-  fix = faults(floor, kiosk)
+  fix = faults_of(floor, kiosk)
   report = kiosk.report else return Job { kiosk: at, fix }
   Job {
     kiosk: at,
@@ -126,17 +115,6 @@ pub fn whole_job(floor: Floor, at: Size) -> Job {
     packs: broken_packs(report.parts),
     fix,
   }
-}
-
-// A kiosk may be switched off for its maintenance, so silence is no fault then.
-fn blockers(floor: Floor, kiosk: Kiosk) -> List<Text> {
-  proved require is_on_floor(floor, kiosk)
-  claim are_blockers_of(result, kiosk, floor)
-
-  var found = List<Text>()
-  if kiosk.outage is not none { found.push("out_of_order") }
-  if kiosk.is_silent(floor.now) and not floor.has_maintenance_on(kiosk) { found.push("connection") }
-  found
 }
 
 fn all_jobs(floor: Floor, services: Services) -> List<Job> {
@@ -193,19 +171,6 @@ fn jobs_for(floor: Floor, at: Size, services: Services) -> List<Job> {
   jobs
 }
 
-fn broken_packs(parts: Parts) -> List<Text> {
-  claim every language: Text {
-    result.has(language) == (parts.languages.get(language) is some(:broken))
-  }
-
-  var packs = List<Text>()
-  for language, condition in parts.languages {
-    if condition is :broken { packs.push(language) }
-  }
-
-  packs
-}
-
 // Each broken one, after the choice of mending none. No service needs two.
 fn packs_to_mend(parts: Parts) -> List<Text?> {
   claim every pack in result {
@@ -220,20 +185,6 @@ fn packs_to_mend(parts: Parts) -> List<Text?> {
   var packs: List<Text?> = [none]
   for language in broken_packs(parts) { packs.push(language) }
   packs
-}
-
-fn part_names(devices: Devices, packs: [Text]) -> List<Text> {
-  claim are_names_of(result, devices, packs) and has_only_parts(result, packs)
-  claim every part: Text {
-    if packs.size <= 1 and is_one_part(part, devices, packs.first()) { result == [part] }
-  }
-
-  var names = List<Text>()
-  for device in Device.all {
-    if includes(devices, device) { names.push(device.name) }
-  }
-
-  names + packs.map(language => "language:{language}")
 }
 
 fn Job.is_needed_whole(self, setup: Setup, parts: Parts, services: Services) -> Bool {

@@ -15,28 +15,6 @@ spec fn is_well_named(job: Job, floor: Floor) -> Bool {
     }
 }
 
-spec fn are_names_of(names: [Text], devices: Devices, packs: [Text]) -> Bool {
-  names.has("scanner") == ((devices & 1) != 0)
-    and names.has("printer") == ((devices & 2) != 0)
-    and names.has("audio") == ((devices & 4) != 0)
-    and every language: Text { fixes_pack(names, language) == packs.has(language) }
-}
-
-spec fn has_only_parts(names: [Text], packs: [Text]) -> Bool {
-  every name in names {
-    name == "scanner"
-      or name == "printer"
-      or name == "audio"
-      or any language in packs { names_pack(name, language) }
-  }
-}
-
-spec fn are_blockers_of(names: [Text], kiosk: Kiosk, floor: Floor) -> Bool {
-  names.has("out_of_order") == (kiosk.outage is not none)
-    and names.has("connection") == is_cut_off(floor, kiosk)
-    and every name in names { name == "out_of_order" or name == "connection" }
-}
-
 proof fn names_what_it_mends(job: Job, floor: Floor, blocked_by: [Text], mended: [Text]) {
   require job.fix == blocked_by + mended and are_names_of(mended, job.devices, job.packs)
   require has_only_parts(mended, job.packs)
@@ -91,14 +69,6 @@ spec fn has_each_part(jobs: [Job], floor: Floor, at: Int) -> Bool {
       any job in jobs { job.kiosk == at and mends_just(job.fix, part, kiosk, floor) }
     }
   }
-}
-
-// These devices and this pack come to just one part, which has this name.
-spec fn is_one_part(part: Text, devices: Int, pack: Text?) -> Bool {
-  if pack is some(language) { return devices == 0 and names_pack(part, language) }
-  (devices == 1 and part == "scanner")
-    or (devices == 2 and part == "printer")
-    or (devices == 4 and part == "audio")
 }
 
 // If they come to one broken part, that has a job.

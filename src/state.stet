@@ -4,12 +4,12 @@ import server/saved_state { Tx }
 import server/store
 import ./assignment { Assignment }
 import ./cover { Findings }
+import ./faults { broken_parts }
 import ./floor { Floor }
 import ./hours { is_place_or_utc }
 import ./kiosk { Kiosk, Outage, Setup, Window }
 import ./lobby { Lobby }
 import ./promises { has_a_fault, is_as_saved, is_broken, is_floor_of }
-import ./repairs { broken_parts }
 import ./report { Report }
 import ./roles { Role }
 import ./task { Catalog, Task }

@@ -4,6 +4,7 @@ part work_list_proof
 import json { Json }
 import ./assignment { Assignment }
 import ./cover { Findings }
+import ./faults { faults_of }
 import ./floor { Floor }
 import ./kiosk { Kiosk }
 import ./promises {
@@ -11,7 +12,7 @@ import ./promises {
   is_worth_the_trip, promise_nothing_twice,
 }
 import ./repairs {
-  Job, Restores, Score, faults, is_sound, is_wanted, is_whole, wants_nothing_from, whole_job,
+  Job, Restores, Score, is_sound, is_wanted, is_whole, wants_nothing_from, whole_job,
 }
 import ./services { Services, all_services, are_all_services, services_of }
 import ./state { State }
@@ -34,7 +35,7 @@ pub Assigned is Json
 pub fn Assigned.new(floor: Floor, kiosk: Kiosk, held: Assignment) -> Assigned {
   proved require is_on_floor(floor, kiosk)
 
-  fix = faults(floor, kiosk)
+  fix = faults_of(floor, kiosk)
   Assigned { lobby: kiosk.setup.lobby, kiosk: kiosk.id, fix, by: held.by, until: held.until }
 }
 
