@@ -88,7 +88,7 @@ pub fn rank(floor: Floor, limit: Size) -> Ranking {
     kiosk: floor.kiosks[job.kiosk].id,
     fix: job.fix,
     score,
-    restores: job.restores(floor, copy services),
+    restores: job.restores(floor, services),
   })
 
   prove every (job, _) in scored {
@@ -207,6 +207,10 @@ fn Job.is_needed_whole(self, setup: Setup, parts: Parts, services: Services) -> 
   false
 }
 
+fn Job.leaves_working(self, language: Text, pack: Condition) -> Bool {
+  pack is :working or @packs.has(language)
+}
+
 // A kiosk before and after a job.
 data Change {
   before: Devices,
@@ -230,13 +234,17 @@ fn Job.change(self, floor: Floor, parts: Parts) -> Change {
   }
 }
 
-// In these three, the service's language pack was in this condition before, and works afterward.
+// In these four, the service's language pack was in this condition before, and works afterward.
 fn Change.had(self, service: Service, pack: Condition) -> Bool {
   not @was_blocked and pack is :working and service.works_with[@before]
 }
 
 fn Change.adds(self, service: Service, pack: Condition) -> Bool {
   service.works_with[@after] and not @had(service, pack)
+}
+
+fn Change.restores(self, service: Service, pack: Condition) -> Bool {
+  service.is_missing and @adds(service, pack)
 }
 
 fn Change.adds_accessibly(self, service: Service, pack: Condition) -> Bool {
@@ -260,7 +268,7 @@ pub fn Job.score(self, floor: Floor, services: Services) -> Score {
       }
     }
 
-    if condition is not :working and not @packs.has(language) { continue }
+    if not @leaves_working(language, condition) { continue }
     listed = services.get(language) else continue
     spec earlier = is_back
     for seen, service in listed {
@@ -293,6 +301,23 @@ pub fn Job.score(self, floor: Floor, services: Services) -> Score {
   Score { ..score, tasks: is_back.count(back => back) }
 }
 
+fn Job.restores(self, floor: Floor, services: Services) -> Restores {
+  parts = floor.kiosks[@kiosk].report?.parts else return Restores()
+  (change, ids) = (@change(floor, parts), floor.tasks.keys())
+
+  var restored = Restores()
+  for language, condition in parts.languages {
+    if not @leaves_working(language, condition) { continue }
+    for service in services.get(language) else continue {
+      if change.restores(service, condition) {
+        restored.get_or_insert(ids[service.task], []).push(language)
+      }
+    }
+  }
+
+  restored
+}
+
 // Returns the tasks that come back to the lobby, out of one language's services.
 fn Change.cross_off(self, edit listed: List<Service>, pack: Condition) -> List<Size> {
   claim every service in listed {
@@ -314,7 +339,7 @@ fn Change.cross_off(self, edit listed: List<Service>, pack: Condition) -> List<S
   var back = List<Size>()
   for edit service in listed {
     if @adds_accessibly(service, pack) { service.is_missing_accessibly = false }
-    if service.is_missing and @adds(service, pack) {
+    if @restores(service, pack) {
       service.is_missing = false
       back.push(service.task)
     }
@@ -343,7 +368,7 @@ pub fn Job.cross_off(self, floor: Floor, edit services: Services) -> Restores {
       _rest.has(done) or wants_nothing_from(services, kiosk, floor, done)
     }
 
-    if condition is not :working and not @packs.has(language) { continue }
+    if not @leaves_working(language, condition) { continue }
     edit listed = services.get(language) else continue
     prove if is_job {
       tells_what_comes_back(change, listed, condition, kiosk, floor, language)
@@ -359,8 +384,4 @@ pub fn Job.cross_off(self, floor: Floor, edit services: Services) -> Restores {
   }
 
   restored
-}
-
-fn Job.restores(self, floor: Floor, take services: Services) -> Restores {
-  @cross_off(floor, edit services)
 }
