@@ -6,8 +6,9 @@ import ./floor { Floor, Status, Visitor }
 import ./hours { Hours }
 import ./kiosk { Kiosk, Outage, Window }
 import ./lobby { Desk }
+import ./mending { Restores, Score }
 import ./menu { Destination, Menu, Offer, OfferedStep, Referral, ToDesk, ToKiosk }
-import ./repairs { Repair, Restores, Score }
+import ./repairs { Repair }
 import ./report { Condition, Device, Parts, Report }
 import ./samples { floor_with, noon, opening, sample }
 import ./task { Catalog, Method, Step, Task }

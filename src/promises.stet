@@ -7,8 +7,9 @@ import ./floor { Floor, Visitor }
 import ./hours { Hours, Opening, Weekday }
 import ./kiosk { Kiosk }
 import ./lobby { Desk, Lobby }
+import ./mending { Restores, Score }
 import ./menu { Destination, Menu, Offer, OfferedStep, Referral }
-import ./repairs { Repair, Restores, Score }
+import ./repairs { Repair }
 import ./report { Condition, Parts }
 import ./state { State }
 import ./task { Catalog, Method, Step, Task }

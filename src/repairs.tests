@@ -1,5 +1,5 @@
 import ./kiosk { Outage, Window }
-import ./samples { floor_at_noon, floor_with, noon, sample, task_needing }
+import ./samples { floor_with, noon, sample, task_needing }
 import ./task { Catalog }
 
 fn ranked(kiosks: [Kiosk], needs: [List<Device>]) -> List<Repair> {
@@ -71,30 +71,4 @@ test "a repair isn't credited with what comes back when maintenance ends" {
   windows = [Window { starts: noon(), ends: noon() + 1h }]
   kiosk = sample("a", accessible: false, broken: ["scanner"], windows: windows)
   expect summary(ranked([kiosk], [[], [:scanner]])) == ["a scanner 1"]
-}
-
-test "a whole job names all that's wrong, and nothing that's absent" {
-  var kiosk = sample("a", broken: ["scanner", "audio", "en", "es"])
-  kiosk.outage = Outage { reason: "Wet", since: noon() }
-  if edit kiosk.report is some(report) {
-    report.heard = noon() - 1h
-    report.parts.printer = :absent
-  }
-
-  floor = floor_at_noon([kiosk, sample("b")])
-  expect whole_job(floor, 0).fix
-    == ["out_of_order", "connection", "scanner", "audio", "language:en", "language:es"]
-  expect whole_job(floor, 1).fix.is_empty()
-}
-
-test "what one job has crossed off, another doesn't bring back" {
-  floor = floor_at_noon([
-    sample("a", accessible: false, broken: ["en", "es"]),
-    sample("b", broken: ["scanner"]),
-  ])
-  var services = services_of(floor, all_services(floor.tasks))
-  restored = whole_job(floor, 0).cross_off(floor, edit services)
-  expect json.encode(restored) == `{"upload":["en","es"]}`
-  expect whole_job(floor, 1).score(floor, services)
-    == Score { accessible_services: 2, kiosk_services: 2 }
 }

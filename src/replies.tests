@@ -1,8 +1,9 @@
 // Reads the server's replies into short forms that a scene can compare.
 import json
 import server/scenarios { TestClient }
+import ./mending { Score }
 import ./menu { Menu, Referral }
-import ./repairs { Ranking, Score }
+import ./repairs { Ranking }
 import ./work_list { WorkList }
 
 // A kiosk's id, or "desk".

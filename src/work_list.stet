@@ -1,4 +1,4 @@
-// The county's work list. A job is one visit to one kiosk, to put right all that's wrong with it.
+// The county's work list: its best jobs that nobody holds, and those that are assigned.
 part work_list_proof
 
 import json { Json }
@@ -6,13 +6,12 @@ import ./assignment { Assignment }
 import ./cover { Findings }
 import ./faults { faults_of }
 import ./floor { Floor }
+import ./job { Job, is_sound, is_wanted, is_whole, job_at, wants_nothing_from }
 import ./kiosk { Kiosk }
+import ./mending { Restores, Score }
 import ./promises {
   are_in_order, is_assigned, is_due_as_saved, is_promised, is_floor_of, is_on_floor,
   is_worth_the_trip, promise_nothing_twice,
-}
-import ./repairs {
-  Job, Restores, Score, is_sound, is_wanted, is_whole, wants_nothing_from, whole_job,
 }
 import ./services { Services, all_services, are_all_services, services_of }
 import ./state { State }
@@ -104,18 +103,18 @@ fn rank_jobs(floor: Floor, all: Services, state: State) -> List<Row> {
     invariant is_sound(services, floor) and leaves_out_assigned(services, floor, state, at)
     invariant every job in unassigned { is_unassigned(job, floor, state) }
 
-    job = whole_job(floor, at)
+    job = job_at(floor, at) else continue
     if state.assignment(kiosk.id, floor.now) is not none {
       _ = job.cross_off(floor, edit services)
-    } else if not job.fix.is_empty() {
+    } else {
       unassigned.push(job)
     }
   }
 
   var waiting = unassigned.map(job => Waiting {
     job,
-    is_due: floor.kiosks[job.kiosk].is_due(floor.now),
-    score: job.score(floor, services),
+    is_due: floor.kiosks[job.mending.kiosk].is_due(floor.now),
+    score: job.mending.score(floor, services),
   })
 
   // Scores only fall, so a leader whose score still stands is the best, with no need to score the
@@ -126,26 +125,27 @@ fn rank_jobs(floor: Floor, all: Services, state: State) -> List<Row> {
       and leaves_out_assigned(services, floor, state, floor.kiosks.size)
     invariant every next in waiting { is_unassigned(next.job, floor, state) }
     invariant every next in waiting {
-      next.is_due == promises.is_due(floor.kiosks[next.job.kiosk], floor.now)
+      next.is_due == promises.is_due(floor.kiosks[next.job.mending.kiosk], floor.now)
     }
 
     invariant every row in rows { is_worth_the_trip(row, floor, state) }
     invariant every row in rows { leaves_out(services, floor, row.restores) }
 
-    leader = waiting.find_min_by(next => next.score.order(next.is_due, next.job.fix)) else break
-    score = waiting[leader].job.score(floor, services)
+    leader =
+      waiting.find_min_by(next => next.score.order(next.is_due, next.job.mending.fix)) else break
+    score = waiting[leader].job.mending.score(floor, services)
     if score != waiting[leader].score {
       waiting[leader].score = score
       continue
     }
 
     Waiting { job, is_due, .. } = waiting.remove(leader)
-    kiosk = floor.kiosks[job.kiosk]
+    kiosk = floor.kiosks[job.mending.kiosk]
     restores = job.cross_off(floor, edit services)
     rows.push(Row {
       lobby: kiosk.setup.lobby,
       kiosk: kiosk.id,
-      fix: job.fix,
+      fix: job.mending.fix,
       score,
       restores,
       is_due,

@@ -2,9 +2,7 @@
 part of work_list
 
 spec fn is_unassigned(job: Job, floor: Floor, state: State) -> Bool {
-  is_whole(job, floor)
-    and job.fix.size > 0
-    and not is_assigned(state, floor.kiosks[job.kiosk].id, floor.now)
+  is_whole(job, floor) and not is_assigned(state, floor.kiosks[job.mending.kiosk].id, floor.now)
 }
 
 // Of the first `count` kiosks, those that are assigned have been crossed off.
