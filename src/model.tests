@@ -443,14 +443,7 @@ fn row_for(world: World, kiosk: Kiosk, others: [Text]) -> Row {
     kiosk_services: gained_by_job(world, kiosk, false).size,
   }
 
-  Row {
-    lobby: kiosk.setup.lobby,
-    kiosk: kiosk.id,
-    fix: faults_in(world, kiosk),
-    score,
-    restores,
-    is_due: is_due(kiosk),
-  }
+  Row { lobby: kiosk.setup.lobby, kiosk: kiosk.id, fix: faults_in(world, kiosk), score, restores }
 }
 
 // For each row, this scores every job that remains in the whole county.

@@ -16,17 +16,7 @@ import ./promises {
 import ./services { Services, all_services, are_all_services, services_of }
 import ./state { State }
 
-// `is_due` is only for sorting.
-pub data Row {
-  lobby: Text,
-  kiosk: Text,
-  fix: List<Text>,
-  score: Score,
-  restores: Restores,
-  is_due: Bool = false,
-}
-
-pub Row is Json { skip is_due }
+pub data Row { lobby: Text, kiosk: Text, fix: List<Text>, score: Score, restores: Restores }
 
 pub data Assigned { lobby: Text, kiosk: Text, fix: List<Text>, by: Text, until: Moment }
 pub Assigned is Json
@@ -41,6 +31,17 @@ pub fn Assigned.new(floor: Floor, kiosk: Kiosk, held: Assignment) -> Assigned {
 // `total` and `jobs` leave out those that are assigned.
 pub data WorkList { total: Int = 0, jobs: List<Row> = [], assigned: List<Assigned> = [] }
 pub WorkList is Json
+
+// A row's place also depends on whether its kiosk is due, which the reply doesn't show.
+data Ranked { row: Row, is_due: Bool }
+
+fn into_rows(take ranked: List<Ranked>) -> List<Row> {
+  claim identical(result, rows_of(old ranked))
+
+  var rows = List<Row>()
+  for entry in take ranked { rows.push(entry.row) }
+  rows
+}
 
 // A row changes scores only in its own lobby, and only lowers them. So each lobby is ranked alone,
 // and sorting their rows together gives the same list as picking from the whole county would.
@@ -60,29 +61,37 @@ pub fn WorkList.new(state: State, now: Moment, limit: Size) -> WorkList {
 
   tasks = state.catalog()
   all = all_services(tasks)
-  var list = WorkList {}, findings = Findings {}
+  var list = WorkList {}, best = List<Ranked>(), findings = Findings {}
   ids = state.lobbies.all().keys()
   for done, id in ids {
-    invariant every row in list.jobs { ids[..done].has(row.lobby) }
-    invariant every row in list.jobs { row.is_due == is_due_as_saved(state, row.kiosk, now) }
-    invariant are_in_order(list.jobs, state, now)
-    invariant promise_nothing_twice(list.jobs)
+    invariant every entry in best { ids[..done].has(entry.row.lobby) }
+    invariant every entry in best { entry.is_due == is_due_as_saved(state, entry.row.kiosk, now) }
+    invariant are_in_order(rows_of(best), state, now)
+    invariant promise_nothing_twice(rows_of(best))
+    invariant every entry in best {
+      any own: Floor {
+        is_floor_of(own, state, entry.row.lobby, now) and is_worth_the_trip(entry.row, own, state)
+      }
+    }
 
     floor = state.floor_with(id, now, tasks, edit findings) else panic("that lobby was just listed")
     assigned =
       floor.kiosks.filter_map(kiosk => Assigned(floor, kiosk, try state.assignment(kiosk.id, now)))
-    rows = rank_jobs(floor, all, state)
-    prove every row in rows { row.is_due == is_due_as_saved(state, row.kiosk, now) } by {
-      saved_bookings_decide(row, floor, state, id)
+    ranked = rank_jobs(floor, all, state)
+    prove every entry in ranked {
+      entry.is_due == is_due_as_saved(state, entry.row.kiosk, now)
+    } by {
+      saved_bookings_decide(entry, floor, state, id)
     }
 
     list.assigned.append(assigned)
-    list.total += rows.size
-    list.jobs.append(rows)
-    list.jobs.sort_by(row => (row.score.order(row.is_due, row.fix), row.kiosk[..]))
-    list.jobs.truncate(limit)
+    list.total += ranked.size
+    best.append(ranked)
+    best.sort_by(entry => (entry.row.score.order(entry.is_due, entry.row.fix), entry.row.kiosk[..]))
+    best.truncate(limit)
   }
 
+  list.jobs = into_rows(best)
   list.assigned.sort_by(row => row.kiosk[..])
   list
 }
@@ -92,11 +101,11 @@ data Waiting { job: Job, is_due: Bool, score: Score }
 
 // A row for each of a lobby's unassigned jobs. Each is the best of those left, given the assigned
 // ones and the rows above it.
-fn rank_jobs(floor: Floor, all: Services, state: State) -> List<Row> {
+fn rank_jobs(floor: Floor, all: Services, state: State) -> List<Ranked> {
   proved require are_all_services(all, floor.tasks)
-  claim every row in result { is_worth_the_trip(row, floor, state) }
-  claim every row in result { says_if_due(row, floor) }
-  claim promise_nothing_twice(result)
+  claim every entry in result { is_worth_the_trip(entry.row, floor, state) }
+  claim every entry in result { says_if_due(entry, floor) }
+  claim promise_nothing_twice(rows_of(result))
 
   var services = services_of(floor, all), unassigned = List<Job>()
   for at, kiosk in floor.kiosks {
@@ -119,7 +128,7 @@ fn rank_jobs(floor: Floor, all: Services, state: State) -> List<Row> {
 
   // Scores only fall, so a leader whose score still stands is the best, with no need to score the
   // rest again. A tie goes to the first, which has the lowest id.
-  var rows = List<Row>()
+  var ranked = List<Ranked>()
   loop {
     invariant is_sound(services, floor)
       and leaves_out_assigned(services, floor, state, floor.kiosks.size)
@@ -128,8 +137,8 @@ fn rank_jobs(floor: Floor, all: Services, state: State) -> List<Row> {
       next.is_due == promises.is_due(floor.kiosks[next.job.mending.kiosk], floor.now)
     }
 
-    invariant every row in rows { is_worth_the_trip(row, floor, state) }
-    invariant every row in rows { leaves_out(services, floor, row.restores) }
+    invariant every entry in ranked { is_worth_the_trip(entry.row, floor, state) }
+    invariant every entry in ranked { leaves_out(services, floor, entry.row.restores) }
 
     leader =
       waiting.find_min_by(next => next.score.order(next.is_due, next.job.mending.fix)) else break
@@ -142,15 +151,9 @@ fn rank_jobs(floor: Floor, all: Services, state: State) -> List<Row> {
     Waiting { job, is_due, .. } = waiting.remove(leader)
     kiosk = floor.kiosks[job.mending.kiosk]
     restores = job.cross_off(floor, edit services)
-    rows.push(Row {
-      lobby: kiosk.setup.lobby,
-      kiosk: kiosk.id,
-      fix: job.mending.fix,
-      score,
-      restores,
-      is_due,
-    })
+    row = Row { lobby: kiosk.setup.lobby, kiosk: kiosk.id, fix: job.mending.fix, score, restores }
+    ranked.push(Ranked { row, is_due })
   }
 
-  rows
+  ranked
 }

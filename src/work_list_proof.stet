@@ -22,13 +22,15 @@ spec fn leaves_out(services: Services, floor: Floor, restores: Restores) -> Bool
   }
 }
 
-spec fn says_if_due(row: Row, floor: Floor) -> Bool {
+spec fn rows_of(ranked: [Ranked]) -> [Row] { ranked.map(entry => entry.row) }
+
+spec fn says_if_due(entry: Ranked, floor: Floor) -> Bool {
   any kiosk in floor.kiosks {
-    kiosk.id == row.kiosk and row.is_due == promises.is_due(kiosk, floor.now)
+    kiosk.id == entry.row.kiosk and entry.is_due == promises.is_due(kiosk, floor.now)
   }
 }
 
-proof fn saved_bookings_decide(row: Row, floor: Floor, state: State, lobby_id: Text) {
-  require says_if_due(row, floor) and promises.are_kiosks_of(floor.kiosks, state, lobby_id)
-  claim row.is_due == is_due_as_saved(state, row.kiosk, floor.now)
+proof fn saved_bookings_decide(entry: Ranked, floor: Floor, state: State, lobby_id: Text) {
+  require says_if_due(entry, floor) and promises.are_kiosks_of(floor.kiosks, state, lobby_id)
+  claim entry.is_due == is_due_as_saved(state, entry.row.kiosk, floor.now)
 }
