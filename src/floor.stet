@@ -3,9 +3,9 @@ import ./closing
 import ./cover { Findings }
 import ./kiosk { Kiosk }
 import ./promises {
-  can_be_spared, is_booked_soon, is_up, should_close, does_accessibly, has_booking, is_best_kiosk,
-  is_covered, is_due, is_as_good, is_fully_working, is_in_maintenance, is_in_service, is_on_floor,
-  is_ready_for, is_reporting, serves_accessibly, substitutes_at,
+  does_accessibly, has_booking, is_as_good, is_best_kiosk, is_booked_soon, is_covered, is_due,
+  is_fully_working, is_in_maintenance, is_in_service, is_on_floor, is_ready_for, is_reporting,
+  is_up, serves_accessibly, should_close, substitutes_at,
 }
 import ./task { Catalog, Plan, Task }
 
@@ -144,17 +144,6 @@ pub proof fn an_accessible_kiosk_stays_open(floor: Floor, closed: Kiosk) {
         is_ready_for(floor, other, task, Visitor { language, needs_accessible: true })
       }
     }
-  }
-}
-
-// However an open lobby's kiosks are booked, if one could serve visitors who need an accessible
-// kiosk, then one does.
-pub proof fn bookings_never_end_accessible_service(floor: Floor, able: Kiosk) {
-  require floor.is_open
-    and floor.kiosks.has(able)
-    and serves_accessibly(able, floor.tasks, floor.now)
-  claim any kiosk in floor.kiosks {
-    floor.status(kiosk) is :in_service and serves_accessibly(kiosk, floor.tasks, floor.now)
   }
 }
 

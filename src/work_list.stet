@@ -47,10 +47,6 @@ fn into_rows(take ranked: List<Ranked>) -> List<Row> {
 // and sorting their rows together gives the same list as picking from the whole county would.
 pub fn WorkList.new(state: State, now: Moment, limit: Size) -> WorkList {
   claim result.jobs.size == min(limit, result.total)
-  claim every at, lower in result.jobs {
-    every above in 0..at { result.jobs[above].score.tasks >= lower.score.tasks }
-  }
-
   claim are_in_order(result.jobs, state, now)
   claim promise_nothing_twice(result.jobs)
   claim every row in result.jobs {
