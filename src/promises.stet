@@ -16,6 +16,8 @@ import ./task { Catalog, Method, Step, Task }
 import ./words { Translated, Translations }
 import ./work_list { Row }
 
+// ## Tasks
+
 pub spec fn method_works(method: Method, parts: Parts, language: Str) -> Bool {
   (if method.needs.has(:scanner) { parts.scanner is :working })
     and (if method.needs.has(:printer) { parts.printer is :working })
@@ -61,21 +63,7 @@ pub spec fn is_best_method(step: Step, chosen: Int, parts: Parts, language: Str)
     and every at in 0..chosen { not method_works(step.methods[at], parts, language) }
 }
 
-// Each of the task's steps is shown, in order, with the name of the best method that works.
-pub spec fn shows_best_methods(
-  shown: [OfferedStep],
-  task: Task,
-  parts: Parts,
-  language: Str,
-) -> Bool {
-  shown.size == task.steps.size and every at, step in task.steps {
-    shown[at].name == step.name and any chosen, method in step.methods {
-      is_best_method(step, chosen, parts, language)
-        and shown[at].method == method.name
-        and shown[at].substitute == (chosen > 0)
-    }
-  }
-}
+// ## Opening hours
 
 pub const ms_per_day = 86_400_000
 
@@ -106,6 +94,20 @@ pub spec fn is_open_at(week: [Opening], zone: Zone, at: Moment) -> Bool {
       and wall.floor_mod(ms_per_day) < opening.closes.minute * 60_000
   }
 }
+
+pub spec fn is_open_all_minute(hours: Hours, at: Moment) -> Bool {
+  every other: Moment {
+    if other.ms().floor_div(60_000) == at.ms().floor_div(60_000) { hours.is_open(other) }
+  }
+}
+
+pub spec fn keeps_hours_of(is_open: Bool, lobby: Lobby, now: Moment) -> Bool {
+  if is_on_the_calendar(now) {
+    tzdata.load(lobby.time_zone) is some(zone) and is_open == is_open_at(lobby.hours, zone, now)
+  }
+}
+
+// ## Maintenance and cover
 
 pub spec fn is_reporting(kiosk: Kiosk, now: Moment) -> Bool {
   kiosk.report is some(report) and now - report.heard <= 120s and report.heard - now <= 120s
@@ -181,11 +183,7 @@ pub spec fn would_be_covered(floor: Floor, kiosk: Kiosk, at: Moment) -> Bool {
   is_covered(kiosk, floor.kiosks, floor.tasks, floor.now, at)
 }
 
-pub spec fn is_open_all_minute(hours: Hours, at: Moment) -> Bool {
-  every other: Moment {
-    if other.ms().floor_div(60_000) == at.ms().floor_div(60_000) { hours.is_open(other) }
-  }
-}
+// ## A kiosk's status
 
 pub spec fn is_on_floor(floor: Floor, kiosk: Kiosk) -> Bool {
   any listed in floor.kiosks { identical(listed, kiosk) }
@@ -230,6 +228,8 @@ pub spec fn should_close(floor: Floor, kiosk: Kiosk) -> Bool {
     and is_booked_soon(kiosk, floor.now)
     and (if kiosk.setup.accessible and floor.is_open { can_be_spared(floor, kiosk) })
 }
+
+// ## Menus
 
 // A visitor who walked up to this kiosk now could finish the task.
 pub spec fn is_ready_for(floor: Floor, kiosk: Kiosk, task: Task, visitor: Visitor) -> Bool {
@@ -301,6 +301,22 @@ pub spec fn times_listed(menu: Menu, task_id: Str) -> Int {
     + menu.elsewhere.count(referral => referral.id == task_id)
 }
 
+// Each of the task's steps is shown, in order, with the name of the best method that works.
+pub spec fn shows_best_methods(
+  shown: [OfferedStep],
+  task: Task,
+  parts: Parts,
+  language: Str,
+) -> Bool {
+  shown.size == task.steps.size and every at, step in task.steps {
+    shown[at].name == step.name and any chosen, method in step.methods {
+      is_best_method(step, chosen, parts, language)
+        and shown[at].method == method.name
+        and shown[at].substitute == (chosen > 0)
+    }
+  }
+}
+
 pub spec fn is_right_offer(offer: Offer, floor: Floor, kiosk: Kiosk, visitor: Visitor) -> Bool {
   floor.tasks.get(offer.id) is some(task)
     and is_translation(offer.title, task.title, visitor.language)
@@ -358,12 +374,6 @@ pub spec fn are_kiosks_of(kiosks: [Kiosk], state: State, lobby_id: Str) -> Bool 
     }
 }
 
-pub spec fn keeps_hours_of(is_open: Bool, lobby: Lobby, now: Moment) -> Bool {
-  if is_on_the_calendar(now) {
-    tzdata.load(lobby.time_zone) is some(zone) and is_open == is_open_at(lobby.hours, zone, now)
-  }
-}
-
 pub spec fn is_floor_of(floor: Floor, state: State, lobby_id: Str, now: Moment) -> Bool {
   floor.now == now
     and are_kiosks_of(floor.kiosks, state, lobby_id)
@@ -392,11 +402,21 @@ pub spec fn is_worth_the_walk(
     and (if visitor.needs_accessible { setup.accessible })
 }
 
-// ## Repairs
+// ## Faults
 
-// Some kiosk in the lobby offers the task in this language now.
-pub spec fn is_available(floor: Floor, task: Task, language: Text) -> Bool {
-  any kiosk in floor.kiosks { is_ready_for(floor, kiosk, task, Visitor { language }) }
+pub spec fn names_pack(name: Str, language: Str) -> Bool {
+  name.bytes == "language:".bytes + language.bytes
+}
+
+// The kiosk's last report has a broken part with this name.
+pub spec fn is_broken(kiosk: Kiosk, name: Text) -> Bool {
+  kiosk.report is some(report)
+    and ((name == "scanner" and report.parts.scanner is :broken)
+      or (name == "printer" and report.parts.printer is :broken)
+      or (name == "audio" and report.parts.audio is :broken)
+      or any language, pack in report.parts.languages {
+        pack is :broken and names_pack(name, language)
+      })
 }
 
 // It's silent, and routine maintenance doesn't explain why.
@@ -404,12 +424,37 @@ pub spec fn is_cut_off(floor: Floor, kiosk: Kiosk) -> Bool {
   not is_reporting(kiosk, floor.now) and not is_in_maintenance(floor, kiosk)
 }
 
-spec fn after_fix(condition: Condition, is_fixed: Bool) -> Condition {
-  if condition is :broken and is_fixed { :working } else { condition }
+spec fn is_blocker(name: Text, kiosk: Kiosk, floor: Floor) -> Bool {
+  (name == "out_of_order" and kiosk.outage is not none)
+    or (name == "connection" and is_cut_off(floor, kiosk))
 }
 
-pub spec fn names_pack(name: Str, language: Str) -> Bool {
-  name.bytes == "language:".bytes + language.bytes
+pub spec fn is_fault(name: Text, kiosk: Kiosk, floor: Floor) -> Bool {
+  is_broken(kiosk, name) or is_blocker(name, kiosk, floor)
+}
+
+pub spec fn has_a_fault(kiosk: Kiosk, floor: Floor) -> Bool {
+  any name: Text { is_fault(name, kiosk, floor) }
+}
+
+// There's something to do, and all of it is really wrong with the kiosk.
+pub spec fn names_only_faults(fix: [Text], kiosk: Kiosk, floor: Floor) -> Bool {
+  fix.size > 0 and every name in fix { is_fault(name, kiosk, floor) }
+}
+
+pub spec fn names_all_faults(fix: [Text], kiosk: Kiosk, floor: Floor) -> Bool {
+  every name: Text { fix.has(name) == is_fault(name, kiosk, floor) }
+}
+
+// ## Repairs
+
+// Some kiosk in the lobby offers the task in this language now.
+pub spec fn is_available(floor: Floor, task: Task, language: Text) -> Bool {
+  any kiosk in floor.kiosks { is_ready_for(floor, kiosk, task, Visitor { language }) }
+}
+
+spec fn after_fix(condition: Condition, is_fixed: Bool) -> Condition {
+  if condition is :broken and is_fixed { :working } else { condition }
 }
 
 pub spec fn fixes_pack(fix: [Text], language: Str) -> Bool {
@@ -467,33 +512,10 @@ pub spec fn tasks_brought_back(fix: [Text], kiosk: Kiosk, floor: Floor) -> Int {
   })
 }
 
-// The kiosk's last report has a broken part with this name.
-pub spec fn is_broken(kiosk: Kiosk, name: Text) -> Bool {
-  kiosk.report is some(report)
-    and ((name == "scanner" and report.parts.scanner is :broken)
-      or (name == "printer" and report.parts.printer is :broken)
-      or (name == "audio" and report.parts.audio is :broken)
-      or any language, pack in report.parts.languages {
-        pack is :broken and names_pack(name, language)
-      })
-}
-
-// There's something to do, and all of it is really wrong with the kiosk.
-pub spec fn names_only_faults(fix: [Text], kiosk: Kiosk, floor: Floor) -> Bool {
-  fix.size > 0 and every name in fix {
-    is_broken(kiosk, name)
-      or (name == "out_of_order" and kiosk.outage is not none)
-      or (name == "connection" and is_cut_off(floor, kiosk))
-  }
-}
-
 // It mends this part and no other, and gets the kiosk back if it's cut off or out of order.
 pub spec fn mends_just(fix: [Text], part: Text, kiosk: Kiosk, floor: Floor) -> Bool {
   every name: Text {
-    fix.has(name)
-      == (name == part
-        or (name == "out_of_order" and kiosk.outage is not none)
-        or (name == "connection" and is_cut_off(floor, kiosk)))
+    fix.has(name) == (name == part or is_blocker(name, kiosk, floor))
   }
 }
 
@@ -559,20 +581,6 @@ pub spec fn is_due_as_saved(state: State, kiosk_id: Text, now: Moment) -> Bool {
       and state.windows.row(key) is some(window)
       and if window.starts <= now { now < window.ends } else { window.starts - now <= 600s }
   }
-}
-
-pub spec fn has_a_fault(kiosk: Kiosk, floor: Floor) -> Bool {
-  kiosk.outage is not none or is_cut_off(floor, kiosk) or any name: Text { is_broken(kiosk, name) }
-}
-
-spec fn is_fault(name: Text, kiosk: Kiosk, floor: Floor) -> Bool {
-  is_broken(kiosk, name)
-    or (name == "out_of_order" and kiosk.outage is not none)
-    or (name == "connection" and is_cut_off(floor, kiosk))
-}
-
-pub spec fn names_all_faults(fix: [Text], kiosk: Kiosk, floor: Floor) -> Bool {
-  every name: Text { fix.has(name) == is_fault(name, kiosk, floor) }
 }
 
 // The lobby lacks the task in this language, and putting the whole kiosk right would change that.

@@ -11,7 +11,7 @@ import ./floor { Floor }
 import ./hours { is_place_or_utc }
 import ./kiosk { Kiosk, Outage, Setup, Window }
 import ./lobby { Lobby }
-import ./promises { has_a_fault, is_as_saved, is_broken, is_floor_of }
+import ./promises { has_a_fault, is_as_saved, is_broken, is_cut_off, is_fault, is_floor_of }
 import ./report { Report }
 import ./roles { Role }
 import ./task { Catalog, Task }
@@ -153,7 +153,14 @@ pub fn State.finish_job(edit self, id: Str, now: Moment) {
   if not @assignments.has(id) { return }
   kiosk = @kiosk(id) else panic("an assignment goes with its kiosk")
   broken = broken_parts(kiosk)
+
+  // These name the fault for each way of returning early.
   prove broken.is_empty() or is_broken(kiosk, broken[0])
+  prove if @floor(kiosk.setup.lobby, now) is some(floor) {
+    (kiosk.outage is none or is_fault("out_of_order", kiosk, floor))
+      and (not is_cut_off(floor, kiosk) or is_fault("connection", kiosk, floor))
+  }
+
   if kiosk.outage is not none or not broken.is_empty() { return }
   if kiosk.is_silent(now) and not @floor_of(kiosk, now).has_maintenance_on(kiosk) { return }
   @assignments.remove(id)
