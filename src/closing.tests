@@ -1,5 +1,5 @@
 import tasks
-import server/scenarios { TestClient, kill, start, wait }
+import server/scenarios { kill, start, wait }
 import ./office {
   book_from, install, office_with_four_tasks, open_office, send_report, take_job, today, wait_until,
   with_server,

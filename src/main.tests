@@ -4,8 +4,8 @@ import server/access_test { Customer }
 import server/request_search
 import server/scenarios { Reply, TestClient, kill, start }
 import ./office {
-  book_for, hire, install, kiosk_setup, main_lobby, office_with_four_tasks, open_office, signed_in,
-  take_job, upload_in, with_server,
+  book_for, hire, install, main_lobby, office_with_four_tasks, open_office, signed_in, take_job,
+  upload_in, with_server,
 }
 import ./replies { statuses }
 import ./samples { upload_task }

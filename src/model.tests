@@ -8,7 +8,7 @@ import ./kiosk { Kiosk, Outage, Window }
 import ./lobby { Desk }
 import ./mending { Restores, Score }
 import ./menu { Destination, Menu, Offer, OfferedStep, Referral, ToDesk, ToKiosk }
-import ./repairs { Repair }
+import ./repairs
 import ./report { Condition, Device, Parts, Report }
 import ./samples { floor_with, noon, opening, sample }
 import ./task { Catalog, Method, Step, Task }
