@@ -103,6 +103,7 @@ pub fn Mending.score(self, floor: Floor, services: Services) -> Score {
             or (@brings_back_at(floor, at, language) and any i in 0..seen { listed[i].task == at }))
       }
 
+      // The table's answer for this service is the one that the plain terms give.
       prove if is_repair {
         @brings_back_at(floor, service.task, language)
           == (change.adds(service, condition) and service.is_missing)
