@@ -23,24 +23,19 @@ Menus
 - All lobbies share the tasks. A task comes in the languages of its title, and needs the kiosk's pack for that language. A method comes in all of them unless it lists its own.
 - Ids and language tags are lower-case, and match exactly: `es-mx` isn't `es`. Ids are ordered as text, so `k10` is lower than `k2`.
 - If the query of a menu or the work list has several unknown names, the 400 names the first. Other routes ignore unknown query names.
-- A title or directions say which language they're in, since it may not be the visitor's.
-- A kiosk that is silent, closing or closed offers nothing, but still gets directions for every task.
-- A kiosk is accessible if a manager marks it so. It's then protected from routine maintenance, but it takes visitors who need it only while its audio works.
 - A lobby has one desk, which takes every task. Menus work outside opening hours, and then say that the desk isn't open.
 - Opening hours are weekly, on the lobby's own clock, with no holidays. Hours that pass midnight are two entries, the first closing at `24:00`.
 
 Reports
 - A report replaces the last one whole, and a language pack that it leaves out is absent.
 - A report that's refused changes nothing, so a silent kiosk stays silent, and no assignment ends.
-- A kiosk is silent until its first report, and after two minutes without one. A new key discards its report.
+- A kiosk is silent until its first report. A new key discards its report.
 
 Maintenance
-- Rule 4 protects only visitors who need an accessible kiosk. One whose audio is broken offers them nothing, so any cover will do for it, even if other visitors lose a task.
-- A kiosk can cover if it's accessible, is reporting, isn't out of order, has working audio and can do some task.
-- An accessible kiosk has cover only if the lobby's others that can cover, and aren't booked at that time, between them offer visitors who need an accessible kiosk every task that it could, in every language that it could. Substitutes count. It's judged by its last report, even if it's silent or out of order. If it could offer those visitors nothing, the others must still offer something.
-- That one test decides whether a booking is refused, going by the kiosks as they are when it's made, and whether maintenance is suspended on the day. Closed hours, and kiosks that aren't accessible, need no cover.
+- A kiosk can cover if it's accessible, is reporting, isn't out of order, has working audio and can do some task. Substitutes count.
+- What a kiosk needs covered is judged by its last report, even if it's silent or out of order. If that's nothing, as when its audio is broken, there must still be one kiosk that can cover.
+- A booking is judged by the kiosks as they are when it's made.
 - A kiosk that's booked covers for no other's maintenance, even while its own is suspended.
-- A kiosk whose maintenance is suspended takes visitors if it's reporting, until there's cover again. Nobody is notified, though the lobby's list of kiosks shows it.
 - A booking that starts in the past starts now, and its length counts from then. It ends by itself.
 - A kiosk's bookings may overlap, and are listed in the order of their starts. Only one that's under way is shown as `suspended`.
 - A kiosk stays out of order until it's reopened. Marking it again meanwhile replaces the `reason`, and keeps the first `since`.
@@ -48,13 +43,12 @@ Maintenance
 Closing
 - A kiosk can be `closing` from exactly ten minutes before a booking starts. Making or cancelling a booking counts at once.
 - Any kiosk that stays in service can cover for a closing one, even if its own maintenance is suspended.
-- If the lobby can spare only some of them, the one whose booking starts first closes first, and then the one with the highest id.
+- If the lobby can spare only some of the kiosks that are booked soon, the one whose booking starts first closes first, and then the one with the highest id.
 - Being closing changes no booking and suspends no maintenance, so a kiosk stays open rather than call another back.
 
 Repairs
-- They're ranked within a lobby. A service is one task in one language. The order is: most `tasks` brought back to the lobby, most `services`, most `accessible_services`, a kiosk that isn't due, least to fix, most `kiosk_services`, which counts what other kiosks still offer, and then the lowest kiosk id.
-- A task is unavailable if no kiosk in the lobby offers it in one of its languages. So a language pack that brings back ten tasks in one language outranks a scanner that brings back three in all of them.
-- Every broken part is a repair, and so is a group of them that some service needs all of. At an accessible kiosk that includes the audio, since some visitors need it for every service. Absent parts aren't.
+- Repairs and jobs are ordered by most `tasks`, most `services`, most `accessible_services`, a kiosk that isn't due, least to fix, most `kiosk_services`, and then the lowest kiosk id. So a language pack that brings back ten tasks in one language outranks a scanner that brings back three in all of them.
+- Every broken part is a repair, and so is a group of them that some service needs all of. At an accessible kiosk that includes the audio, since some visitors need it for every service.
 - A kiosk that is silent or out of order is judged by its last report, and each of its repairs includes `connection` or `out_of_order`. One in routine maintenance is judged as it will be afterward, and since it may be switched off, it needs no `connection` until then, even if it was silent before.
 - Being closing is nothing to fix. What only a closing kiosk could do is unavailable, and its own repairs and job are scored as during its maintenance. If it goes silent before that starts, it needs `connection`.
 
@@ -69,6 +63,5 @@ Jobs
 
 Accounts and limits
 - Admins come only from the environment, and can't be removed through the API.
-- A kiosk's key outlives whoever made it.
 - A lobby can't be removed while it has kiosks.
-- At most 200 tasks, 20 steps in a task, 5 methods in a step, 30 languages in a list, 500 bytes in a name or a phrase, 500 lobbies, 50 kiosks and 50 openings in a lobby, 20 bookings to come for a kiosk, 7 days in a booking, and 200 repairs in a reply.
+- At most 200 tasks, 20 steps in a task, 5 methods in a step, 30 languages in a list, 500 bytes in a name or a phrase, 500 lobbies, 50 kiosks and 50 openings in a lobby, 20 bookings to come for a kiosk, 7 days in a booking, and 200 repairs or jobs in a reply.
